@@ -1,0 +1,82 @@
+// A street's households, and the parcels that are bound for them.
+import random { Rng }
+import ./household { Household }
+import ./label { Label, write_label }
+import ./route { Level }
+
+pub table Wrapping | title: Str       | thanks: Str {
+  box              | "Ticking box"    | "My new heart! The old one was running slow."
+  crate            | "Dripping crate" | "Fresh swamp, all the way from Mother's."
+  sack             | "Wriggling sack" | "Lunch! And it's still lively."
+  tube             | "Humming tube"   | "At last, the bees for my pillow."
+  jar              | "Staring jar"    | "I've been keeping an eye out for that."
+  coffin           | "Tiny coffin"    | "The guest bed! Just in time for Uncle."
+}
+
+pub data Parcel { wrapping: Wrapping, label: Label, door: Int }
+
+// A door's number is its household's position in the list.
+pub type Street { pub readonly households: List<Household>, pub readonly parcels: List<Parcel> }
+  // Each parcel fits the household at its own door, and no other.
+  claim every parcel in @parcels {
+    0 <= parcel.door < @households.size and every door, household in @households {
+      parcel.label.fits(household) == (door == parcel.door)
+    }
+  }
+  // Nobody is left without a parcel, and none is left over.
+  claim @parcels.size == @households.size
+  claim every door in 0..@households.size {
+    any parcel in @parcels { parcel.door == door }
+  }
+
+pub fn Street.new(level: Level, edit rng: Rng) -> Street {
+  claim result.households.size == level.doors
+
+  households = move_in(level, edit rng)
+  wrappings = rng.sample(Wrapping.all, households.size)
+  var parcels = List<Parcel>()
+  for door in 0..households.size {
+    label = choose_label(households, door, level, edit rng)
+    parcels.push(Parcel { wrapping: wrappings[door], label, door })
+  }
+
+  // Otherwise the order of the mailbag would give the answer away.
+  rng.shuffle(edit parcels)
+  Street { households, parcels }
+}
+
+spec fn are_all_different(households: [Household]) -> Bool {
+  every door, household in households {
+    every other, neighbor in households { other == door or neighbor != household }
+  }
+}
+
+fn move_in(level: Level, edit rng: Rng) -> List<Household> {
+  claim result.size == level.doors and are_all_different(result)
+
+  var households: List<Household> = [Household.random(edit rng)]
+  while households.size < level.doors {
+    newcomer = households[rng.below(households.size)].relative(level.changes, edit rng)
+    if not households.has(newcomer) { households.insert(rng.below(households.size + 1), newcomer) }
+  }
+
+  households
+}
+
+const label_drafts = 6
+
+// Writes a few labels, and keeps the one whose length best suits the level.
+fn choose_label(households: [Household], door: Int, level: Level, edit rng: Rng) -> Label {
+  proved require 0 <= door < households.size and are_all_different(households)
+  claim result.singles_out(households, door)
+
+  var best = write_label(households, door, level.may_deny, edit rng)
+  for _ in 1..label_drafts {
+    draft = write_label(households, door, level.may_deny, edit rng)
+    if (draft.hints.size - level.hints).abs() < (best.hints.size - level.hints).abs() {
+      best = draft
+    }
+  }
+
+  best
+}
