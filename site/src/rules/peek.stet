@@ -1,0 +1,78 @@
+// One visit to a mail slot: where the carrier's eye is, how far she leans, and how the slot feels.
+import random { Rng }
+import ./sight { Eye, leaning_in, reach_across, reach_up, standing_back }
+import ./slot { Slot, Step, growl_ms }
+
+// A lean is measured by the milliseconds that it takes, in or out.
+pub const full_lean = 200
+const safe_lean = 100
+type Lean = Int where 0 <= it <= full_lean
+
+const glide_ms = 70
+
+// Where the eye would be if she weren't leaning.
+pub data Stance { x: Int = 0, y: Int = 0 }
+  where -reach_across <= x <= reach_across and -reach_up <= y <= reach_up
+
+pub fn Stance.nearest(x: Int, y: Int) -> Stance {
+  Stance { x: x.clamp(-reach_across, reach_across), y: y.clamp(-reach_up, reach_up) }
+}
+
+pub type Peek {
+  pub aim: Stance = Stance {},
+  pub readonly stance: Stance = Stance {},
+  pub readonly lean: Lean = 0,
+  pub readonly slot: Slot,
+}
+
+pub fn Peek.new(edit rng: Rng) -> Peek { Peek { slot: Slot(edit rng) } }
+
+// Leaning carries the eye straight toward the slot, so what's in the middle of the view stays
+// there.
+pub fn Peek.eye(self) -> Eye {
+  claim if @lean == 0 {
+    result == Eye { x: @stance.x, y: @stance.y, distance: standing_back }
+  }
+
+  distance = standing_back - (standing_back - leaning_in) * @lean / full_lean
+  Eye { x: @stance.x * distance / standing_back, y: @stance.y * distance / standing_back, distance }
+}
+
+pub fn Peek.nudge(edit self, across: Int, up: Int) {
+  @aim = Stance.nearest(@aim.x + across, @aim.y + up)
+}
+
+// For when the game is interrupted, which shouldn't cost her a bite.
+pub fn Peek.jump_back(edit self) { @lean = 0 }
+
+// Whether she'd be out of reach by the end of the growl, if she pulled back now.
+spec fn Peek.can_escape(self) -> Bool {
+  @slot.mood != :growling or @lean - (growl_ms - @slot.growled_ms) <= safe_lean
+}
+
+// The growl is a fair warning: however far she's leaning, she has 0.9 seconds to let go.
+pub proof fn has_time_to_let_go(peek: Peek) {
+  claim if peek.slot.growled_ms <= 900 { peek.can_escape() }
+}
+
+pub fn Peek.advance(edit self, ms: Step, is_leaning: Bool, edit rng: Rng) {
+  // If she let go in time, she isn't bitten for as long as she stays back.
+  claim if old @can_escape() and old @slot.mood != :chewing and not is_leaning {
+    @can_escape() and @slot.mood != :chewing
+  }
+
+  @stance = Stance.nearest(glide(@stance.x, @aim.x, ms), glide(@stance.y, @aim.y, ms))
+  @lean = if is_leaning and @slot.mood != :chewing {
+    min(full_lean, @lean + ms)
+  } else {
+    max(0, @lean - ms)
+  }
+
+  @slot.advance(ms, @lean > safe_lean, edit rng)
+}
+
+// Covers part of the gap, and rounds up so as to arrive in the end.
+fn glide(from: Int, to: Int, ms: Step) -> Int {
+  stride = ((to - from).abs() * ms).ceil_div(glide_ms + ms)
+  if to < from { from - stride } else { from + stride }
+}

@@ -1,0 +1,61 @@
+// The mail slot's temper. Crowd it for long enough and it growls, and then it snaps.
+import random { Rng }
+
+pub const growl_ms = 1000
+const sulk_ms = 800
+const chew_ms = 3000
+
+// A frame that took longer counts as this long, so a stall can't swallow the warning.
+pub const longest_step = 100
+pub type Step = Int where 0 <= it <= longest_step
+
+pub type Mood = calm | growling | sulking | chewing
+
+// A slot that has snapped sulks if it missed, and chews if it didn't.
+pub fn Mood.is_shut(self) -> Bool { self is :sulking | :chewing }
+
+pub type Slot {
+  pub readonly mood: Mood = :calm,
+  pub readonly growled_ms: Int = 0,
+  temper_ms: Int = 0,
+  patience_ms: Int,
+  shut_ms: Int = 0,
+}
+  // Every snap has a full growl of its own before it.
+  claim if @mood is :sulking | :chewing { @growled_ms >= growl_ms }
+  claim if @mood == :calm { @growled_ms == 0 }
+  claim if @mood == :growling { 0 <= @growled_ms < growl_ms }
+
+// Its patience varies, so that she has to listen for the growl and can't just count.
+pub fn Slot.new(edit rng: Rng) -> Slot { Slot { patience_ms: 2000 + rng.below(2500) } }
+
+// How near it is to growling, from 0 to 100.
+pub fn Slot.annoyance(self) -> Int { min(100, @temper_ms * 100 / @patience_ms) }
+
+pub fn Slot.advance(edit self, ms: Step, is_crowded: Bool, edit rng: Rng) {
+  // Only time that was spent growling counts as a warning.
+  claim @growled_ms <= old @growled_ms + (if old @mood == :growling { ms } else { 0 })
+  claim if @mood.is_shut() and @mood != old @mood {
+    old @mood == :growling and (@mood == :chewing) == is_crowded
+  }
+
+  claim if old @mood == :calm and not is_crowded { @mood == :calm }
+
+  match @mood {
+    :calm if is_crowded => {
+      @temper_ms += ms
+      if @temper_ms >= @patience_ms { @mood = :growling }
+    }
+    :calm => @temper_ms = max(0, @temper_ms - ms.ceil_div(3))
+    :growling => {
+      @growled_ms += ms
+      if @growled_ms >= growl_ms {
+        @mood = if is_crowded { :chewing } else { :sulking }
+      }
+    }
+    :sulking | :chewing => {
+      @shut_ms += ms
+      if @shut_ms >= (if @mood == :chewing { chew_ms } else { sulk_ms }) { self = Slot(edit rng) }
+    }
+  }
+}
