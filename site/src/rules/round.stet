@@ -1,0 +1,118 @@
+// The work on one street: what she has noted, where she has left each parcel, and how it went.
+import json { Json }
+import random
+import ./household { Quirk }
+import ./label { Hint }
+import ./room { Room }
+import ./route { Level }
+import ./street { Parcel, Street }
+
+pub type Round {
+  pub readonly level: Level,
+  pub readonly street: Street,
+  pub readonly rooms: List<Room>,
+  // For each door, the position in the mailbag of the parcel that's been left there.
+  doorsteps: List<Int?>,
+  notebook: List<List<Quirk>>,
+  pub peeking_ms: Int = 0,
+  pub bites: Int = 0,
+}
+  // The room behind each door has the clues of the household that lives there.
+  claim @rooms.size == @street.households.size
+  claim every door, room in @rooms {
+    every quirk: Quirk {
+      room.things.any(placed => placed.thing == :clue(quirk)) == @street.households[door].has(quirk)
+    }
+  }
+  // A parcel is never on two doorsteps.
+  claim every door, left in @doorsteps {
+    every other in 0..door { left is none or @doorsteps[other] != left }
+  }
+
+pub fn Round.new(level: Level, seed: Int) -> Round {
+  var rng = random.stream(seed, Int(level))
+  street = Street(level, edit rng)
+  var rooms = List<Room>()
+  for household in street.households { rooms.push(Room(household, edit rng)) }
+
+  Round {
+    level,
+    street,
+    rooms,
+    doorsteps: List.filled(level.doors, none),
+    notebook: List.filled(level.doors, []),
+  }
+}
+
+// Monsters like to live on the odd side of the street.
+pub fn house_number(door: Int) -> Int { 2 * door + 1 }
+
+pub fn Round.parcel_at(self, door: Int) -> Parcel? { @street.parcels[try @doorsteps[door]] }
+
+pub fn Round.doorstep_of(self, parcel: Int) -> Int? { @doorsteps.find(parcel) }
+
+pub fn Round.parcels_in_bag(self) -> Int { @doorsteps.count(left => left is none) }
+
+// Leaves the parcel at the door, or picks it up if it's there already. A parcel that was in its way
+// goes back in the bag.
+pub fn Round.toggle_parcel(edit self, parcel: Int, door: Int) {
+  was_here = @doorsteps[door] == parcel
+  for edit left in @doorsteps {
+    if left == parcel { left = none }
+  }
+
+  if not was_here { @doorsteps[door] = parcel }
+}
+
+pub fn Round.notes(self, door: Int) -> List<Quirk> {
+  Quirk.all.filter(quirk => @notebook[door].has(quirk))
+}
+
+// A household has one quirk for each feature, so a new note replaces its rivals.
+pub fn Round.toggle_note(edit self, quirk: Quirk, door: Int) {
+  was_noted = @notebook[door].has(quirk)
+  @notebook[door].retain(noted => noted.feature != quirk.feature)
+  if not was_noted { @notebook[door].push(quirk) }
+}
+
+pub type Tally = unknown | agrees | disagrees
+
+// How a hint compares with her own notes, which may be wrong.
+pub fn Round.tally(self, hint: Hint, door: Int) -> Tally {
+  noted =
+    @notebook[door].first_where(quirk => quirk.feature == hint.quirk.feature) else return :unknown
+  if (noted == hint.quirk) != hint.is_denied { :agrees } else { :disagrees }
+}
+
+pub fn Round.is_right(self, door: Int) -> Bool {
+  require 0 <= door < @rooms.size
+
+  // She's never marked wrong for a parcel whose label fits, or right for one whose label doesn't.
+  claim result == (@parcel_at(door) is some(parcel) and parcel.label.fits(@street.households[door]))
+
+  @parcel_at(door)?.door == door
+}
+
+pub fn Round.right_count(self) -> Int {
+  var count = 0
+  for door in 0..@rooms.size {
+    if @is_right(door) { count += 1 }
+  }
+
+  count
+}
+
+pub data Stamps { delivered: Bool = false, unbitten: Bool = false, express: Bool = false }
+Stamps is Json
+
+// Guessing is both quick and safe, so those stamps count only if every parcel was right.
+pub fn Round.stamps(self) -> Stamps {
+  delivered = @right_count() == @rooms.size
+  Stamps {
+    delivered,
+    unbitten: delivered and @bites == 0,
+    express: delivered and @peeking_ms / 1000 <= @level.par_seconds,
+  }
+}
+
+pub fn Stamps.count(self) -> Int { [@delivered, @unbitten, @express].count(is_won => is_won) }

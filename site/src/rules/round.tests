@@ -1,0 +1,44 @@
+fn solved() -> Round {
+  var round = Round(:mildew_mews, 1)
+  for i, parcel in copy round.street.parcels { round.toggle_parcel(i, parcel.door) }
+  round
+}
+
+test "a parcel can be moved, replaced and picked up" {
+  var round = Round(:mildew_mews, 1)
+  round.toggle_parcel(0, 1)
+  round.toggle_parcel(0, 2)
+  expect round.doorstep_of(0) == 2 and round.parcel_at(1) is none
+  round.toggle_parcel(1, 2)
+  expect round.doorstep_of(0) is none and round.parcels_in_bag() == 2
+  round.toggle_parcel(1, 2)
+  expect round.parcels_in_bag() == 3
+}
+
+test "a note replaces its rival, and belongs to one door" {
+  var round = Round(:mildew_mews, 1)
+  for quirk in [Quirk.bat, :wings, :tail, :horns, :horns] { round.toggle_note(quirk, 1) }
+  expect round.notes(1) == [:tail, :bat] and round.notes(0) == []
+  expect round.tally(Hint { quirk: :tail }, 1) == :agrees
+  expect round.tally(Hint { quirk: :wings }, 1) == :disagrees
+  expect round.tally(Hint { quirk: :wings, is_denied: true }, 1) == :agrees
+  expect round.tally(Hint { quirk: :bat, is_denied: true }, 1) == :disagrees
+  expect round.tally(Hint { quirk: :horns }, 1) == :unknown
+}
+
+test "a bite or a late finish each costs a stamp" {
+  var round = solved()
+  round.peeking_ms = 75_999
+  expect round.stamps().count() == 3
+  round.bites = 1
+  expect round.stamps() == Stamps { delivered: true, express: true }
+  round.peeking_ms = 76_000
+  expect round.stamps() == Stamps { delivered: true }
+}
+
+test "two parcels that are swapped win no stamps" {
+  var round = solved()
+  round.toggle_parcel(0, round.street.parcels[1].door)
+  round.toggle_parcel(1, round.street.parcels[0].door)
+  expect round.right_count() == 1 and round.stamps() == Stamps {}
+}
