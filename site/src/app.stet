@@ -1,27 +1,18 @@
-import ./art/clues { Clue }
-import ./art/clutter { Oddment }
-import ./rules/household { Quirk }
-import ./rules/room { Clutter }
+import ./art/camera { Camera }
+import ./art/hallway { Hallway }
+import ./rules/round { Round }
+
+var round = Round(:mildew_mews, 1)
 
 view Page() {
   <main>
     <h1>"Through the Mail Slot"</h1>
-    for quirk in Quirk.all {
-      <svg
-        class="inked"
-        viewBox="-60 -144 120 144"
-        width="150"
-        role="img"
-        aria-label={quirk.title}
-        color="#e2707a"
-      >
-        <Clue quirk={quirk}/>
-      </svg>
-    }
-    for item in Clutter.all {
-      <svg class="inked" viewBox="-60 -144 120 144" width="150" role="img" aria-label={item.name}>
-        <Oddment item={item}/>
-      </svg>
-    }
+    <svg class="inked" viewBox="-500 -290 1000 580" role="img" aria-label="A hallway">
+      <Hallway
+        room={@round.rooms[0]}
+        camera={Camera { distance: 600.0, focal_length: 560.0 }}
+        hue={190}
+      />
+    </svg>
   </main>
 }

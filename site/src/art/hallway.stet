@@ -1,0 +1,84 @@
+// A furnished hallway, as a camera sees it. The slot and the open door both show this one drawing.
+import ../rules/floor_plan { far_wall, mirror, reflected }
+import ../rules/room { Placed, Room }
+import ../rules/sight { Flat }
+import ./camera { Camera }
+import ./clues { Clue }
+import ./clutter { Oddment }
+import ./furniture { Furniture, drawing_width }
+import ./shapes { Pair, brass }
+import ./walls { DoorFromInside, EndWall, Sides }
+
+pub view Hallway(room: Room, camera: Camera, hue: Int, is_door_open: Bool = false) {
+  live far_to_near = room.things.sorted_by(placed => -placed.spot.z)
+
+  // Clothes take the opposite color to the wallpaper, so that they stand out.
+  <g style.color="oklch(0.74 0.15 {hue + 180})">
+    <Sides camera={camera} near={0} hue={hue}/>
+    <EndWall camera={camera} z={far_wall.z} hue={hue}><MirrorFrame/></EndWall>
+    <Reflection room={room} camera={camera} hue={hue} is_door_open={is_door_open}/>
+    for placed in @far_to_near {
+      if not placed.spot.is_by_door() {
+        <Belonging placed={placed} frame={placed.spot.frame(room.is_flipped)} camera={camera}/>
+      }
+    }
+  </g>
+}
+
+// The hallway's twin behind the glass, which ends at the wall that the front door is in.
+view Reflection(room: Room, camera: Camera, hue: Int, is_door_open: Bool) {
+  live far_to_near = room.things.sorted_by(placed => placed.spot.z)
+  live glass = camera.rect(mirror)
+
+  <clipPath id="glass">
+    <rect x={@glass.x} y={@glass.y} width={@glass.width} height={@glass.height}/>
+  </clipPath>
+  <g class="reflection" clip-path="url(#glass)">
+    <Sides camera={camera} near={mirror.z} hue={hue}/>
+    <EndWall camera={camera} z={2 * mirror.z} hue={hue}>
+      <DoorFromInside is_open={is_door_open}/>
+    </EndWall>
+    for placed in @far_to_near {
+      <Belonging
+        placed={placed}
+        frame={reflected(placed.spot.frame(room.is_flipped))}
+        camera={camera}
+      />
+    }
+    <g transform={camera.plane(mirror.z)} fill="#d5f3ff" stroke="none">
+      <rect x="-100" y="-100" width="200" height="200" opacity="0.13"/>
+      <path
+        d="M-40 -80 h22 l-56 110 h-22Z M-10 -80 h6 l-56 110 h-6Z M80 -80 h10 l-56 110 h-10Z"
+        opacity="0.12"
+      />
+    </g>
+  </g>
+}
+
+view MirrorFrame() {
+  (side, top, bottom) = (mirror.right / 10 + 4, -mirror.top / 10 - 4, -mirror.bottom / 10 + 4)
+
+  <g fill={brass}>
+    <path d="M{-side} {top} H{side} V{bottom} H24 Q8 {bottom} 0 {bottom + 11} Q-8 {bottom} -24 {bottom} H{-side}Z"/>
+    <Pair>
+      for y in [top, bottom] { <circle cx={side - 1} cy={y} r="6"/> }
+    </Pair>
+  </g>
+}
+
+view Belonging(placed: Placed, frame: Flat, camera: Camera) {
+  scale = F64(frame.right - frame.left) / F64(10 * drawing_width)
+
+  <g transform={camera.plane(frame.z)}>
+    <g
+      data-spot={placed.spot.name}
+      transform="translate({(frame.left + frame.right) / 20} {-frame.bottom / 10}) scale({scale})"
+    >
+      <Furniture spot={placed.spot}/>
+      match placed.thing {
+        :clue(quirk) => <g data-clue={quirk.name}><Clue quirk={quirk}/></g>
+        :clutter(item) => <Oddment item={item}/>
+      }
+    </g>
+  </g>
+}
