@@ -1,18 +1,59 @@
-import ./art/camera { Camera }
-import ./art/hallway { Hallway }
-import ./rules/round { Round }
-
-var round = Round(:mildew_mews, 1)
+// The frame of the page, and which screen goes in it.
+import icons { Icon }
+import ./game
+import ./rules/round { clock_time, house_number }
+import ./screens/controls
+import ./screens/outside { Orders, Outside }
+import ./screens/peeking { Peeking }
 
 view Page() {
-  <main>
-    <h1>"Through the Mail Slot"</h1>
-    <svg class="inked" viewBox="-500 -290 1000 580" role="img" aria-label="A hallway">
-      <Hallway
-        room={@round.rooms[0]}
-        camera={Camera { distance: 600.0, focal_length: 560.0 }}
-        hue={190}
-      />
-    </svg>
-  </main>
+  <div
+    class="page dark"
+    on.keydown={if game.place is :at_slot(_) { controls.key_down(event) }}
+    on.keyup={controls.key_up(event)}
+  >
+    <header>
+      <h1>"Through the Mail Slot"</h1>
+      <Signpost/>
+      <Score/>
+    </header>
+    <main>
+      match game.place {
+        :outside => {
+          <Outside/>
+          <Orders/>
+        }
+        :at_slot(door) => {
+          <Peeking key={door} door={door}/>
+        }
+      }
+    </main>
+  </div>
+}
+
+view Signpost() {
+  <nav class="segmented" aria-label="Walk to">
+    <button aria-pressed={game.place == :outside} on.click={game.step_outside()}>"Street"</button>
+    for door in 0..game.round.level.doors {
+      <button
+        aria-label="No. {house_number(door)}"
+        aria-pressed={game.place.door() == door}
+        on.click={game.visit(door)}
+      >
+        <span class="wide-only">"No."</span>"{house_number(door)}"
+      </button>
+    }
+  </nav>
+}
+
+view Score() {
+  <p class="score">
+    <span id="time">
+      <Icon name={icons.timer}/>
+      "{clock_time(game.round.seconds())} / {clock_time(game.round.level.par_seconds)}"
+    </span>
+    <span id="bites">
+      <Icon name={icons.bandage}/>{game.round.bites.with_noun("bite", "bites")}
+    </span>
+  </p>
 }

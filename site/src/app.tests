@@ -1,8 +1,32 @@
-import test_tabs { css, open_tab }
+import test_tabs { becomes_true, css, open_tab, role, wait }
 
-test "what hangs by the door is drawn only in the mirror" with test_tabs {
-  tab = open_tab("/")
-  expect tab.count(css("[data-spot=door_peg]")) == 1
-  expect tab.count(css(".reflection [data-spot=door_peg]")) == 1
-  expect tab.count(css("[data-spot=far_peg]")) == 2
+with test_tabs
+
+test "she can walk from door to door, and the clock runs only at a slot" {
+  tab = open_tab("/?town=1")
+  tab.set_frame_rate(10)
+  expect tab.texts(css(".house")) == ["No. 1", "No. 3", "No. 5"]
+  tab.click("Peek into No. 3")
+  expect tab.is_visible(role(:img, "The mail slot at No. 3"))
+  wait(3.3s)
+  tab.click("No. 5")
+  expect tab.is_visible(role(:img, "The mail slot at No. 5"))
+  wait(4.3s)
+  tab.click("Street")
+  wait(20s)
+  expect tab.texts(css("#time")) == ["0:07 / 1:15"]
+}
+
+test "a bite counts once, and the next slot knows nothing of it" {
+  tab = open_tab("/?town=1")
+  tab.set_frame_rate(10)
+  tab.click("Creep up to No. 1")
+  tab.key_down("space")
+  expect becomes_true(6s, () => tab.is_visible("CHOMP! It got your cap."))
+  wait(1s)
+  tab.click("No. 1")
+  expect tab.is_visible("CHOMP! It got your cap.")
+  tab.click("No. 3")
+  wait(6s)
+  expect tab.is_visible("The slot is asleep.") and tab.texts(css("#bites")) == ["1 bite"]
 }

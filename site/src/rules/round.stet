@@ -47,6 +47,10 @@ pub fn Round.new(level: Level, seed: Int) -> Round {
 // Monsters like to live on the odd side of the street.
 pub fn house_number(door: Int) -> Int { 2 * door + 1 }
 
+pub fn clock_time(seconds: Int) -> Text { "{seconds / 60}:{(seconds % 60).zero_pad(2)}" }
+
+pub fn Round.seconds(self) -> Int { @peeking_ms / 1000 }
+
 pub fn Round.parcel_at(self, door: Int) -> Parcel? { @street.parcels[try @doorsteps[door]] }
 
 pub fn Round.doorstep_of(self, parcel: Int) -> Int? { @doorsteps.find(parcel) }
@@ -111,7 +115,7 @@ pub fn Round.stamps(self) -> Stamps {
   Stamps {
     delivered,
     unbitten: delivered and @bites == 0,
-    express: delivered and @peeking_ms / 1000 <= @level.par_seconds,
+    express: delivered and @seconds() <= @level.par_seconds,
   }
 }
 

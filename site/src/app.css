@@ -1,0 +1,18 @@
+/* The width follows the window's height, so that the picture and the mailbag show together. */
+.page { display: grid; gap: 0.8rem; max-width: clamp(64rem, 172dvh - 6.5rem, 96rem); margin: auto; padding: 0.8rem 1.2rem; background: none; outline: none }
+
+header { display: flex; flex-wrap: wrap; gap: 0.5rem 1.2rem; align-items: center }
+h1 { color: var(--brass); font-size: 1.45rem; font-style: italic }
+
+.score { display: flex; gap: 1rem; margin-left: auto; color: var(--paper); font-variant-numeric: tabular-nums }
+.score span { display: flex; gap: 0.3rem; align-items: center }
+
+main { display: grid; grid-template-columns: minmax(0, 1fr) 20.5rem; gap: 0.8rem 1rem }
+
+@media (width < 54rem) {
+  .page { grid-template-columns: minmax(0, 1fr); padding: 0.6rem }
+  header { gap: 0.4rem 0.6rem }
+  h1 { flex: 1 0 70%; font-size: 1.25rem }
+  .score { gap: 0.6rem; font-size: 0.8rem }
+  main { grid-template-columns: minmax(0, 1fr) }
+}

@@ -1,0 +1,54 @@
+// The state of the game: the street that she's on, and the slot that she's at.
+import random
+import router
+import ./rules/peek { Peek, Stance }
+import ./rules/round { Round }
+import ./rules/slot { Step }
+
+pub type Place = outside | at_slot(door: Int)
+
+pub fn Place.door(self) -> Int? {
+  match self {
+    :outside => none
+    :at_slot(door) => door
+  }
+}
+
+// An address such as /?town=7 always gives the same households.
+var seed = router.query("town")?.to_int() else Random.below(1_000_000_000)
+var rng = random.new(@seed)
+
+pub var round = Round(:mildew_mews, @seed)
+pub var place = Place.outside
+pub var peek = first_peek(@seed)
+
+fn first_peek(town: Int) -> Peek {
+  var dice = random.new(town)
+  Peek(edit dice)
+}
+
+// A house's color depends only on where it stands, so it's never a clue.
+pub fn hue_of(door: Int) -> Int { (190 + 137 * door + 47 * Int(@round.level)) % 360 }
+
+pub fn step_outside() { @place = :outside }
+
+pub fn visit(door: Int) {
+  if @place.door() == door { return }
+  @peek = Peek(edit @rng)
+  @place = :at_slot(door)
+}
+
+pub fn aim_eye(aim: Stance) { @peek.aim = aim }
+
+pub fn nudge_eye(across: Int, up: Int) { @peek.nudge(across, up) }
+
+pub fn jump_back() { @peek.jump_back() }
+
+pub fn keep_peeking(ms: Step, is_leaning: Bool) {
+  before = @peek.slot.mood
+  @peek.advance(ms, is_leaning, edit @rng)
+  @round.peeking_ms += ms
+  if @peek.slot.mood == before { return }
+
+  if @peek.slot.mood == :chewing { @round.bites += 1 }
+}

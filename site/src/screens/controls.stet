@@ -1,0 +1,71 @@
+// Turns the keys, the mouse and fingers into the movement of the carrier's eye.
+import ../game
+import ../rules/peek { Stance }
+import ../rules/sight { reach_across, reach_up }
+import ../rules/slot { Step }
+
+pub type Control = left | right | up | down | lean_key | lean_pointer
+
+table control_for(key: Str) -> Control? {
+  "ArrowLeft" or "a" or "A"  => :left
+  "ArrowRight" or "d" or "D" => :right
+  "ArrowUp" or "w" or "W"    => :up
+  "ArrowDown" or "s" or "S"  => :down
+  " "                        => :lean_key
+  else                       => none
+}
+
+var held = Set<Control>()
+
+pub live is_leaning = @held.has(:lean_key) or @held.has(:lean_pointer)
+
+pub fn hold(control: Control) { @held.add(control) }
+
+pub fn release(control: Control) { @held.swap_remove(control) }
+
+pub fn release_all() {
+  @held = Set<Control>()
+  game.jump_back()
+}
+
+pub fn key_down(event: KeyEvent) {
+  if event.ctrl or event.alt or event.meta { return }
+  control = control_for(event.key) else return
+  event.prevent_default()
+  hold(control)
+}
+
+pub fn key_up(event: KeyEvent) {
+  control = control_for(event.key) else return
+
+  // Otherwise, letting go of Space would press whichever button has the focus.
+  if @held.has(control) { event.prevent_default() }
+  release(control)
+}
+
+// The mouse is the eye. A finger drags the eye instead, so that it needn't cover the slot.
+pub fn follow_pointer(event: PointerEvent) {
+  if event.touch {
+    game.nudge_eye(
+      span(event.dx / event.width, reach_across),
+      span(-event.dy / event.height, reach_up),
+    )
+  } else {
+    across = span(event.x / event.width - 0.5, reach_across)
+    game.aim_eye(Stance.nearest(across, span(0.5 - event.y / event.height, reach_up)))
+  }
+}
+
+// The picture spans a little more than her reach, so the pointer can stay clear of its edges.
+fn span(fraction: F64, reach: Int) -> Int {
+  (fraction * 2.2 * F64(reach)).round().to_int_clamped(-2 * reach, 2 * reach)
+}
+
+pub fn advance(ms: Step) {
+  game.nudge_eye(axis(:left, :right) * ms * 3 / 2, axis(:down, :up) * ms * 3 / 4)
+  game.keep_peeking(ms, @is_leaning)
+}
+
+fn axis(backward: Control, forward: Control) -> Int {
+  (if @held.has(forward) { 1 } else { 0 }) - (if @held.has(backward) { 1 } else { 0 })
+}

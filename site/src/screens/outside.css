@@ -1,0 +1,30 @@
+.street-sign {
+  position: absolute;
+  top: 2.4cqw;
+  left: 2.4cqw;
+  padding: 0.25em 0.8em;
+  border: 3px double var(--paper);
+  border-radius: 0.4em;
+  background: #1d4a44;
+  color: var(--paper);
+  font-size: max(0.85rem, 2.2cqw);
+  rotate: -2deg;
+}
+
+.houses { position: absolute; inset: auto 1.5% 1.4cqw; display: flex; align-items: end; justify-content: center }
+
+.house { display: grid; flex: 0 1 25%; gap: 0.5cqw; justify-items: center; min-width: 0; padding: 0; background: none; cursor: pointer }
+.house > :global(svg) { width: 100%; height: auto; overflow: visible; transform-origin: bottom; transition: scale 150ms, filter 150ms }
+.house:is(:hover, :focus-visible) > :global(svg) { scale: 1.03; filter: brightness(1.2) }
+
+.house span {
+  padding: 0.1em 0.6em;
+  border-radius: 0.3em;
+  background: var(--brass);
+  color: var(--ink);
+  font: 700 max(0.65rem, 1.7cqw) var(--font-heading);
+  white-space: nowrap;
+}
+
+.steps { display: grid; gap: 0.5rem; margin: 0; padding-left: 1.3rem; list-style: decimal }
+.steps li::marker { color: var(--wrong); font: 700 1em var(--font-heading) }

@@ -1,0 +1,43 @@
+// On the pavement, choosing a door.
+import ../art/town { House, Sky }
+import ../game
+import ../rules/round { house_number }
+
+pub view Outside() {
+  live doors = game.round.level.doors
+
+  <div class="stage">
+    <Sky/>
+    <h2 class="street-sign">{game.round.level.title}</h2>
+    <div class="houses">
+      for door in 0..@doors {
+        <button
+          class="plain house"
+          aria-label="Peek into No. {house_number(door)}"
+          on.click={game.visit(door)}
+        >
+          <House door={door} hue={game.hue_of(door)} floors={max(1, @doors - 3)}/>
+          <span>"No. {house_number(door)}"</span>
+        </button>
+      }
+    </div>
+  </div>
+}
+
+pub view Orders() {
+  <aside class="paper">
+    <h2>"Tonight's round"</h2>
+    <p>
+      "Monsters don't put names on their doors, or addresses on their parcels. You'll have to snoop."
+    </p>
+    <ol class="steps">
+      <li>
+        <b>"Pick a door"</b>
+        " and peer through its slot. Hats, coats and boots give away who lives there. Check the mirror, too."
+      </li>
+      <li><b>"Lean in"</b>" to see more. When the slot growls, pull back."</li>
+      <li><b>"Leave each parcel"</b>" at the one house that fits its label. Then knock."</li>
+    </ol>
+    <button class="primary" on.click={game.visit(0)}>"Creep up to No. 1"</button>
+  </aside>
+}

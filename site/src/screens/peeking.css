@@ -1,0 +1,46 @@
+.peeking > svg:first-child { cursor: crosshair; touch-action: none }
+
+/* The porch is dark at its edges, and flushes red while the slot growls. */
+.peeking::before {
+  content: "";
+  position: absolute;
+  inset: 0;
+  z-index: 1;
+  pointer-events: none;
+  box-shadow: inset 0 0 12cqw 1cqw #0c0716d0;
+  transition: box-shadow 200ms;
+}
+.mood-growling::before { box-shadow: inset 0 0 12cqw 2cqw #d8263ac0 }
+.mood-growling > svg:first-child { animation: rumble 90ms linear infinite alternate }
+.mood-chewing > svg:first-child, .mood-sulking > svg:first-child { animation: jolt 300ms ease-out }
+
+.gauge, .caption, .lean { position: absolute; z-index: 2; bottom: 2cqw }
+.gauge { left: 2cqw; width: max(3rem, 9cqw); border-radius: 0.6rem; background: #0c0716a0; pointer-events: none }
+.lean { right: 2cqw; touch-action: none }
+.lean[aria-pressed="true"] { background: var(--brass); color: var(--ink) }
+
+.caption {
+  left: 50%;
+  translate: -50%;
+  padding: 0.3em 0.9em;
+  border-radius: 2em;
+  background: #0c0716a0;
+  font: italic 1.05rem var(--font-heading);
+  white-space: nowrap;
+  pointer-events: none;
+}
+.peeking:not(.mood-calm) .caption {
+  bottom: 12%;
+  rotate: -3deg;
+  background: var(--paper);
+  color: var(--ink);
+  font: 700 max(1.1rem, 3.4cqw) var(--font-heading);
+}
+.peeking.mood-growling .caption { background: #b81f33; color: white }
+
+@container (width < 34rem) {
+  .mood-calm .caption { left: 4rem; translate: none; padding-inline: 0.5em; background: none; font-size: 0.85rem }
+}
+
+@keyframes rumble { from { transform: translate(-2px, 1px) scale(1.01) } to { transform: translate(2px, -1px) scale(1.01) } }
+@keyframes jolt { from { transform: scale(1.12) rotate(1deg) } }

@@ -1,0 +1,93 @@
+// At a door, with one eye to the slot.
+import icons { Icon }
+import ../art/camera { Camera }
+import ../art/door { Door, door_hue }
+import ../art/hallway { Hallway }
+import ../art/shapes { Eyeball, brass }
+import ../game
+import ../rules/round { house_number }
+import ../rules/slot { Mood, longest_step }
+import ./controls
+
+table caption(mood: Mood, is_stirring: Bool) -> Str {
+  :calm     | false => "The slot is asleep."
+  :calm     | true  => "The slot is stirring…"
+  :growling | _     => "GRRRR! Pull back!"
+  :sulking  | _     => "SNAP! It missed you."
+  :chewing  | _     => "CHOMP! It got your cap."
+}
+
+pub view Peeking(door: Int) {
+  live camera = Camera.at(game.peek.eye())
+  live room = game.round.rooms[door]
+  live hue = game.hue_of(door)
+  live mood = game.peek.slot.mood
+  live annoyance = game.peek.slot.annoyance()
+
+  task animate {
+    controls.release_all()
+    var last_frame = (await Window.next_frame()).round()
+    loop {
+      now = (await Window.next_frame()).round()
+      controls.advance((now - last_frame).to_int_clamped(0, longest_step))
+      last_frame = now
+    }
+  }
+
+  // A key that's let go in another window is never reported.
+  task let_go_when_away {
+    loop {
+      await Window.wait_for(["blur"])
+      controls.release_all()
+    }
+  }
+
+  <div class="stage peeking mood-{@mood.name}">
+    <svg
+      class="inked"
+      viewBox="-500 -310 1000 580"
+      preserveAspectRatio="xMidYMid slice"
+      role="img"
+      aria-label="The mail slot at No. {house_number(door)}"
+      on.pointermove={controls.follow_pointer(event)}
+      on.pointerdown={if event.button == 0 and not event.touch { controls.hold(:lean_pointer) }}
+      on.pointerup={if not event.touch { controls.release(:lean_pointer) }}
+      on.pointercancel={controls.release(:lean_pointer)}
+      on.contextmenu.prevent={}
+    >
+      <Hallway room={@room} camera={@camera} hue={@hue}/>
+      <g transform={@camera.plane(0)}>
+        <Door hue={door_hue(@hue)} mood={@mood} annoyance={@annoyance}/>
+      </g>
+    </svg>
+    <EyeGauge/>
+    <p class="caption" role="status">{caption(@mood, @annoyance > 25)}</p>
+    <LeanButton/>
+  </div>
+}
+
+// A small map of where her eye is, with the slot in the middle.
+view EyeGauge() {
+  <svg class="gauge inked" viewBox="-52 -40 104 80" aria-hidden="true">
+    <rect x="-14" y="-4" width="28" height="8" rx="2" fill={brass}/>
+    <Eyeball
+      x={game.peek.stance.x / 40}
+      y={-game.peek.stance.y / 40}
+      radius={9 + game.peek.lean / 60}
+    />
+  </svg>
+}
+
+view LeanButton() {
+  <button
+    class="lean"
+    aria-pressed={controls.is_leaning}
+    on.pointerdown={controls.hold(:lean_pointer)}
+    on.pointermove={}
+    on.pointerup={controls.release(:lean_pointer)}
+    on.pointercancel={controls.release(:lean_pointer)}
+    on.contextmenu.prevent={}
+  >
+    <Icon name={icons.scan_eye}/>"Hold to lean in"
+  </button>
+}

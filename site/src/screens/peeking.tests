@@ -1,0 +1,81 @@
+import test_tabs { BrowserTab, becomes_true, css, open_tab, role, wait }
+
+with test_tabs
+
+fn at_first_slot() -> BrowserTab {
+  tab = open_tab("/?town=1")
+  tab.set_frame_rate(10)
+  tab.click("Peek into No. 1")
+  tab
+}
+
+// Where the gauge shows her eye.
+fn eye(tab: BrowserTab) -> Text? { tab.attribute(css(".gauge > g"), "transform") }
+
+fn is_leaning(tab: BrowserTab) -> Bool {
+  tab.attribute("Hold to lean in", "aria-pressed") == "true"
+}
+
+test "what hangs by the door is drawn only in the mirror" {
+  tab = at_first_slot()
+  expect tab.count(css("[data-spot=door_peg]")) == 1
+  expect tab.count(css(".reflection [data-spot=door_peg]")) == 1
+  expect tab.count(css("[data-spot=far_peg]")) == 2
+}
+
+test "the keys move her eye to each end of its reach" {
+  tab = at_first_slot()
+  for (key, expected) in [("left", "-40 0"), ("w", "-40 -27"), ("d", "40 -27"), ("down", "40 27")] {
+    tab.key_down(key)
+    wait(4s)
+    tab.key_up(key)
+    expect eye(tab) == "translate({expected})"
+  }
+}
+
+test "the slot growls, and then bites if she keeps leaning" {
+  tab = at_first_slot()
+  tab.key_down("space")
+  expect becomes_true(5s, () => tab.is_visible("GRRRR! Pull back!"))
+  wait(800ms)
+  expect tab.is_visible("GRRRR! Pull back!")
+  wait(300ms)
+  expect tab.is_visible("CHOMP! It got your cap.")
+}
+
+test "the slot misses if she heeds the growl" {
+  tab = at_first_slot()
+  tab.key_down("space")
+  expect becomes_true(5s, () => tab.is_visible("GRRRR! Pull back!"))
+  wait(700ms)
+  tab.key_up("space")
+  wait(400ms)
+  expect tab.is_visible("SNAP! It missed you.")
+  wait(1s)
+  expect tab.is_visible("The slot is asleep.")
+}
+
+test "switching tabs in the middle of a growl doesn't get her bitten" {
+  tab = at_first_slot()
+  tab.key_down("space")
+  expect becomes_true(5s, () => tab.is_visible("GRRRR! Pull back!"))
+  tab.hide()
+  wait(5s)
+  tab.show()
+  expect not is_leaning(tab)
+  expect becomes_true(2s, () => tab.is_visible("SNAP! It missed you."))
+}
+
+test "the mouse is her eye, and its button leans until it's let go, even outside the picture" {
+  tab = at_first_slot()
+  tab.point_at(role(:img, "The mail slot at No. 1"), -420.0, -245.0)
+  wait(1s)
+  expect eye(tab) == "translate(-36 -23)"
+  narrow = tab.bounding_box(css(".opening")).width
+  tab.pointer_down()
+  wait(500ms)
+  expect tab.bounding_box(css(".opening")).width > narrow * 1.5
+  tab.point_at(css("h1"), 5.0, 5.0)
+  tab.pointer_up()
+  expect not is_leaning(tab)
+}
