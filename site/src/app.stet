@@ -3,6 +3,7 @@ import icons { Icon }
 import ./game
 import ./rules/round { clock_time, house_number }
 import ./screens/controls
+import ./screens/notebook { Notebook }
 import ./screens/outside { Orders, Outside }
 import ./screens/peeking { Peeking }
 
@@ -25,6 +26,7 @@ view Page() {
         }
         :at_slot(door) => {
           <Peeking key={door} door={door}/>
+          <Notebook door={door}/>
         }
       }
     </main>

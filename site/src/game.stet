@@ -4,6 +4,7 @@ import router
 import ./rules/peek { Peek, Stance }
 import ./rules/round { Round }
 import ./rules/slot { Step }
+import ./rules/household
 
 pub type Place = outside | at_slot(door: Int)
 
@@ -37,6 +38,8 @@ pub fn visit(door: Int) {
   @peek = Peek(edit @rng)
   @place = :at_slot(door)
 }
+
+pub fn toggle_note(quirk: household.Quirk, door: Int) { @round.toggle_note(quirk, door) }
 
 pub fn aim_eye(aim: Stance) { @peek.aim = aim }
 

@@ -16,6 +16,14 @@ pub view Clue(quirk: Quirk) {
   }
 }
 
+pub view ClueIcon(quirk: Quirk) {
+  height = if quirk.feature == :body { 144 } else { 100 }
+
+  <svg class="inked" viewBox="-60 {-height} 120 {height}" color="#c9a27a" aria-hidden="true">
+    <Clue quirk={quirk}/>
+  </svg>
+}
+
 view Hat(quirk: Quirk) {
   <path d="M-4 -24 V-8 L-18 -2 H18 L4 -8 V-24Z" fill={wood}/>
   <g transform="translate(0 -58)" color={bone}><Headpiece quirk={quirk}/></g>

@@ -17,7 +17,7 @@
 .house > :global(svg) { width: 100%; height: auto; overflow: visible; transform-origin: bottom; transition: scale 150ms, filter 150ms }
 .house:is(:hover, :focus-visible) > :global(svg) { scale: 1.03; filter: brightness(1.2) }
 
-.house span {
+.plate {
   padding: 0.1em 0.6em;
   border-radius: 0.3em;
   background: var(--brass);
@@ -25,6 +25,21 @@
   font: 700 max(0.65rem, 1.7cqw) var(--font-heading);
   white-space: nowrap;
 }
+
+.noted {
+  z-index: 1;
+  display: flex;
+  flex-wrap: wrap;
+  gap: 0.4cqw;
+  justify-content: center;
+  max-width: 90%;
+  margin-bottom: -3.5cqw;
+  padding: 0.5cqw;
+  border-radius: 0.8cqw;
+  background: var(--paper);
+  box-shadow: 0 2px 6px #0008;
+}
+.noted > :global(svg) { width: 3.8cqw; height: 3.6cqw }
 
 .steps { display: grid; gap: 0.5rem; margin: 0; padding-left: 1.3rem; list-style: decimal }
 .steps li::marker { color: var(--wrong); font: 700 1em var(--font-heading) }

@@ -1,4 +1,5 @@
 // On the pavement, choosing a door.
+import ../art/clues { ClueIcon }
 import ../art/town { House, Sky }
 import ../game
 import ../rules/round { house_number }
@@ -16,12 +17,23 @@ pub view Outside() {
           aria-label="Peek into No. {house_number(door)}"
           on.click={game.visit(door)}
         >
+          <Noted door={door}/>
           <House door={door} hue={game.hue_of(door)} floors={max(1, @doors - 3)}/>
-          <span>"No. {house_number(door)}"</span>
+          <span class="plate">"No. {house_number(door)}"</span>
         </button>
       }
     </div>
   </div>
+}
+
+view Noted(door: Int) {
+  notes = game.round.notes(door)
+
+  if not notes.is_empty() {
+    <span class="noted" title={notes.map(quirk => quirk.title).join(", ")}>
+      for quirk in notes { <ClueIcon quirk={quirk}/> }
+    </span>
+  }
 }
 
 pub view Orders() {
