@@ -3,6 +3,7 @@ import icons { Icon }
 import ./game
 import ./rules/round { clock_time, house_number }
 import ./screens/controls
+import ./screens/mailbag { Mailbag }
 import ./screens/notebook { Notebook }
 import ./screens/outside { Orders, Outside }
 import ./screens/peeking { Peeking }
@@ -29,6 +30,7 @@ view Page() {
           <Notebook door={door}/>
         }
       }
+      <Mailbag/>
     </main>
   </div>
 }

@@ -4,7 +4,7 @@ import router
 import ./rules/peek { Peek, Stance }
 import ./rules/round { Round }
 import ./rules/slot { Step }
-import ./rules/household
+import ./rules/household { Quirk }
 
 pub type Place = outside | at_slot(door: Int)
 
@@ -39,7 +39,9 @@ pub fn visit(door: Int) {
   @place = :at_slot(door)
 }
 
-pub fn toggle_note(quirk: household.Quirk, door: Int) { @round.toggle_note(quirk, door) }
+pub fn toggle_note(quirk: Quirk, door: Int) { @round.toggle_note(quirk, door) }
+
+pub fn toggle_parcel(parcel: Int, door: Int) { @round.toggle_parcel(parcel, door) }
 
 pub fn aim_eye(aim: Stance) { @peek.aim = aim }
 

@@ -1,5 +1,6 @@
 // On the pavement, choosing a door.
 import ../art/clues { ClueIcon }
+import ../art/parcels { Wrapped }
 import ../art/town { House, Sky }
 import ../game
 import ../rules/round { house_number }
@@ -18,7 +19,11 @@ pub view Outside() {
           on.click={game.visit(door)}
         >
           <Noted door={door}/>
-          <House door={door} hue={game.hue_of(door)} floors={max(1, @doors - 3)}/>
+          <House door={door} hue={game.hue_of(door)} floors={max(1, @doors - 3)}>
+            if game.round.parcel_at(door) is some(parcel) {
+              <g transform="translate(-44 4)"><Wrapped wrapping={parcel.wrapping}/></g>
+            }
+          </House>
           <span class="plate">"No. {house_number(door)}"</span>
         </button>
       }

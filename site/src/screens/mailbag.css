@@ -1,0 +1,39 @@
+section { display: grid; grid-column: 1 / -1; gap: 0.7rem }
+header { display: flex; flex-wrap: wrap; gap: 0.3rem 0.8rem; align-items: center; min-height: 2.2rem }
+header h2 { color: var(--brass); font-size: 1.1rem }
+header p { color: #c4b6d6 }
+ul { margin: 0; padding: 0; list-style: none }
+
+.parcels { display: grid; grid-template-columns: repeat(auto-fit, minmax(9.5rem, 1fr)); gap: 0.9rem 0.6rem }
+
+.tag {
+  position: relative;
+  display: flex;
+  flex-direction: column;
+  margin: 0;
+  padding: 0.75rem 0.65rem 0.5rem;
+  border-radius: 0.4rem;
+  background:
+    repeating-linear-gradient(-45deg, #b8394a 0 8px, #fff8e6 0 14px, #47558f 0 22px, #fff8e6 0 28px) top / 100% 5px no-repeat,
+    var(--paper);
+  color: var(--ink);
+  color-scheme: light;
+  transition: translate 150ms, background-color 150ms;
+}
+.tag.here { translate: 0 -3px; box-shadow: 0 0 0 3px var(--brass), 0 0 1.2rem #e6b45080 }
+.tag.elsewhere { background-color: #c9bca8 }
+.tag > :global(svg) { position: absolute; top: -0.6rem; right: 0; width: min(25%, 4.8rem); height: auto; rotate: 6deg }
+.tag h3 { font-size: 0.88rem }
+.tag p { color: var(--faded-ink); font-size: 0.76rem; font-style: italic }
+
+.hints { flex: 1; margin-bottom: 0.3rem; font-size: 0.88rem; line-height: 1.25 }
+.hints li { display: flex; gap: 0.15rem; align-items: center; margin: 0 }
+.hints span { display: flex }
+.agrees { color: var(--right); font-weight: 700 }
+.disagrees { color: var(--wrong); text-decoration: line-through }
+
+footer { display: flex; flex-wrap: wrap; align-items: center; justify-content: space-between }
+footer button { border-color: transparent; background: #3a2547; color: var(--paper) }
+footer button:hover { background: #5c3a73 }
+.whereabouts { color: var(--faded-ink); font-size: 0.76rem }
+:is(.here, .elsewhere) .whereabouts { color: var(--ink); font-weight: 700 }

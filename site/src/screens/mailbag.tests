@@ -1,0 +1,38 @@
+import test_tabs { css, open_tab }
+
+with test_tabs
+
+test "the mailbag lists each parcel with its label" {
+  tab = open_tab("/?town=1")
+  expect tab.texts(css(".tag h3")) == ["Staring jar", "Ticking box", "Wriggling sack"]
+  expect tab.texts(css(".hints li")) == ["has six legs", "has long ears", "has antlers"]
+  expect tab.is_visible("3 parcels to leave")
+}
+
+test "a parcel can be left, moved, replaced and taken back" {
+  tab = open_tab("/?town=1")
+  for target in ["No. 1", "Leave here: Staring jar", "No. 3", "Move here: Staring jar"] {
+    tab.click(target)
+  }
+
+  expect tab.texts(css(".whereabouts")) == ["At No. 3", "In the bag", "In the bag"]
+  tab.click("Leave here: Ticking box")
+  expect tab.texts(css(".whereabouts")) == ["In the bag", "At No. 3", "In the bag"]
+  expect tab.is_visible("2 parcels to leave")
+  tab.click("Street")
+  expect tab.attribute(css(".house:nth-child(2) [data-parcel]"), "data-parcel") == "box"
+  expect tab.count(css(".house [data-parcel]")) == 1
+  tab.click("No. 3")
+  tab.click("Take back: Ticking box")
+  expect tab.is_visible("3 parcels to leave")
+}
+
+test "labels are checked against her notes for this door, and not against the truth" {
+  tab = open_tab("/?town=1")
+  tab.click("No. 1")
+  tab.click("Long ears")
+  expect tab.texts(css(".agrees")) == ["has long ears"]
+  expect tab.texts(css(".disagrees")) == ["has antlers"]
+  tab.click("No. 3")
+  expect tab.count(css(".unknown")) == 3
+}
