@@ -5,6 +5,7 @@ import ./rules/round { clock_time, house_number }
 import ./screens/controls
 import ./screens/mailbag { Mailbag }
 import ./screens/notebook { Notebook }
+import ./screens/opened { Opened, Verdict }
 import ./screens/outside { Orders, Outside }
 import ./screens/peeking { Peeking }
 
@@ -28,6 +29,10 @@ view Page() {
         :at_slot(door) => {
           <Peeking key={door} door={door}/>
           <Notebook door={door}/>
+        }
+        :at_open_door(door) => {
+          <Opened key={door} door={door}/>
+          <Verdict key={door} door={door}/>
         }
       }
       <Mailbag/>

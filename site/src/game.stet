@@ -6,12 +6,12 @@ import ./rules/round { Round }
 import ./rules/slot { Step }
 import ./rules/household { Quirk }
 
-pub type Place = outside | at_slot(door: Int)
+pub type Place = outside | at_slot(door: Int) | at_open_door(door: Int)
 
 pub fn Place.door(self) -> Int? {
   match self {
     :outside => none
-    :at_slot(door) => door
+    :at_slot(door) | :at_open_door(door) => door
   }
 }
 
@@ -35,9 +35,17 @@ pub fn step_outside() { @place = :outside }
 
 pub fn visit(door: Int) {
   if @place.door() == door { return }
+  if @round.has_knocked { return open_door(door) }
   @peek = Peek(edit @rng)
   @place = :at_slot(door)
 }
+
+pub fn knock() {
+  if not @round.knock() { return }
+  open_door(0)
+}
+
+fn open_door(door: Int) { @place = :at_open_door(door) }
 
 pub fn toggle_note(quirk: Quirk, door: Int) { @round.toggle_note(quirk, door) }
 

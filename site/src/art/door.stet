@@ -16,7 +16,7 @@ pub view Door(hue: Int, mood: Mood, annoyance: Int) {
     if mood.is_shut() { <path d={opening} fill={ink}/> }
     <Jaw shift={0.0}/>
     <g transform="scale(1 -1)"><Jaw shift={4.0}/></g>
-    <path d="M-90 -70 H90 V70 H-90Z {opening}" fill="oklch(0.33 0.06 {hue})"/>
+    <path d="M-90 -100 H90 V100 H-90Z {opening}" fill="oklch(0.33 0.06 {hue})"/>
     <Woodwork hue={hue}/>
     <Pair><Knot hue={hue} annoyance={annoyance}/></Pair>
     <Lips/>
@@ -29,7 +29,7 @@ view Woodwork(hue: Int) {
     <ellipse cx="-59" cy="2" rx="2" ry="4.5"/>
     <ellipse cx="22" cy="31" rx="1.5" ry="3"/>
   </g>
-  <Pair><path d="M16 -70 V-12 M16 12 V70 M49 -70 V70" opacity="0.7"/></Pair>
+  <Pair><path d="M16 -100 V-12 M16 12 V100 M49 -100 V100" opacity="0.7"/></Pair>
   for y in [-32, 19] {
     <g transform="translate(-90 {y})">
       <path d="M0 -2.5 H42 l3 -3 l8 5.5 l-8 5.5 l-3 -3 H0Z" fill="#2c2536"/>

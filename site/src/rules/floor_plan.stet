@@ -20,7 +20,7 @@ pub table Spot    | furniture: Furniture | x: Int | bottom: Int | z: Int | width
   swing           | :swing               | 1520   | 700         | 1800   | 600        | 500
   low_door_shelf  | :shelf               | 1200   | -230        | 50     | 840        | 700
   high_door_shelf | :shelf               | 1200   | 700         | 50     | 840        | 700
-  near_mat        | :mat                 | -620   | -1000       | 1350   | 600        | 500
+  near_mat        | :mat                 | -680   | -1000       | 1350   | 600        | 500
   middle_mat      | :mat                 | 950    | -1000       | 1950   | 660        | 550
   far_mat         | :mat                 | -1350  | -1000       | 2750   | 720        | 600
 }

@@ -14,6 +14,7 @@ pub type Round {
   // For each door, the position in the mailbag of the parcel that's been left there.
   doorsteps: List<Int?>,
   notebook: List<List<Quirk>>,
+  pub readonly has_knocked: Bool = false,
   pub peeking_ms: Int = 0,
   pub bites: Int = 0,
 }
@@ -27,6 +28,10 @@ pub type Round {
   // A parcel is never on two doorsteps.
   claim every door, left in @doorsteps {
     every other in 0..door { left is none or @doorsteps[other] != left }
+  }
+  // No door opens until every doorstep has a parcel.
+  claim if @has_knocked {
+    every left in @doorsteps { left is not none }
   }
 
 pub fn Round.new(level: Level, seed: Int) -> Round {
@@ -60,12 +65,21 @@ pub fn Round.parcels_in_bag(self) -> Int { @doorsteps.count(left => left is none
 // Leaves the parcel at the door, or picks it up if it's there already. A parcel that was in its way
 // goes back in the bag.
 pub fn Round.toggle_parcel(edit self, parcel: Int, door: Int) {
+  claim if @has_knocked { identical(self, old self) }
+
+  if @has_knocked { return }
   was_here = @doorsteps[door] == parcel
   for edit left in @doorsteps {
     if left == parcel { left = none }
   }
 
   if not was_here { @doorsteps[door] = parcel }
+}
+
+// Returns false if there's still a parcel in the bag.
+pub fn Round.knock(edit self) -> Bool {
+  @has_knocked = @parcels_in_bag() == 0
+  @has_knocked
 }
 
 pub fn Round.notes(self, door: Int) -> List<Quirk> {

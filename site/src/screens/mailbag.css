@@ -2,6 +2,10 @@ section { display: grid; grid-column: 1 / -1; gap: 0.7rem }
 header { display: flex; flex-wrap: wrap; gap: 0.3rem 0.8rem; align-items: center; min-height: 2.2rem }
 header h2 { color: var(--brass); font-size: 1.1rem }
 header p { color: #c4b6d6 }
+header button { margin-left: auto }
+header button:enabled { background: var(--brass); color: var(--ink); animation: beckon 900ms infinite alternate }
+@keyframes beckon { to { box-shadow: 0 0 1.2rem var(--brass) } }
+
 ul { margin: 0; padding: 0; list-style: none }
 
 .parcels { display: grid; grid-template-columns: repeat(auto-fit, minmax(9.5rem, 1fr)); gap: 0.9rem 0.6rem }

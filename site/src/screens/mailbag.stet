@@ -19,6 +19,11 @@ pub view Mailbag() {
           "{@left.with_noun("parcel", "parcels")} to leave"
         }
       </p>
+      if not game.round.has_knocked {
+        <button class="primary end" disabled={@left > 0} on.click={game.knock()}>
+          <Icon name={icons.door_open}/>"Knock on the doors"
+        </button>
+      }
     </header>
     <ul class="parcels">
       for position, parcel in game.round.street.parcels key position {

@@ -1,34 +1,51 @@
 // On the pavement, choosing a door.
 import ../art/clues { ClueIcon }
+import ../art/monster { Monster }
 import ../art/parcels { Wrapped }
 import ../art/town { House, Sky }
 import ../game
 import ../rules/round { house_number }
 
 pub view Outside() {
-  live doors = game.round.level.doors
-
   <div class="stage">
     <Sky/>
     <h2 class="street-sign">{game.round.level.title}</h2>
     <div class="houses">
-      for door in 0..@doors {
-        <button
-          class="plain house"
-          aria-label="Peek into No. {house_number(door)}"
-          on.click={game.visit(door)}
-        >
-          <Noted door={door}/>
-          <House door={door} hue={game.hue_of(door)} floors={max(1, @doors - 3)}>
-            if game.round.parcel_at(door) is some(parcel) {
-              <g transform="translate(-44 4)"><Wrapped wrapping={parcel.wrapping}/></g>
-            }
-          </House>
-          <span class="plate">"No. {house_number(door)}"</span>
-        </button>
-      }
+      for door in 0..game.round.level.doors { <Address door={door}/> }
     </div>
   </div>
+}
+
+view Address(door: Int) {
+  live hue = game.hue_of(door)
+  live verb = if game.round.has_knocked { "Visit" } else { "Peek into" }
+
+  <button
+    class="plain house"
+    aria-label="{@verb} No. {house_number(door)}"
+    on.click={game.visit(door)}
+  >
+    if not game.round.has_knocked { <Noted door={door}/> }
+    <House
+      door={door}
+      hue={@hue}
+      floors={max(1, game.round.level.doors - 3)}
+      is_open={game.round.has_knocked}
+    >
+      if game.round.has_knocked {
+        <g transform="translate(0 -5) scale(0.8)">
+          <Monster
+            household={game.round.street.households[door]}
+            hue={@hue}
+            is_pleased={game.round.is_right(door)}
+          />
+        </g>
+      } else if game.round.parcel_at(door) is some(parcel) {
+        <g transform="translate(-44 4)"><Wrapped wrapping={parcel.wrapping}/></g>
+      }
+    </House>
+    <span class="plate">"No. {house_number(door)}"</span>
+  </button>
 }
 
 view Noted(door: Int) {

@@ -1,0 +1,43 @@
+import test_tabs { css, open_tab, role }
+import ../playing { leave_parcels, right_parcels, swapped_parcels }
+
+with test_tabs
+
+test "she can't knock until every doorstep has a parcel" {
+  tab = open_tab("/?town=1")
+  leave_parcels(tab, right_parcels)
+  expect tab.is_enabled("Knock on the doors")
+  tab.click("Take back: Ticking box")
+  expect tab.is_disabled("Knock on the doors")
+}
+
+test "each door opens in turn, and its resident says whether the parcel is right" {
+  tab = open_tab("/?town=1")
+  leave_parcels(tab, swapped_parcels)
+  tab.click("Knock on the doors")
+  expect tab.is_visible(role(:img, "The whole hallway at No. 1"))
+  expect tab.texts(css(".verdict > *")) == ["Delivered", "Lunch! And it's still lively."]
+  expect tab.count(css(".pleased [data-parcel=sack]")) == 1
+
+  tab.click("On to No. 3")
+  expect tab.texts(css(".verdict > *"))
+    == ["Wrong house", "Do I look like someone who has long ears? Try No. 5."]
+  expect tab.count(css(".cross [data-parcel=box]")) == 1
+  expect tab.texts(css(".quirks li"))
+    == ["has horns", "has eye stalks", "has four arms", "has six legs", "keeps a spider"]
+  expect tab.count(css(".reflection [data-clue=four_arms]")) == 1
+
+  tab.click("On to No. 5")
+  tab.click("Finish the round")
+  expect tab.count(css(".house .pleased")) == 1 and tab.count(css(".house .cross")) == 2
+}
+
+test "once she has knocked, the doors stay open and the parcels can't be moved" {
+  tab = open_tab("/?town=1")
+  leave_parcels(tab, swapped_parcels)
+  expect tab.count(css(".tag button")) == 3
+  tab.click("Knock on the doors")
+  tab.click("No. 5")
+  expect tab.is_visible(role(:img, "The whole hallway at No. 5"))
+  expect tab.count(css(".tag button")) == 0 and not tab.is_visible("Knock on the doors")
+}
