@@ -7,6 +7,8 @@ h1 { color: var(--brass); font-size: 1.45rem; font-style: italic }
 .score { display: flex; gap: 1rem; margin-left: auto; color: var(--paper); font-variant-numeric: tabular-nums }
 .score span { display: flex; gap: 0.3rem; align-items: center }
 
+.tools { display: flex }
+
 main { display: grid; grid-template-columns: minmax(0, 1fr) 20.5rem; gap: 0.8rem 1rem }
 
 @media (width < 54rem) {

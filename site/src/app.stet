@@ -8,6 +8,8 @@ import ./screens/notebook { Notebook }
 import ./screens/opened { Opened, Verdict }
 import ./screens/outside { Orders, Outside }
 import ./screens/peeking { Peeking }
+import ./screens/results { Results }
+import ./screens/route_map { RouteButton }
 
 view Page() {
   <div
@@ -19,12 +21,13 @@ view Page() {
       <h1>"Through the Mail Slot"</h1>
       <Signpost/>
       <Score/>
+      <div class="tools"><RouteButton/></div>
     </header>
     <main>
       match game.place {
         :outside => {
           <Outside/>
-          <Orders/>
+          if game.round.has_knocked { <Results/> } else { <Orders/> }
         }
         :at_slot(door) => {
           <Peeking key={door} door={door}/>

@@ -1,8 +1,11 @@
 // The state of the game: the street that she's on, and the slot that she's at.
 import random
 import router
+import storage
 import ./rules/peek { Peek, Stance }
+import ./rules/progress { Progress }
 import ./rules/round { Round }
+import ./rules/route { Level }
 import ./rules/slot { Step }
 import ./rules/household { Quirk }
 
@@ -15,17 +18,28 @@ pub fn Place.door(self) -> Int? {
   }
 }
 
-// An address such as /?town=7 always gives the same households.
-var seed = router.query("town")?.to_int() else Random.below(1_000_000_000)
+live saved = storage.slot("progress", Progress {})
+pub live progress = @saved.value
+
+// An address such as /?town=7 always starts with the same households.
+var seed = town_in_address() else Random.below(1_000_000_000)
 var rng = random.new(@seed)
 
-pub var round = Round(:mildew_mews, @seed)
+pub var round = Round(@progress.furthest(), @seed)
 pub var place = Place.outside
 pub var peek = first_peek(@seed)
+
+fn town_in_address() -> Int? { Int(try u32.of(try router.query("town")?.to_int())) }
 
 fn first_peek(town: Int) -> Peek {
   var dice = random.new(town)
   Peek(edit dice)
+}
+
+pub fn start(level: Level) {
+  @seed += 1
+  @place = :outside
+  @round = Round(level, @seed)
 }
 
 // A house's color depends only on where it stands, so it's never a clue.
@@ -42,6 +56,8 @@ pub fn visit(door: Int) {
 
 pub fn knock() {
   if not @round.knock() { return }
+  (level, stamps) = (@round.level, @round.stamps().count())
+  @saved.change(it => it.record(level, stamps))
   open_door(0)
 }
 

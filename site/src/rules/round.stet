@@ -1,5 +1,4 @@
 // The work on one street: what she has noted, where she has left each parcel, and how it went.
-import json { Json }
 import random
 import ./household { Quirk }
 import ./label { Hint }
@@ -120,8 +119,9 @@ pub fn Round.right_count(self) -> Int {
   count
 }
 
+pub const stamps_per_street = 3
+
 pub data Stamps { delivered: Bool = false, unbitten: Bool = false, express: Bool = false }
-Stamps is Json
 
 // Guessing is both quick and safe, so those stamps count only if every parcel was right.
 pub fn Round.stamps(self) -> Stamps {

@@ -1,0 +1,26 @@
+// What's kept between visits: the most stamps that she has won on each street.
+import json { Json }
+import ./route { Level }
+
+pub data Progress { best: Map<Text, Int> = Map() }
+Progress is Json
+
+pub fn Progress.stamps(self, level: Level) -> Int { @best.get(level.name) else 0 }
+
+pub fn Progress.total(self) -> Int { Level.all.sum(level => @stamps(level)) }
+
+pub fn Progress.record(edit self, level: Level, stamps: Int) {
+  claim @stamps(level) >= stamps
+
+  // A bad night never takes away what she won before.
+  claim every other: Level { @stamps(other) >= (old self).stamps(other) }
+
+  if stamps > @stamps(level) { @best[level.name] = stamps }
+}
+
+// The first street that she hasn't got right, or else the last of all.
+pub fn Progress.furthest(self) -> Level {
+  Level.all.first_where(level => @stamps(level) == 0) else :dead_end
+}
+
+pub fn Progress.has_reached(self, level: Level) -> Bool { Int(level) <= Int(@furthest()) }

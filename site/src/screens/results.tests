@@ -1,0 +1,62 @@
+import test_tabs { BrowserTab, css, open_tab, wait }
+import ../playing { leave_parcels, right_parcels, swapped_parcels }
+
+with test_tabs
+
+fn finish(tab: BrowserTab, parcels: [Text]) {
+  leave_parcels(tab, parcels)
+  tab.click("Knock on the doors")
+  tab.click("Street")
+}
+
+test "a clean round wins three stamps, and the next street is still open after a reload" {
+  tab = open_tab("/?town=1")
+  finish(tab, right_parcels)
+  expect tab.texts(css(".won h3")) == ["Signed for", "Not a scratch", "Express"]
+  tab.reload()
+  expect tab.texts(css(".street-sign")) == ["Gristle Lane"]
+  tab.click("Route")
+  expect tab.texts(css(".street:enabled small")) == ["3 of 3 stamps", "0 of 3 stamps"]
+  expect tab.is_disabled("Start Howling Row")
+  tab.click("Start Mildew Mews")
+  expect tab.texts(css(".street-sign")) == ["Mildew Mews"] and tab.is_visible("3 parcels to leave")
+}
+
+test "dawdling costs the express stamp" {
+  set_time_limit(120s)
+  tab = open_tab("/?town=1")
+  tab.set_frame_rate(10)
+  tab.click("No. 1")
+  wait(76.5s)
+  finish(tab, right_parcels)
+  expect tab.texts(css(".won h3")) == ["Signed for", "Not a scratch"]
+  expect tab.texts(css(".detail"))
+    == ["3 of 3 parcels right", "0 bites", "1:16 of 1:15 at the slots"]
+}
+
+test "a mix-up wins nothing, and she tries the same street again" {
+  tab = open_tab("/?town=1")
+  finish(tab, swapped_parcels)
+  expect tab.is_visible("1 of 3 parcels right") and tab.count(css(".won")) == 0
+  labels = tab.texts(css(".hints li"))
+  tab.click("Try again with new neighbors")
+  expect tab.texts(css(".hints li")) != labels and tab.is_visible("3 parcels to leave")
+  tab.click("Route")
+  expect tab.is_disabled("Start Gristle Lane")
+}
+
+test "looking at the route stops the clock, and loses nothing" {
+  tab = open_tab("/?town=1")
+  leave_parcels(tab, right_parcels[..1])
+  tab.click("Route")
+  wait(5s)
+  tab.click("Carry on here")
+  expect tab.texts(css("#time")) == ["0:00 / 1:15"] and tab.is_visible("2 parcels to leave")
+}
+
+test "progress that can't be read starts her on the first street" {
+  tab = open_tab("/?town=nonsense")
+  tab.store(:local, "progress", "[oops")
+  tab.reload()
+  expect tab.texts(css(".street-sign")) == ["Mildew Mews"]
+}

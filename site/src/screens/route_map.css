@@ -1,0 +1,4 @@
+.stack { --gap: 0.6rem; font-size: 1rem }
+button.street { justify-content: start; width: 100%; min-height: 2.8rem }
+.street b { font-family: var(--font-heading) }
+.street small { margin-left: auto; color: var(--brass) }
