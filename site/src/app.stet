@@ -10,6 +10,7 @@ import ./screens/outside { Orders, Outside }
 import ./screens/peeking { Peeking }
 import ./screens/results { Results }
 import ./screens/route_map { RouteButton }
+import ./sound
 
 view Page() {
   <div
@@ -21,7 +22,7 @@ view Page() {
       <h1>"Through the Mail Slot"</h1>
       <Signpost/>
       <Score/>
-      <div class="tools"><RouteButton/></div>
+      <div class="tools"><RouteButton/><SoundButton/></div>
     </header>
     <main>
       match game.place {
@@ -68,4 +69,14 @@ view Score() {
       <Icon name={icons.bandage}/>{game.round.bites.with_noun("bite", "bites")}
     </span>
   </p>
+}
+
+view SoundButton() {
+  <button
+    class="ghost icon"
+    aria-label={if sound.is_muted { "Turn sound on" } else { "Turn sound off" }}
+    on.click={sound.toggle()}
+  >
+    <Icon name={if sound.is_muted { icons.volume_x } else { icons.volume_2 }}/>
+  </button>
 }

@@ -30,3 +30,11 @@ test "a bite counts once, and the next slot knows nothing of it" {
   wait(6s)
   expect tab.is_visible("The slot is asleep.") and tab.texts(css("#bites")) == ["1 bite"]
 }
+
+test "the sound stays off after a reload" {
+  tab = open_tab("/?town=1")
+  tab.click("Turn sound off")
+  tab.reload()
+  tab.click("Turn sound on")
+  expect tab.is_visible("Turn sound off")
+}

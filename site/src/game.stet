@@ -7,6 +7,7 @@ import ./rules/progress { Progress }
 import ./rules/round { Round }
 import ./rules/route { Level }
 import ./rules/slot { Step }
+import ./sound
 import ./rules/household { Quirk }
 
 pub type Place = outside | at_slot(door: Int) | at_open_door(door: Int)
@@ -61,11 +62,17 @@ pub fn knock() {
   open_door(0)
 }
 
-fn open_door(door: Int) { @place = :at_open_door(door) }
+fn open_door(door: Int) {
+  @place = :at_open_door(door)
+  sound.answer_door(@round.is_right(door))
+}
 
 pub fn toggle_note(quirk: Quirk, door: Int) { @round.toggle_note(quirk, door) }
 
-pub fn toggle_parcel(parcel: Int, door: Int) { @round.toggle_parcel(parcel, door) }
+pub fn toggle_parcel(parcel: Int, door: Int) {
+  @round.toggle_parcel(parcel, door)
+  sound.thud()
+}
 
 pub fn aim_eye(aim: Stance) { @peek.aim = aim }
 
@@ -79,5 +86,13 @@ pub fn keep_peeking(ms: Step, is_leaning: Bool) {
   @round.peeking_ms += ms
   if @peek.slot.mood == before { return }
 
-  if @peek.slot.mood == :chewing { @round.bites += 1 }
+  match @peek.slot.mood {
+    :calm => {}
+    :growling => sound.growl()
+    :sulking => sound.snap()
+    :chewing => {
+      @round.bites += 1
+      sound.bite()
+    }
+  }
 }
