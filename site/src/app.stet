@@ -13,12 +13,20 @@ import ./screens/route_map { RouteButton }
 import ./sound
 
 view Page() {
+  // On a small screen, the button that she pressed may be a long way below the picture.
+  task show_picture {
+    restart on game.place, game.round.has_knocked
+
+    await next_draw()
+    Window.scroll_into_view("top")
+  }
+
   <div
     class="page dark"
     on.keydown={if game.place is :at_slot(_) { controls.key_down(event) }}
     on.keyup={controls.key_up(event)}
   >
-    <header>
+    <header id="top">
       <h1>"Through the Mail Slot"</h1>
       <Signpost/>
       <Score/>

@@ -14,6 +14,31 @@
 .mood-growling > svg:first-child { animation: rumble 90ms linear infinite alternate }
 .mood-chewing > svg:first-child, .mood-sulking > svg:first-child { animation: jolt 300ms ease-out }
 
+.directions {
+  position: absolute;
+  inset: 2cqw 2cqw auto;
+  z-index: 2;
+  color: var(--paper);
+  font-size: max(0.72rem, 1.65cqw);
+  text-align: center;
+  text-shadow: 0 1px 3px black;
+  pointer-events: none;
+  transition: opacity 150ms;
+}
+.faded { opacity: 0 }
+.for-mouse { display: block }
+.for-touch { display: none }
+
+@media (pointer: coarse) {
+  .for-mouse { display: none }
+  .for-touch { display: block }
+}
+
+/* On a phone, the picture is cropped to the slot and stays put while the notebook scrolls. */
+@media (width < 54rem) and (orientation: portrait) {
+  .stage.peeking { position: sticky; top: 0; z-index: 3; aspect-ratio: 810 / 580 }
+}
+
 .gauge, .caption, .lean { position: absolute; z-index: 2; bottom: 2cqw }
 .gauge { left: 2cqw; width: max(3rem, 9cqw); border-radius: 0.6rem; background: #0c0716a0; pointer-events: none }
 .lean { right: 2cqw; touch-action: none }

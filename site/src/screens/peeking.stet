@@ -60,10 +60,21 @@ pub view Peeking(door: Int) {
         <Door hue={door_hue(@hue)} mood={@mood} annoyance={@annoyance}/>
       </g>
     </svg>
+    <Directions/>
     <EyeGauge/>
     <p class="caption" role="status">{caption(@mood, @annoyance > 25)}</p>
     <LeanButton/>
   </div>
+}
+
+view Directions() {
+  <p class="directions" class.faded={game.peek.lean > 0}>
+    <b class="for-mouse">
+      "Move your eye with the mouse or the arrow keys. Hold a click or Space to lean in."
+    </b>
+    <b class="for-touch">"Drag on the door to move your eye."</b>
+    "Go high to see the floor, and left to see the right."
+  </p>
 }
 
 // A small map of where her eye is, with the slot in the middle.

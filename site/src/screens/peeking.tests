@@ -1,4 +1,4 @@
-import test_tabs { BrowserTab, becomes_true, css, open_tab, role, wait }
+import test_tabs { BrowserTab, becomes_true, css, open_blank_tab, open_tab, role, wait }
 
 with test_tabs
 
@@ -78,4 +78,22 @@ test "the mouse is her eye, and its button leans until it's let go, even outside
   tab.point_at(css("h1"), 5.0, 5.0)
   tab.pointer_up()
   expect not is_leaning(tab)
+}
+
+test "on a phone, one finger drags her eye while another leans, until the touch is canceled" {
+  tab = open_blank_tab()
+  tab.add_touch_screen()
+  tab.resize(390, 800)
+  tab.visit("/?town=1")
+  tab.tap("Peek into No. 1")
+  picture = role(:img, "The mail slot at No. 1")
+  tab.finger_down(picture, -100.0, 0.0)
+  tab.finger_move(picture, 90.0, 0.0)
+  wait(500ms)
+  expect eye(tab) == "translate(20 0)" and not is_leaning(tab)
+  tab.finger_down("Hold to lean in", 10.0, 10.0, finger: 2)
+  tab.finger_up()
+  expect is_leaning(tab)
+  tab.cancel_touch()
+  expect not is_leaning(tab) and not tab.overflows_horizontally(css("html"))
 }
