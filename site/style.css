@@ -4,7 +4,7 @@
 
 :root {
   --font-heading: "Iowan Old Style", "Palatino Linotype", Palatino, Georgia, "DejaVu Serif", serif;
-  --font-size: 15px;
+  --font-size: 0.94rem;
   --ink: #1c1124;
   --night: #150e22;
   --paper: #f3e6c8;
@@ -14,7 +14,13 @@
   --wrong: #a82434;
 }
 
+/* The whole page scales with the window, so that the picture and the mailbag show together. */
+@media (width >= 60rem) {
+  html { font-size: clamp(0.82rem, min(2dvh, 1.25vw), 1.5rem) }
+}
+
 html, body { background: var(--night) }
+dialog { background: #231833 }
 h1, h2, h3, p { margin: 0 }
 h2, h3 { font-family: var(--font-heading) }
 

@@ -1,5 +1,4 @@
-/* The width follows the window's height, so that the picture and the mailbag show together. */
-.page { display: grid; gap: 0.8rem; max-width: clamp(64rem, 172dvh - 6.5rem, 96rem); margin: auto; padding: 0.8rem 1.2rem; background: none; outline: none }
+.page { display: grid; gap: 0.8rem; max-width: 80rem; margin: auto; padding: 0.8rem 1.2rem; background: none; outline: none }
 
 header { display: flex; flex-wrap: wrap; gap: 0.5rem 1.2rem; align-items: center; scroll-margin: 1rem }
 h1 { color: var(--brass); font-size: 1.45rem; font-style: italic }
@@ -11,7 +10,7 @@ h1 { color: var(--brass); font-size: 1.45rem; font-style: italic }
 
 main { display: grid; grid-template-columns: minmax(0, 1fr) 20.5rem; gap: 0.8rem 1rem }
 
-@media (width < 54rem) {
+@media (width < 60rem) {
   .page { grid-template-columns: minmax(0, 1fr); max-width: 160dvh; padding: 0.5rem }
   header { justify-content: space-between; gap: 0.3rem }
   h1 { flex: 1 0 65%; font-size: 1.2rem }

@@ -85,7 +85,7 @@ view Lips() {
 // A row of teeth that waits behind the door. The style sheet slides it into the opening.
 view Jaw(shift: F64) {
   <g class="jaw">
-    <path d="M-44 -26 H44 V-16 H-44Z" fill="#7c2440" stroke="none"/>
+    <path d="M-44 -26 H44 V-19 H-44Z" fill="#7c2440" stroke="none"/>
     <path d="M{shift - 44.0} -19 {"l4 10 l4 -10 ".repeat(11)}Z" fill={bone}/>
   </g>
 }

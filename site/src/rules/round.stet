@@ -59,6 +59,8 @@ pub fn Round.parcel_at(self, door: Int) -> Parcel? { @street.parcels[try @doorst
 
 pub fn Round.doorstep_of(self, parcel: Int) -> Int? { @doorsteps.find(parcel) }
 
+pub fn Round.first_bare_doorstep(self) -> Int? { @doorsteps.find_where(left => left is none) }
+
 pub fn Round.parcels_in_bag(self) -> Int { @doorsteps.count(left => left is none) }
 
 // Leaves the parcel at the door, or picks it up if it's there already. A parcel that was in its way

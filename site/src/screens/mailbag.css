@@ -26,8 +26,8 @@ ul { margin: 0; padding: 0; list-style: none }
 }
 .tag.here { translate: 0 -3px; box-shadow: 0 0 0 3px var(--brass), 0 0 1.2rem #e6b45080 }
 .tag.elsewhere { background-color: #c9bca8 }
-.tag > :global(svg) { position: absolute; top: -0.6rem; right: 0; width: min(25%, 4.8rem); height: auto; rotate: 6deg }
-.tag h3 { font-size: 0.88rem }
+.tag > :global(svg) { position: absolute; top: -0.3rem; right: 0.2rem; width: min(23%, 4.4rem); height: auto; rotate: 6deg }
+.tag h3 { padding-right: 20%; font-size: 0.88rem }
 .tag p { color: var(--faded-ink); font-size: 0.76rem; font-style: italic }
 
 .hints { flex: 1; margin-bottom: 0.3rem; font-size: 0.88rem; line-height: 1.25 }

@@ -36,3 +36,9 @@ test "labels are checked against her notes for this door, and not against the tr
   tab.click("No. 3")
   expect tab.count(css(".unknown")) == 3
 }
+
+test "the street sends her to the first door that has no parcel" {
+  tab = open_tab("/?town=1")
+  for target in ["Creep up to No. 1", "Leave here: Staring jar", "Street"] { tab.click(target) }
+  expect tab.is_visible("Creep up to No. 3")
+}

@@ -43,3 +43,4 @@
 
 .steps { display: grid; gap: 0.5rem; margin: 0; padding-left: 1.3rem; list-style: decimal }
 .steps li::marker { color: var(--wrong); font: 700 1em var(--font-heading) }
+.bonus { color: var(--faded-ink); font-size: 0.85rem; font-style: italic }

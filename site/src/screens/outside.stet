@@ -4,7 +4,7 @@ import ../art/monster { Monster }
 import ../art/parcels { Wrapped }
 import ../art/town { House, Sky }
 import ../game
-import ../rules/round { house_number }
+import ../rules/round { clock_time, house_number }
 
 pub view Outside() {
   <div class="stage">
@@ -59,6 +59,8 @@ view Noted(door: Int) {
 }
 
 pub view Orders() {
+  live next_door = game.round.first_bare_doorstep() else 0
+
   <aside class="paper">
     <h2>"Tonight's round"</h2>
     <p>
@@ -72,6 +74,11 @@ pub view Orders() {
       <li><b>"Lean in"</b>" to see more. When the slot growls, pull back."</li>
       <li><b>"Leave each parcel"</b>" at the one house that fits its label. Then knock."</li>
     </ol>
-    <button class="primary" on.click={game.visit(0)}>"Creep up to No. 1"</button>
+    <p class="bonus">
+      "You win a stamp for getting them all right. Then there's one more if you weren't bitten, and one if you peeked for no longer than {clock_time(game.round.level.par_seconds)}."
+    </p>
+    <button class="primary" on.click={game.visit(@next_door)}>
+      "Creep up to No. {house_number(@next_door)}"
+    </button>
   </aside>
 }

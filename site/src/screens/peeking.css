@@ -35,7 +35,7 @@
 }
 
 /* On a phone, the picture is cropped to the slot and stays put while the notebook scrolls. */
-@media (width < 54rem) and (orientation: portrait) {
+@media (width < 60rem) and (orientation: portrait) {
   .stage.peeking { position: sticky; top: 0; z-index: 3; aspect-ratio: 810 / 580 }
 }
 

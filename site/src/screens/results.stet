@@ -10,7 +10,7 @@ pub view Results() {
 
   <aside class="paper">
     <h2>
-      if @stamps.delivered { "A perfect delivery!" } else { "Return to sender" }
+      if @stamps.delivered { "All delivered!" } else { "Return to sender" }
     </h2>
     <ul>
       <Stamp
