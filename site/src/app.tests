@@ -1,4 +1,7 @@
 import test_tabs { becomes_true, css, open_tab, role, wait }
+import ./playing { leave_parcels }
+import ./rules/round { Round }
+import ./rules/route { Level }
 
 with test_tabs
 
@@ -37,4 +40,30 @@ test "the sound stays off after a reload" {
   tab.reload()
   tab.click("Turn sound on")
   expect tab.is_visible("Turn sound off")
+}
+
+test "she can walk the whole route, and win every stamp" {
+  set_time_limit(120s)
+  tab = open_tab("/?town=40")
+  for level in Level.all {
+    expect tab.texts(css(".street-sign")) == [level.title]
+    parcels = Round(level, 40 + Int(level)).street.parcels.sorted_by(parcel => parcel.door)
+    leave_parcels(tab, parcels.map(parcel => "{parcel.wrapping.title}"))
+    tab.click("Knock on the doors")
+    for door in 1..level.doors { tab.click("On to No. {2 * door + 1}") }
+
+    // A double click mustn't skip the results.
+    tab.double_click("Finish the round")
+    expect tab.is_visible("{level.doors} of {level.doors} parcels right")
+    if level.next() is some(next) { tab.click("On to {next.title}") }
+  }
+
+  expect tab.has_text(css(".paper"), "with 15 of 15 stamps")
+}
+
+test "clicking at random breaks nothing" {
+  set_time_limit(120s)
+  tab = open_tab("/")
+  tab.set_frame_rate(4)
+  tab.run_random_steps(60)
 }

@@ -59,9 +59,6 @@ view Stamp(title: Str, detail: Str, is_won: Bool, children: view()) {
   </li>
 }
 
-// This appears where "Finish the round" was, so the second half of a double click is ignored.
 view Onward(level: Level, children: view()) {
-  <button class="primary" autofocus on.click={if event.click_count < 2 { game.start(level) }}>
-    children()
-  </button>
+  <button class="primary" autofocus on.click={game.start(level)}>children()</button>
 }
