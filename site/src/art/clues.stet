@@ -91,13 +91,13 @@ view Sleeve(x: Int, y: Int, angle: Int, length: Int) {
 }
 
 // One boot, with its sole on the origin and its toe to the right.
-pub view Boot() {
+view Boot() {
   <path d="M-12 -32 H4 V-17 Q18 -16 18 -4 H-12Z" fill="currentColor"/>
   <path d="M-13 -5 H19 V0 H-13Z" fill="#3a2547"/>
   <rect x="-14" y="-37" width="20" height="7" rx="3" fill={bone}/>
 }
 
-pub view SpringBoot() {
+view SpringBoot() {
   <Tube d="M-14 -24 L18 -19 L-16 -14 L18 -9 L-16 -4 H18" width={2} color={glass}/>
   <g transform="translate(-5 -23) scale(2.5 2)" stroke-width="1">
     <Boot/>
@@ -105,7 +105,7 @@ pub view SpringBoot() {
   </g>
 }
 
-pub view Flippers() {
+view Flippers() {
   <Pair>
     <path
       d="M13 -62 H33 Q34 -38 57 -6 Q46 -13 40 -2 Q31 -12 22 -2 Q14 -12 4 -4 Q14 -36 13 -62Z"

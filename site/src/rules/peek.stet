@@ -4,7 +4,7 @@ import ./sight { Eye, leaning_in, reach_across, reach_up, standing_back }
 import ./slot { Slot, Step, growl_ms }
 
 // A lean is measured by the milliseconds that it takes, in or out.
-pub const full_lean = 200
+const full_lean = 200
 const safe_lean = 100
 type Lean = Int where 0 <= it <= full_lean
 

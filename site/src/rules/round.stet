@@ -29,6 +29,7 @@ pub type Round {
     every other in 0..door { left is none or @doorsteps[other] != left }
   }
   // No door opens until every doorstep has a parcel.
+  claim @doorsteps.size == @rooms.size
   claim if @has_knocked {
     every left in @doorsteps { left is not none }
   }

@@ -39,6 +39,8 @@ pub fn Slot.advance(edit self, ms: Step, is_crowded: Bool, edit rng: Rng) {
     old @mood == :growling and (@mood == :chewing) == is_crowded
   }
 
+  // It has to calm down after a snap, so an old growl is never used again.
+  claim if (old @mood).is_shut() { @mood == old @mood or @mood == :calm }
   claim if old @mood == :calm and not is_crowded { @mood == :calm }
 
   match @mood {
