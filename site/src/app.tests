@@ -47,7 +47,8 @@ test "she can walk the whole route, and win every stamp" {
   tab = open_tab("/?town=40")
   for level in Level.all {
     expect tab.texts(css(".street-sign")) == [level.title]
-    parcels = Round(level, 40 + Int(level)).street.parcels.sorted_by(parcel => parcel.door)
+    street = Round(level, 40 + Int(level)).street
+    parcels = street.parcels.sorted_by(parcel => parcel.door)
     leave_parcels(tab, parcels.map(parcel => "{parcel.wrapping.title}"))
     tab.click("Knock on the doors")
     for door in 1..level.doors { tab.click("On to No. {2 * door + 1}") }
@@ -55,6 +56,7 @@ test "she can walk the whole route, and win every stamp" {
     // A double click mustn't skip the results.
     tab.double_click("Finish the round")
     expect tab.is_visible("{level.doors} of {level.doors} parcels right")
+    expect tab.count(css(".tail")) == street.households.count(household => household.has(:tail))
     if level.next() is some(next) { tab.click("On to {next.title}") }
   }
 

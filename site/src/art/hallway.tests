@@ -98,3 +98,11 @@ test "the mouse can bring every spot to the middle of the slot" {
     expect encloses(drawn(tab, "[data-spot={placed.spot.name}]"), middle)
   }
 }
+
+test "near things are painted over far ones, and the reflection is cut to the glass" {
+  tab = open_tab("/?town=1")
+  tab.click("No. 1")
+  expect tab.attribute(css(".reflection + g > [data-spot]"), "data-spot") == "far_peg"
+  expect tab.attribute(css(".reflection ~ g:last-child > [data-spot]"), "data-spot") == "near_mat"
+  expect tab.attribute(css(".reflection"), "clip-path") == "url(#glass)"
+}

@@ -10,9 +10,9 @@ pub view Monster(household: Household, hue: Int, is_pleased: Bool, children: vie
     style.color="oklch(0.76 0.15 {hue + 250})"
   >
     if household.body == :wings {
-      <g transform="translate(0 -92) scale(1.5 1.1)" color="#8268ad"><Wings/></g>
+      <g class="wings" transform="translate(0 -92) scale(1.5 1.1)" color="#8268ad"><Wings/></g>
     }
-    if household.body == :tail { <g transform="translate(26 -50)"><Tail/></g> }
+    if household.body == :tail { <g class="tail" transform="translate(26 -50)"><Tail/></g> }
     <Legs quirk={household.feet}/>
     <g
       transform="translate(0 -124)"

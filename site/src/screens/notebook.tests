@@ -18,3 +18,19 @@ test "each door keeps its own notes, one to a row, and the street shows them" {
   expect tab.attribute(css(".house:nth-child(2) .noted"), "title") == "Six legs"
   expect tab.count(css(".noted")) == 2
 }
+
+test "no two clues are drawn with the same shapes" {
+  tab = open_tab("/?town=1")
+  tab.click("No. 1")
+  var drawings = Set<List<Int>>()
+  for feature in Feature.all {
+    for column in 1..=3 {
+      clue = "[aria-label={feature.belongings}] button:nth-of-type({column})"
+      drawings.add(
+        ["path", "circle", "rect", "[fill=none]"].map(shape => tab.count(css("{clue} {shape}")))
+      )
+    }
+  }
+
+  expect drawings.size == 15
+}

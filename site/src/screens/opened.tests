@@ -17,6 +17,7 @@ test "each door opens in turn, and its resident says whether the parcel is right
   tab.click("Knock on the doors")
   expect tab.is_visible(role(:img, "The whole hallway at No. 1"))
   expect tab.texts(css(".verdict > *")) == ["Delivered", "Lunch! And it's still lively."]
+  expect tab.count(css(".wings")) == 1 and tab.count(css(".tail")) == 0
   expect tab.count(css(".pleased [data-parcel=sack]")) == 1
 
   tab.click("On to No. 3")

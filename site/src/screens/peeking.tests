@@ -38,9 +38,9 @@ test "the slot growls, and then bites if she keeps leaning" {
   tab.key_down("space")
   expect becomes_true(5s, () => tab.is_visible("GRRRR! Pull back!"))
   wait(800ms)
-  expect tab.is_visible("GRRRR! Pull back!")
+  expect tab.is_visible("GRRRR! Pull back!") and tab.count(css(".door-growling .jaw")) == 2
   wait(300ms)
-  expect tab.is_visible("CHOMP! It got your cap.")
+  expect tab.is_visible("CHOMP! It got your cap.") and tab.count(css(".door-chewing .jaw")) == 2
 }
 
 test "the slot misses if she heeds the growl" {

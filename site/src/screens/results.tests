@@ -1,4 +1,4 @@
-import test_tabs { BrowserTab, css, open_tab, wait }
+import test_tabs { BrowserTab, becomes_true, css, open_tab, wait }
 import ../playing { leave_parcels, right_parcels, swapped_parcels }
 
 with test_tabs
@@ -20,6 +20,17 @@ test "a clean round wins three stamps, and the next street is still open after a
   expect tab.is_disabled("Start Howling Row")
   tab.click("Start Mildew Mews")
   expect tab.texts(css(".street-sign")) == ["Mildew Mews"] and tab.is_visible("3 parcels to leave")
+}
+
+test "a bite costs the second stamp" {
+  tab = open_tab("/?town=1")
+  tab.set_frame_rate(10)
+  tab.click("No. 1")
+  tab.key_down("space")
+  expect becomes_true(6s, () => tab.is_visible("1 bite"))
+  tab.key_up("space")
+  finish(tab, right_parcels)
+  expect tab.texts(css(".won h3")) == ["Signed for", "Express"]
 }
 
 test "dawdling costs the express stamp" {
