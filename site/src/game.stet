@@ -2,13 +2,13 @@
 import random
 import router
 import storage
+import ./rules/household { Quirk }
 import ./rules/peek { Peek, Stance }
 import ./rules/progress { Progress }
 import ./rules/round { Round }
 import ./rules/route { Level }
 import ./rules/slot { Step }
 import ./sound
-import ./rules/household { Quirk }
 
 pub type Place = outside | at_slot(door: Int) | at_open_door(door: Int)
 
