@@ -3,7 +3,7 @@ header { display: flex; flex-wrap: wrap; gap: 0.3rem 0.8rem; align-items: center
 header h2 { color: var(--brass); font-size: 1.1rem }
 header p { color: #c4b6d6 }
 header button { margin-left: auto }
-header button:enabled { background: var(--brass); color: var(--ink); animation: beckon 900ms infinite alternate }
+header button:enabled { background: var(--brass); color: var(--ink); animation: beckon 900ms 6 alternate }
 @keyframes beckon { to { box-shadow: 0 0 1.2rem var(--brass) } }
 
 ul { margin: 0; padding: 0; list-style: none }
