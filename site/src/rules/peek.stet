@@ -1,7 +1,7 @@
 // One visit to a mail slot: where the carrier's eye is, how far she leans, and how the slot feels.
 import random { Rng }
 import ./sight { Eye, leaning_in, reach_across, reach_up, standing_back }
-import ./slot { Slot, Step, growl_ms }
+import ./slot { Slot, Step, gives_fair_warning, growl_ms }
 
 // A lean is measured by the milliseconds that it takes, in or out.
 const full_lean = 200
@@ -56,6 +56,8 @@ pub proof fn has_time_to_let_go(peek: Peek) {
 }
 
 pub fn Peek.advance(edit self, ms: Step, is_leaning: Bool, edit rng: Rng) {
+  claim gives_fair_warning(old @slot, @slot, ms)
+
   // If she let go in time, she isn't bitten for as long as she stays back.
   claim if old @can_escape() and old @slot.mood != :chewing and not is_leaning {
     @can_escape() and @slot.mood != :chewing

@@ -21,18 +21,36 @@ pub type Slot {
   patience_ms: Int,
   shut_ms: Int = 0,
 }
-  // Every snap has a full growl of its own before it.
-  claim if @mood is :sulking | :chewing { @growled_ms >= growl_ms }
+  // Every snap has a full second's growl of its own before it. Promises to the player are written
+  // in plain numbers, so that they don't change along with the constants above.
+  claim if @mood is :sulking | :chewing { @growled_ms >= growl_ms and @growled_ms >= 1000 }
   claim if @mood == :calm { @growled_ms == 0 }
   claim if @mood == :growling { 0 <= @growled_ms < growl_ms }
 
+// What one frame, which took `ms`, may do to a slot without cheating her of her warning.
+pub spec fn gives_fair_warning(before: Slot, after: Slot, ms: Int) -> Bool {
+  match before.mood {
+    :calm => after.mood is :calm | :growling and after.growled_ms == 0
+
+    // However long a frame stalls, it uses up no more than a tenth of the growl.
+    :growling => after.mood != :calm and after.growled_ms <= before.growled_ms + min(ms, 100)
+    :sulking | :chewing => after.mood == before.mood or after.mood == :calm
+  }
+}
+
 // Its patience varies, so that she has to listen for the growl and can't just count.
-pub fn Slot.new(edit rng: Rng) -> Slot { Slot { patience_ms: 2000 + rng.below(2500) } }
+pub fn Slot.new(edit rng: Rng) -> Slot {
+  claim result.mood == :calm
+
+  Slot { patience_ms: 2000 + rng.below(2500) }
+}
 
 // How near it is to growling, from 0 to 100.
 pub fn Slot.annoyance(self) -> Int { min(100, @temper_ms * 100 / @patience_ms) }
 
 pub fn Slot.advance(edit self, ms: Step, is_crowded: Bool, edit rng: Rng) {
+  claim gives_fair_warning(old self, self, ms)
+
   // Only time that was spent growling counts as a warning.
   claim @growled_ms <= old @growled_ms + (if old @mood == :growling { ms } else { 0 })
   claim if @mood.is_shut() and @mood != old @mood {

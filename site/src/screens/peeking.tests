@@ -43,6 +43,39 @@ test "the slot growls, and then bites if she keeps leaning" {
   expect tab.is_visible("CHOMP! It got your cap.") and tab.count(css(".door-chewing .jaw")) == 2
 }
 
+// Waits until she's bitten, and returns how long the growl showed, to the nearest `tick`.
+fn length_of_growl(tab: BrowserTab, tick: Duration) -> Duration {
+  var length = 0s
+  while tab.is_visible("GRRRR! Pull back!") and length < 20s {
+    wait(tick)
+    length += tick
+  }
+
+  expect tab.is_visible("CHOMP! It got your cap.")
+  length
+}
+
+test "the growl shows for a whole second" {
+  tab = at_first_slot()
+  tab.set_frame_rate(20)
+  tab.key_down("space")
+  wait(2s)
+  for _ in 0..60 {
+    if not tab.is_visible("The slot is stirring…") { break }
+    wait(50ms)
+  }
+
+  expect length_of_growl(tab, 50ms) == 1s
+}
+
+test "if each frame stalls for a second, the growl still shows for ten of them" {
+  tab = at_first_slot()
+  tab.set_frame_rate(1)
+  tab.key_down("space")
+  expect becomes_true(60s, () => tab.is_visible("GRRRR! Pull back!"))
+  expect length_of_growl(tab, 1s) == 10s
+}
+
 test "the slot misses if she heeds the growl" {
   tab = at_first_slot()
   tab.key_down("space")
