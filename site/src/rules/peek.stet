@@ -15,6 +15,11 @@ pub data Stance { x: Int = 0, y: Int = 0 }
   where -reach_across <= x <= reach_across and -reach_up <= y <= reach_up
 
 pub fn Stance.nearest(x: Int, y: Int) -> Stance {
+  // She can stand wherever the proof of visibility may put her eye.
+  claim every eye: Eye {
+    if (eye.x, eye.y) == (x, y) { (result.x, result.y) == (x, y) }
+  }
+
   Stance { x: x.clamp(-reach_across, reach_across), y: y.clamp(-reach_up, reach_up) }
 }
 
@@ -25,7 +30,13 @@ pub type Peek {
   pub readonly slot: Slot,
 }
 
-pub fn Peek.new(edit rng: Rng) -> Peek { Peek { slot: Slot(edit rng) } }
+pub fn Peek.new(edit rng: Rng) -> Peek {
+  claim result.is_at_ease()
+
+  Peek { slot: Slot(edit rng) }
+}
+
+spec fn Peek.is_at_ease(self) -> Bool { @lean == 0 and @slot.mood == :calm }
 
 // Leaning carries the eye straight toward the slot, so what's in the middle of the view stays
 // there.
@@ -43,7 +54,11 @@ pub fn Peek.nudge(edit self, across: Int, up: Int) {
 }
 
 // For when the game is interrupted, which shouldn't cost her a bite.
-pub fn Peek.jump_back(edit self) { @lean = 0 }
+pub fn Peek.jump_back(edit self) {
+  claim @can_escape() and @slot == old @slot
+
+  @lean = 0
+}
 
 // Whether she'd be out of reach by the end of the growl, if she pulled back now.
 spec fn Peek.can_escape(self) -> Bool {
@@ -63,6 +78,15 @@ pub fn Peek.advance(edit self, ms: Step, is_leaning: Bool, edit rng: Rng) {
     @can_escape() and @slot.mood != :chewing
   }
 
+  // If she never leans, the slot stays open for as long as she likes.
+  claim if old @is_at_ease() and not is_leaning { @is_at_ease() }
+
+  // Each frame brings her eye nearer to where she's aiming it, until it's there.
+  claim @aim == old @aim
+  claim if ms > 0 {
+    closes_in(old @stance.x, @stance.x, @aim.x) and closes_in(old @stance.y, @stance.y, @aim.y)
+  }
+
   @stance = Stance.nearest(glide(@stance.x, @aim.x, ms), glide(@stance.y, @aim.y, ms))
   @lean = if is_leaning and @slot.mood != :chewing {
     min(full_lean, @lean + ms)
@@ -71,6 +95,10 @@ pub fn Peek.advance(edit self, ms: Step, is_leaning: Bool, edit rng: Rng) {
   }
 
   @slot.advance(ms, @lean > safe_lean, edit rng)
+}
+
+spec fn closes_in(before: Int, after: Int, goal: Int) -> Bool {
+  after == goal or before < after < goal or goal < after < before
 }
 
 // Covers part of the gap, and rounds up so as to arrive in the end.

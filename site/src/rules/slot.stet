@@ -26,6 +26,21 @@ pub type Slot {
   claim if @mood is :sulking | :chewing { @growled_ms >= growl_ms and @growled_ms >= 1000 }
   claim if @mood == :calm { @growled_ms == 0 }
   claim if @mood == :growling { 0 <= @growled_ms < growl_ms }
+  claim 2000 <= @patience_ms <= 4500 and @temper_ms >= 0 and 0 <= @shut_ms < 3000
+  claim if @mood == :calm { @temper_ms < @patience_ms }
+
+// How much more crowding it will take before it snaps.
+pub spec fn Slot.ms_until_snap(self) -> Int {
+  if @mood == :calm { @patience_ms - @temper_ms + growl_ms } else { growl_ms - @growled_ms }
+}
+
+// The longest that it can go on hiding the hallway.
+pub spec fn Slot.ms_until_open(self) -> Int { 3000 - @shut_ms }
+
+pub proof fn waits_are_short(slot: Slot) {
+  claim if slot.mood is :calm | :growling { 0 < slot.ms_until_snap() <= 5500 }
+  claim 0 < slot.ms_until_open() <= 3000
+}
 
 // What one frame, which took `ms`, may do to a slot without cheating her of her warning.
 pub spec fn gives_fair_warning(before: Slot, after: Slot, ms: Int) -> Bool {
@@ -60,6 +75,15 @@ pub fn Slot.advance(edit self, ms: Step, is_crowded: Bool, edit rng: Rng) {
   // It has to calm down after a snap, so an old growl is never used again.
   claim if (old @mood).is_shut() { @mood == old @mood or @mood == :calm }
   claim if old @mood == :calm and not is_crowded { @mood == :calm }
+
+  // It never gets stuck: crowding it leads to a snap, and after a snap it opens again.
+  claim if is_crowded and old @mood is :calm | :growling and @mood is :calm | :growling {
+    @ms_until_snap() <= old @ms_until_snap() - ms or (old @mood, @mood) == (:calm, :growling)
+  }
+
+  claim if old @mood is :sulking | :chewing and @mood != :calm {
+    @ms_until_open() == old @ms_until_open() - ms
+  }
 
   match @mood {
     :calm if is_crowded => {
