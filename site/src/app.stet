@@ -2,6 +2,7 @@
 import icons { Icon }
 import ./game
 import ./rules/round { clock_time, house_number }
+import ./rules/slot { Slot }
 import ./screens/controls
 import ./screens/mailbag { Mailbag }
 import ./screens/notebook { Notebook }
@@ -11,6 +12,11 @@ import ./screens/peeking { Peeking }
 import ./screens/results { Results }
 import ./screens/route_map { RouteButton }
 import ./sound
+
+// No handler or task can move the slot on, or make its sounds, except by the proved way.
+claim never uses Slot.advance except [game.play_frame]
+claim never uses sound.growl except [game.play_frame]
+claim never uses sound.snap except [game.play_frame]
 
 view Page() {
   // On a small screen, the button that she pressed may be a long way below the picture.

@@ -1,5 +1,5 @@
 // The state of the game: the street that she's on, and the slot that she's at.
-import random
+import random { Rng }
 import router
 import storage
 import ./rules/household { Quirk }
@@ -7,7 +7,7 @@ import ./rules/peek { Peek, Stance }
 import ./rules/progress { Progress }
 import ./rules/round { Round }
 import ./rules/route { Level }
-import ./rules/slot { Step }
+import ./rules/slot { Step, gives_fair_warning }
 import ./sound
 
 pub type Place = outside | at_slot(door: Int) | at_open_door(door: Int)
@@ -81,18 +81,35 @@ pub fn nudge_eye(across: Int, up: Int) { @peek.nudge(across, up) }
 pub fn jump_back() { @peek.jump_back() }
 
 pub fn keep_peeking(ms: Step, is_leaning: Bool) {
-  before = @peek.slot.mood
-  @peek.advance(ms, is_leaning, edit @rng)
-  @round.peeking_ms += ms
-  if @peek.slot.mood == before { return }
+  claim play_frame.calls.size == 1
+  claim before play_frame(_, step, leans, _) { step == ms and leans == is_leaning }
 
-  match @peek.slot.mood {
+  @round.peeking_ms += ms
+  if play_frame(edit @peek, ms, is_leaning, edit @rng) { @round.bites += 1 }
+}
+
+// Moves a visit on by one frame, with its sounds, and returns whether she was bitten. It's given
+// the vars that it changes, since a claim about a var can't be proved.
+fn play_frame(edit state: Peek, ms: Step, is_leaning: Bool, edit dice: Rng) -> Bool {
+  spec was = old state.slot.mood
+  claim gives_fair_warning(old state.slot, state.slot, ms)
+  claim result == (was == :growling and state.slot.mood == :chewing)
+
+  // She hears a growl just when one begins, and a snap or a bite just when one ends.
+  claim (sound.growl called) == (was == :calm and state.slot.mood != :calm)
+  claim (sound.snap called) == (was == :growling and state.slot.mood != :growling)
+  claim (sound.bite called) == result
+
+  before = state.slot.mood
+  state.advance(ms, is_leaning, edit dice)
+  if state.slot.mood == before { return false }
+
+  match state.slot.mood {
     :calm => {}
     :growling => sound.growl()
     :sulking => sound.snap()
-    :chewing => {
-      @round.bites += 1
-      sound.bite()
-    }
+    :chewing => sound.bite()
   }
+
+  state.slot.mood == :chewing
 }

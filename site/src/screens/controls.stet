@@ -62,6 +62,10 @@ fn span(fraction: F64, reach: Int) -> Int {
 }
 
 pub fn advance(ms: Step) {
+  // A frame's time is counted once, so the growl can't run fast.
+  claim game.keep_peeking.calls.size == 1
+  claim before game.keep_peeking(step, _) { step == ms }
+
   game.nudge_eye(axis(:left, :right) * ms * 3 / 2, axis(:down, :up) * ms * 3 / 4)
   game.keep_peeking(ms, @is_leaning)
 }
