@@ -1,5 +1,8 @@
 // Steps that the page tests share.
-import test_tabs { BrowserTab }
+import json
+import test_tabs { BrowserTab, css, open_blank_tab }
+import ./rules/progress { Progress }
+import ./rules/route { Level }
 
 // On the first street of town 1, these are the parcels for No. 1, No. 3 and No. 5.
 pub const right_parcels: List<Text> = ["Wriggling sack", "Staring jar", "Ticking box"]
@@ -10,4 +13,15 @@ pub fn leave_parcels(tab: BrowserTab, parcels: [Text]) {
     tab.click("No. {2 * door + 1}")
     tab.click("Leave here: {parcel}")
   }
+}
+
+// Opens the page for a carrier who has won a stamp on each street before this one.
+pub fn open_street(level: Level, town: Int) -> BrowserTab {
+  var progress = Progress {}
+  for earlier in Level.all[..Int(level)] { progress.record(earlier, 1) }
+  tab = open_blank_tab()
+  tab.store(:local, "progress", json.encode(progress))
+  tab.visit("/?town={town}")
+  expect tab.texts(css(".street-sign")) == [level.title]
+  tab
 }

@@ -1,10 +1,14 @@
 // A parcel has no address. Its label only describes whoever it's for.
 import random { Rng }
 import ./household { Household, Quirk }
+import ./reading { describes }
 
 pub data Hint { quirk: Quirk, is_denied: Bool = false }
 
 pub fn Hint.words(self) -> Text {
+  // A hint fits just those households of which its words are true.
+  claim every household: Household { describes(result, household) == @fits(household) }
+
   if @is_denied { @quirk.lacks } else { @quirk.has }
 }
 
@@ -12,7 +16,11 @@ pub fn Hint.fits(self, household: Household) -> Bool { household.has(@quirk) != 
 
 pub data Label { hints: List<Hint> }
 
-pub fn Label.fits(self, household: Household) -> Bool { @hints.all(hint => hint.fits(household)) }
+pub fn Label.fits(self, household: Household) -> Bool {
+  claim result == every hint in @hints { describes(hint.words(), household) == true }
+
+  @hints.all(hint => hint.fits(household))
+}
 
 // Whether the label fits the household at `door`, and none of the others.
 pub fn Label.singles_out(self, households: [Household], door: Int) -> Bool {

@@ -1,4 +1,8 @@
-import test_tabs { css, open_tab }
+import test_tabs { BrowserTab, css, open_tab }
+import ../playing { open_street }
+import ../rules/household { Feature, Household, Quirk }
+import ../rules/reading { describes }
+import ../rules/route { Level }
 
 with test_tabs
 
@@ -41,4 +45,43 @@ test "the street sends her to the first door that has no parcel" {
   tab = open_tab("/?town=1")
   for target in ["Creep up to No. 1", "Leave here: Staring jar", "Street"] { tab.click(target) }
   expect tab.is_visible("Creep up to No. 3")
+}
+
+fn clue_in_hallway(tab: BrowserTab, feature: Feature) -> Quirk {
+  found = feature.quirks().filter(quirk => tab.count(css("[data-clue={quirk.name}]")) > 0)
+  expect found.size == 1
+  found[0]
+}
+
+fn snoop(tab: BrowserTab, door: Int) -> Household {
+  tab.click("No. {2 * door + 1}")
+  Household {
+    head: clue_in_hallway(tab, :head),
+    eyes: clue_in_hallway(tab, :eyes),
+    body: clue_in_hallway(tab, :body),
+    feet: clue_in_hallway(tab, :feet),
+    pet: clue_in_hallway(tab, :pet),
+  }
+}
+
+test "going by the page alone, each label describes one house, and its resident accepts the parcel" {
+  set_time_limit(120s)
+  level = each(Level.gristle_lane, :dead_end)
+  tab = open_street(level, town: 15)
+  households = List.filled_by(level.doors, door => snoop(tab, door))
+  var longest = 0
+  for position, title in tab.texts(css(".tag h3")) {
+    lines = tab.texts(css(".tag:nth-child({position + 1}) .hints li"))
+    longest = max(longest, lines.size)
+    owners = households.filter(household => lines.all(line => describes(line, household) == true))
+    expect owners.size == 1
+    door = households.find(owners[0]) else panic("the owner lives on this street")
+    tab.click("No. {2 * door + 1}")
+    tab.click("Leave here: {title}")
+  }
+
+  expect longest >= level.hints
+  tab.click("Knock on the doors")
+  tab.click("Street")
+  expect tab.is_visible("All delivered!")
 }
