@@ -54,7 +54,11 @@ pub fn Spot.outline(self, is_flipped: Bool) -> Flat {
 
 // Looking at something in the mirror is the same as looking through the glass at its twin, which
 // stands as far behind the mirror as the thing itself is in front.
-pub fn reflected(flat: Flat) -> Flat { Flat { ..flat, z: 2 * mirror.z - flat.z } }
+pub fn reflected(flat: Flat) -> Flat {
+  claim result.z - mirror.z == mirror.z - flat.z and Flat { ..result, z: flat.z } == flat
+
+  Flat { ..flat, z: 2 * mirror.z - flat.z }
+}
 
 // Where the carrier has to look to see what's at this spot.
 pub fn Spot.target(self, is_flipped: Bool) -> Flat {

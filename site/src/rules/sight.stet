@@ -31,6 +31,15 @@ pub spec fn crosses(eye: Eye, x: Int, y: Int, z: Int, flat: Flat) -> Bool {
     and flat.bottom * whole <= up <= flat.top * whole
 }
 
+// All that's proved about sight rests on `crosses`, so here it is said another way. A line that
+// runs through `hit`, and as far again, meets a flat at that depth just if `hit` is on the flat.
+pub proof fn lines_of_sight_are_straight(eye: Eye, hit: Point, flat: Flat) {
+  require hit.z == flat.z and hit.z >= 0
+
+  claim crosses(eye, 2 * hit.x - eye.x, 2 * hit.y - eye.y, 2 * hit.z + eye.distance, flat)
+    == (flat.left <= hit.x <= flat.right and flat.bottom <= hit.y <= flat.top)
+}
+
 // The place to stand, without leaning, that puts the point in the middle of the slot, or as near
 // to the middle as she can reach.
 pub fn vantage(point: Point) -> Eye {

@@ -1,6 +1,6 @@
 // The proof that nothing in the floor plan is out of sight.
-import ./floor_plan { Spot, mirror, reflected }
-import ./sight { Eye, Point, crosses, slot_opening, standing_back, vantage }
+import ./floor_plan { Spot, far_wall, mirror, reflected }
+import ./sight { Eye, Flat, Point, crosses, slot_opening, standing_back, vantage }
 
 // The line of sight goes through the slot, and through the mirror's glass if the point is a
 // reflection. Nothing is in its way on either leg, even if every outline were solid.
@@ -44,4 +44,40 @@ pub proof fn every_spot_is_in_sight(spot: Spot, is_flipped: Bool) {
   } by {
     is_seen_from_vantage(spot, is_flipped, x, y)
   }
+}
+
+spec fn encloses(outer: Flat, inner: Flat) -> Bool {
+  outer.left <= inner.left < inner.right <= outer.right
+    and outer.bottom <= inner.bottom < inner.top <= outer.top
+}
+
+// A line of sight is blocked only by what's nearer, so things at the same depth need their own
+// rule.
+pub proof fn neighbors_do_not_overlap(spot: Spot, other: Spot, is_flipped: Bool) {
+  spec frame = spot.frame(is_flipped)
+  spec outline = other.outline(is_flipped)
+  claim if other != spot and outline.z == frame.z {
+    outline.right < frame.left
+      or frame.right < outline.left
+      or outline.top < frame.bottom
+      or frame.top < outline.bottom
+  }
+}
+
+// `can_see` knows only of outlines, so nothing may stick out of its own, or be sunk in a wall.
+pub proof fn every_spot_is_indoors(spot: Spot, is_flipped: Bool) {
+  spec frame = spot.frame(is_flipped)
+  claim encloses(spot.outline(is_flipped), frame) and spot.outline(is_flipped).z == frame.z
+  claim encloses(far_wall, frame) and 0 < frame.z < far_wall.z
+  claim encloses(far_wall, mirror) and mirror.z == far_wall.z
+}
+
+// A speck would be in sight too, and so would anything through a pinhole. But each spot looks at
+// least a fifth as wide as the slot, which is tall enough for a third of it at once.
+pub proof fn every_spot_can_be_made_out(spot: Spot, is_flipped: Bool) {
+  spec target = spot.target(is_flipped)
+  spec width = (target.right - target.left) * standing_back / (standing_back + target.z)
+  spec height = (target.top - target.bottom) * standing_back / (standing_back + target.z)
+  claim width <= slot_opening.right - slot_opening.left <= 5 * width
+  claim 100 <= height <= 3 * (slot_opening.top - slot_opening.bottom)
 }
