@@ -10,7 +10,8 @@ pub fn Progress.stamps(self, level: Level) -> Int { @best.get(level.name) else 0
 pub fn Progress.total(self) -> Int { Level.all.sum(level => @stamps(level)) }
 
 pub fn Progress.record(edit self, level: Level, stamps: Int) {
-  claim @stamps(level) >= stamps
+  claim @stamps(level) == max(stamps, (old self).stamps(level))
+  claim every other: Level { other == level or @stamps(other) == (old self).stamps(other) }
 
   // A bad night never takes away what she won before.
   claim every other: Level { @stamps(other) >= (old self).stamps(other) }
@@ -23,4 +24,8 @@ pub fn Progress.furthest(self) -> Level {
   Level.all.first_where(level => @stamps(level) == 0) else :dead_end
 }
 
-pub fn Progress.has_reached(self, level: Level) -> Bool { Int(level) <= Int(@furthest()) }
+pub fn Progress.has_reached(self, level: Level) -> Bool {
+  claim result == every earlier: Level { Int(earlier) >= Int(level) or @stamps(earlier) != 0 }
+
+  Int(level) <= Int(@furthest())
+}

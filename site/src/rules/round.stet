@@ -1,6 +1,6 @@
 // The work on one street: what she has noted, where she has left each parcel, and how it went.
 import random
-import ./household { Quirk }
+import ./household { Household, Quirk }
 import ./label { Hint }
 import ./room { Room }
 import ./route { Level }
@@ -18,7 +18,7 @@ pub type Round {
   pub bites: Int = 0,
 }
   // The room behind each door has the clues of the household that lives there.
-  claim @rooms.size == @street.households.size
+  claim @rooms.size == @street.households.size and @rooms.size == @level.doors
   claim every door, room in @rooms {
     every quirk: Quirk {
       room.things.any(placed => placed.thing == :clue(quirk)) == @street.households[door].has(quirk)
@@ -35,6 +35,8 @@ pub type Round {
   }
 
 pub fn Round.new(level: Level, seed: Int) -> Round {
+  claim result.level == level and not result.has_knocked
+
   var rng = random.stream(seed, Int(level))
   street = Street(level, edit rng)
   var rooms = List<Room>()
@@ -68,6 +70,12 @@ pub fn Round.parcels_in_bag(self) -> Int { @doorsteps.count(left => left is none
 // goes back in the bag.
 pub fn Round.toggle_parcel(edit self, parcel: Int, door: Int) {
   claim if @has_knocked { identical(self, old self) }
+  claim identical(self, Round { ..old self, doorsteps: @doorsteps })
+  claim if not @has_knocked {
+    every other, left in old @doorsteps {
+      @doorsteps[other] == if left == parcel { none } else if other == door { parcel } else { left }
+    }
+  }
 
   if @has_knocked { return }
   was_here = @doorsteps[door] == parcel
@@ -80,6 +88,9 @@ pub fn Round.toggle_parcel(edit self, parcel: Int, door: Int) {
 
 // Returns false if there's still a parcel in the bag.
 pub fn Round.knock(edit self) -> Bool {
+  claim result == every left in @doorsteps { left is not none }
+  claim identical(self, Round { ..old self, has_knocked: result })
+
   @has_knocked = @parcels_in_bag() == 0
   @has_knocked
 }
@@ -90,6 +101,8 @@ pub fn Round.notes(self, door: Int) -> List<Quirk> {
 
 // A household has one quirk for each feature, so a new note replaces its rivals.
 pub fn Round.toggle_note(edit self, quirk: Quirk, door: Int) {
+  claim identical(self, Round { ..old self, notebook: @notebook })
+
   was_noted = @notebook[door].has(quirk)
   @notebook[door].retain(noted => noted.feature != quirk.feature)
   if not was_noted { @notebook[door].push(quirk) }
@@ -99,6 +112,15 @@ pub type Tally = unknown | agrees | disagrees
 
 // How a hint compares with her own notes, which may be wrong.
 pub fn Round.tally(self, hint: Hint, door: Int) -> Tally {
+  // Notes that are right never tick a false hint, or strike out a true one.
+  claim every household: Household {
+    if result != :unknown and @notebook[door].all(quirk => household.has(quirk)) {
+      (result == :agrees) == hint.fits(household)
+    }
+  }
+
+  claim (result == :unknown) == @notebook[door].all(quirk => quirk.feature != hint.quirk.feature)
+
   noted =
     @notebook[door].first_where(quirk => quirk.feature == hint.quirk.feature) else return :unknown
   if (noted == hint.quirk) != hint.is_denied { :agrees } else { :disagrees }
@@ -114,6 +136,8 @@ pub fn Round.is_right(self, door: Int) -> Bool {
 }
 
 pub fn Round.right_count(self) -> Int {
+  claim (result == @rooms.size) == every door in 0..@rooms.size { @is_right(door) }
+
   var count = 0
   for door in 0..@rooms.size {
     if @is_right(door) { count += 1 }
@@ -128,6 +152,10 @@ pub data Stamps { delivered: Bool = false, unbitten: Bool = false, express: Bool
 
 // Guessing is both quick and safe, so those stamps count only if every parcel was right.
 pub fn Round.stamps(self) -> Stamps {
+  claim result.delivered == every door in 0..@level.doors { @is_right(door) }
+  claim result.unbitten == (result.delivered and @bites == 0)
+  claim result.express == (result.delivered and @peeking_ms < (@level.par_seconds + 1) * 1000)
+
   delivered = @right_count() == @rooms.size
   Stamps {
     delivered,

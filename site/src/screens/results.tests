@@ -71,3 +71,15 @@ test "progress that can't be read starts her on the first street" {
   tab.reload()
   expect tab.texts(css(".street-sign")) == ["Mildew Mews"]
 }
+
+test "a bad round in one tab doesn't wipe out the stamps that were won in another" {
+  (first, second) = (open_tab("/?town=1"), open_tab("/?town=1"))
+  leave_parcels(second, swapped_parcels)
+  finish(first, right_parcels)
+  second.click("Knock on the doors")
+  for tab in [first, second] {
+    tab.reload()
+    tab.click("Route")
+    expect tab.texts(css(".street:enabled small")) == ["3 of 3 stamps", "0 of 3 stamps"]
+  }
+}
