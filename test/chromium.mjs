@@ -1,0 +1,194 @@
+// Opens the built site in Chromium, for what a page test can't get at: its pixels and its sound.
+import { spawn } from "node:child_process";
+import { once } from "node:events";
+import { existsSync, mkdirSync, mkdtempSync, readFileSync, rmSync, writeFileSync } from "node:fs";
+import { createServer } from "node:http";
+import { tmpdir } from "node:os";
+import { delimiter, extname, join } from "node:path";
+
+export const desktop = { width: 1280, height: 800, deviceScaleFactor: 1, mobile: false };
+export const phone = { width: 360, height: 640, deviceScaleFactor: 2, mobile: true };
+
+// Calls `play` with a Tab, and leaves nothing running afterward.
+export async function withTab(device, play) {
+  const server = await serve(process.env.SITE);
+  const profile = mkdtempSync(join(tmpdir(), "mail-slot-"));
+  const chromium = launch(profile);
+  const exited = once(chromium, "exit");
+  try {
+    const send = connect(chromium);
+    const { targetId } = await send("Target.createTarget", { url: "about:blank" });
+    const { sessionId } = await send("Target.attachToTarget", { targetId, flatten: true });
+    const origin = `http://127.0.0.1:${server.address().port}`;
+    const tab = new Tab((method, params) => send(method, params, sessionId), origin, device);
+    await tab.send("Page.enable");
+    await tab.send("Emulation.setDeviceMetricsOverride", device);
+    await tab.send("Emulation.setTouchEmulationEnabled", { enabled: device.mobile });
+    await tab.beforeEachPage(holdFrames);
+    await play(tab);
+  } finally {
+    chromium.kill();
+    await exited;
+    server.close();
+    rmSync(profile, { recursive: true, force: true, maxRetries: 10 });
+  }
+}
+
+class Tab {
+  constructor(send, origin, device) {
+    Object.assign(this, { send, origin, device });
+  }
+
+  beforeEachPage(work) {
+    return this.send("Page.addScriptToEvaluateOnNewDocument", { source: `(${work})()` });
+  }
+
+  // Runs a function in the page. It can use only its arguments, which go as JSON.
+  async run(work, ...args) {
+    const expression = `(${work})(...${JSON.stringify(args)})`;
+    const reply = await this.send("Runtime.evaluate", { expression, awaitPromise: true, returnByValue: true });
+    if (reply.exceptionDetails) throw new Error(reply.exceptionDetails.exception.description);
+    return reply.result.value;
+  }
+
+  async visit(address) {
+    await this.send("Page.navigate", { url: this.origin + address });
+    await this.run(async () => {
+      while (!document.querySelector("main")) await new Promise((done) => setTimeout(done, 10));
+    });
+  }
+
+  // Plays `count` frames, each of which takes `ms` by the game's clock.
+  frames(count, ms = 100) {
+    return this.run((count, ms) => playFrames(count, ms), count, ms);
+  }
+
+  box(selector) {
+    return this.run((selector) => document.querySelector(selector).getBoundingClientRect().toJSON(), selector);
+  }
+
+  // Presses, moves or lifts the mouse, or on a phone a finger.
+  pointer(action, { x, y }) {
+    if (this.device.mobile) {
+      const type = { down: "touchStart", move: "touchMove", up: "touchEnd" }[action];
+      return this.send("Input.dispatchTouchEvent", { type, touchPoints: action === "up" ? [] : [{ x, y }] });
+    }
+
+    const type = { down: "mousePressed", move: "mouseMoved", up: "mouseReleased" }[action];
+    const button = action === "move" ? "none" : "left";
+    return this.send("Input.dispatchMouseEvent", { type, x, y, button, clickCount: 1 });
+  }
+
+  // Presses a button by Enter, which the page never takes for half of a double click.
+  async press(label) {
+    await this.run((label) => document.querySelector(`button[aria-label="${label}"]`).focus(), label);
+    await this.send("Input.dispatchKeyEvent", { type: "keyDown", key: "Enter", text: "\r" });
+    await this.send("Input.dispatchKeyEvent", { type: "keyUp", key: "Enter" });
+    await this.frames(2);
+  }
+
+  // A PNG of the window, in base64, with its animations over.
+  async screenshot() {
+    await this.run(() => {
+      for (const animation of document.getAnimations()) {
+        if (animation.effect.getTiming().iterations === Infinity) animation.cancel();
+        else animation.finish();
+      }
+    });
+    return (await this.send("Page.captureScreenshot", { optimizeForSpeed: true })).data;
+  }
+
+  // The [red, green, blue] that's on the screen at each point.
+  async colorsAt(points) {
+    const ratio = this.device.deviceScaleFactor;
+    const pixels = points.map(({ x, y }) => [Math.floor(x * ratio), Math.floor(y * ratio)]);
+    return (await this.readPng(await this.screenshot(), pixels)).map((color) => color.slice(0, 3));
+  }
+
+  // The [red, green, blue, alpha] of each [x, y] in a PNG.
+  readPng(png, pixels) {
+    return this.run(async (png, pixels) => {
+      const bytes = Uint8Array.from(atob(png), (letter) => letter.charCodeAt(0));
+      const picture = await createImageBitmap(new Blob([bytes]));
+      const { width, height } = picture;
+      const pen = new OffscreenCanvas(width, height).getContext("2d");
+      pen.drawImage(picture, 0, 0);
+      const { data } = pen.getImageData(0, 0, width, height);
+      return pixels.map(([x, y]) => 4 * (y * width + x)).map((at) => [...data.subarray(at, at + 4)]);
+    }, png, pixels);
+  }
+}
+
+export function middleOf(box) {
+  return { x: box.x + box.width / 2, y: box.y + box.height / 2 };
+}
+
+export function savePicture(name, png) {
+  const path = `tmp/screenshots/${name}.png`;
+  mkdirSync("tmp/screenshots", { recursive: true });
+  writeFileSync(path, png, "base64");
+  return path;
+}
+
+// Runs in the page. Frames then come only when they're asked for, so a busy machine plays the same
+// game as an idle one.
+function holdFrames() {
+  const waiting = new Map();
+  let lastId = 0;
+  window.gameMs = 0;
+  window.requestAnimationFrame = (callback) => (waiting.set(++lastId, callback), lastId);
+  window.cancelAnimationFrame = (id) => waiting.delete(id);
+  window.playFrames = async (count, ms) => {
+    for (let frame = 0; frame < count; frame++) {
+      gameMs += ms;
+      for (const [id, callback] of [...waiting]) if (waiting.delete(id)) callback(gameMs);
+      await scheduler.postTask(() => {});
+    }
+  };
+}
+
+async function serve(folder) {
+  const types = { ".html": "text/html", ".js": "text/javascript", ".css": "text/css", ".svg": "image/svg+xml" };
+  const server = createServer((request, response) => {
+    const { pathname } = new URL(request.url, "http://127.0.0.1");
+    const file = join(folder, pathname === "/" ? "index.html" : pathname);
+    if (!existsSync(file)) return response.writeHead(404).end();
+    response.writeHead(200, { "content-type": types[extname(file)] ?? "text/plain" }).end(readFileSync(file));
+  });
+  await once(server.listen(0, "127.0.0.1"), "listening");
+  return server;
+}
+
+function launch(profile) {
+  const onPath = ["chrome-headless-shell", "chromium", "chromium-browser", "google-chrome"]
+    .flatMap((name) => process.env.PATH.split(delimiter).map((folder) => join(folder, name)));
+  const program = process.env.CHROME_PATH ?? onPath.find(existsSync);
+  if (!program) throw new Error("Chromium isn't on PATH. Set CHROME_PATH, and add --script-env CHROME_PATH.");
+
+  // Root can't have Chromium's own sandbox. It's only ever shown this site.
+  const flags = ["--headless", "--disable-gpu", "--remote-debugging-pipe", `--user-data-dir=${profile}`];
+  if (process.getuid?.() === 0) flags.push("--no-sandbox");
+  return spawn(program, flags, { stdio: ["ignore", "ignore", "ignore", "pipe", "pipe"], timeout: 540_000 });
+}
+
+// The DevTools protocol, whose messages are JSON with a zero byte after each.
+function connect(chromium) {
+  const calls = new Map();
+  let lastId = 0;
+  let unread = "";
+  chromium.stdio[4].setEncoding("utf8").on("data", (text) => {
+    const messages = (unread + text).split("\0");
+    unread = messages.pop();
+    for (const { id, result, error } of messages.map((message) => JSON.parse(message))) {
+      if (error) calls.get(id).reject(new Error(error.message));
+      else calls.get(id)?.resolve(result);
+      calls.delete(id);
+    }
+  });
+  chromium.on("exit", () => calls.forEach((call) => call.reject(new Error("Chromium has stopped"))));
+
+  return (method, params, sessionId) => new Promise((resolve, reject) => {
+    calls.set(++lastId, { resolve, reject });
+    chromium.stdio[3].write(JSON.stringify({ id: lastId, method, params, sessionId }) + "\0");
+  });
+}

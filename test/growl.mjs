@@ -1,0 +1,115 @@
+#!/usr/bin/env node
+// The slot always growls before it snaps, going by what comes out of the speakers and the screen.
+import assert from "node:assert/strict";
+import { desktop, middleOf, phone, withTab } from "./chromium.mjs";
+
+const frameMs = 8;
+
+// Runs in the page, and sends its sound to a tape that keeps the game's time.
+function recordSound() {
+  const samplesPerMs = 16;
+  let tape;
+  window.AudioContext = class extends OfflineAudioContext {
+    constructor() {
+      super(1, 20_000 * samplesPerMs, 1000 * samplesPerMs);
+
+      // A real one would be silent if it were made before she had pressed anything.
+      if (navigator.userActivation.hasBeenActive) tape = this;
+    }
+
+    get currentTime() { return gameMs / 1000; }
+  };
+
+  // The mean square of the samples in each millisecond.
+  window.playTape = async () => {
+    const power = Array(20_000).fill(0);
+    const samples = tape ? (await tape.startRendering()).getChannelData(0) : [];
+    samples.forEach((sample, i) => (power[Math.floor(i / samplesPerMs)] += sample ** 2 / samplesPerMs));
+    return power;
+  };
+}
+
+// From 0 for silence to 1 for the loudest that can be played.
+function loudness(tape, from, to) {
+  return Math.sqrt(tape.slice(from, to).reduce((sum, power) => sum + power) / (to - from));
+}
+
+// Plays until the caption has these words, and returns the time.
+function playUntil(tab, words) {
+  return tab.run(async (words, frameMs) => {
+    const deadline = gameMs + 5000;
+    while (!document.querySelector(".caption").textContent.includes(words)) {
+      if (gameMs > deadline) throw new Error(`the caption never said ${words}`);
+      await playFrames(1, frameMs);
+    }
+
+    return gameMs;
+  }, words, frameMs);
+}
+
+async function lean(tab, action) {
+  await tab.pointer(action, middleOf(await tab.box(".lean")));
+}
+
+// How much of an element's box is of a color that passes `test`, from 0 to 1.
+async function share(tab, selector, test) {
+  const box = await tab.box(selector);
+  const points = Array.from({ length: 2500 }, (_, i) => ({
+    x: box.x + box.width * (i % 50 + 0.5) / 50,
+    y: box.y + box.height * (Math.floor(i / 50) + 0.5) / 50,
+  }));
+  return (await tab.colorsAt(points)).filter(test).length / points.length;
+}
+
+const isRed = ([red, green, blue]) => red > 1.4 * blue && red > 2 * green;
+const isWhite = (color) => Math.min(...color) > 200;
+
+async function hearEachGrowl(tab) {
+  await tab.beforeEachPage(recordSound);
+  await tab.visit("/?town=1");
+  await tab.press("No. 1");
+
+  // She heeds the first growl, and not the second.
+  await lean(tab, "down");
+  const firstGrowl = await playUntil(tab, "GRRRR");
+  await lean(tab, "up");
+  const miss = await playUntil(tab, "SNAP");
+  await playUntil(tab, "asleep");
+  await lean(tab, "down");
+  const secondGrowl = await playUntil(tab, "GRRRR");
+  const bite = await playUntil(tab, "CHOMP");
+
+  const tape = await tab.run(() => playTape());
+  for (const [growl, snap] of [[firstGrowl, miss], [secondGrowl, bite]]) {
+    assert.equal(snap - growl, 1000, "the growl lasts a second");
+    assert.equal(loudness(tape, growl - 1000, growl), 0, "it's quiet until the growl");
+    for (let at = 0; at < 900; at += 100) {
+      assert(loudness(tape, growl + at, growl + at + 100) > 0.02, `the growl can be heard ${at} ms in`);
+    }
+
+    assert(loudness(tape, snap, snap + 100) > 0.02, "the snap can be heard");
+  }
+}
+
+async function seeTheGrowlWithNoSoundOrMotion(tab) {
+  await tab.beforeEachPage(recordSound);
+  await tab.send("Emulation.setEmulatedMedia", { features: [{ name: "prefers-reduced-motion", value: "reduce" }] });
+  await tab.visit("/?town=1");
+  await tab.press("Turn sound off");
+  await tab.press("No. 1");
+  await lean(tab, "down");
+  await playUntil(tab, "stirring");
+  const redBefore = await share(tab, ".peeking", isRed);
+
+  await playUntil(tab, "GRRRR");
+  assert(await share(tab, ".peeking", isRed) > redBefore + 0.15, "the porch flushes red");
+  assert(await share(tab, ".caption", isRed) > 0.3, "the warning is red");
+  assert(await share(tab, ".caption", isWhite) > 0.03, "the warning's letters show");
+
+  await playUntil(tab, "CHOMP");
+  assert.equal(loudness(await tab.run(() => playTape()), 0, 20_000), 0, "the sound is off");
+}
+
+await withTab(desktop, hearEachGrowl);
+await withTab(desktop, seeTheGrowlWithNoSoundOrMotion);
+await withTab(phone, seeTheGrowlWithNoSoundOrMotion);
