@@ -1,7 +1,8 @@
 // Opens the built site in Chromium, for what a page test can't get at: its pixels and its sound.
 import { spawn } from "node:child_process";
 import { once } from "node:events";
-import { existsSync, mkdirSync, mkdtempSync, readFileSync, rmSync, writeFileSync } from "node:fs";
+import { existsSync, mkdirSync, mkdtempSync, readFileSync, writeFileSync } from "node:fs";
+import { rm } from "node:fs/promises";
 import { createServer } from "node:http";
 import { tmpdir } from "node:os";
 import { delimiter, extname, join } from "node:path";
@@ -15,8 +16,8 @@ export async function withTab(device, play) {
   const profile = mkdtempSync(join(tmpdir(), "mail-slot-"));
   const chromium = launch(profile);
   const exited = once(chromium, "exit");
+  const send = connect(chromium);
   try {
-    const send = connect(chromium);
     const { targetId } = await send("Target.createTarget", { url: "about:blank" });
     const { sessionId } = await send("Target.attachToTarget", { targetId, flatten: true });
     const origin = `http://127.0.0.1:${server.address().port}`;
@@ -27,10 +28,10 @@ export async function withTab(device, play) {
     await tab.beforeEachPage(holdFrames);
     await play(tab);
   } finally {
-    chromium.kill();
+    send("Browser.close").catch(() => {});  // It may be gone before it can answer.
     await exited;
     server.close();
-    rmSync(profile, { recursive: true, force: true, maxRetries: 10 });
+    await rm(profile, { recursive: true, force: true, maxRetries: 10 });
   }
 }
 
@@ -68,10 +69,13 @@ class Tab {
   }
 
   // Presses, moves or lifts the mouse, or on a phone a finger.
-  pointer(action, { x, y }) {
+  async pointer(action, { x, y }) {
     if (this.device.mobile) {
       const type = { down: "touchStart", move: "touchMove", up: "touchEnd" }[action];
-      return this.send("Input.dispatchTouchEvent", { type, touchPoints: action === "up" ? [] : [{ x, y }] });
+      await this.send("Input.dispatchTouchEvent", { type, touchPoints: action === "up" ? [] : [{ x, y }] });
+
+      // Chromium keeps a finger's move for its own next frame.
+      return this.run(() => realFrame().then(realFrame));
     }
 
     const type = { down: "mousePressed", move: "mouseMoved", up: "mouseReleased" }[action];
@@ -135,6 +139,8 @@ export function savePicture(name, png) {
 function holdFrames() {
   const waiting = new Map();
   let lastId = 0;
+  const requestRealFrame = requestAnimationFrame;
+  window.realFrame = () => new Promise((done) => requestRealFrame(done));
   window.gameMs = 0;
   window.requestAnimationFrame = (callback) => (waiting.set(++lastId, callback), lastId);
   window.cancelAnimationFrame = (id) => waiting.delete(id);
