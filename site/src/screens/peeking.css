@@ -55,7 +55,7 @@
   pointer-events: none;
 }
 .peeking:not(.mood-calm) .caption {
-  bottom: 12%;
+  bottom: max(12%, 2cqw + 3.4rem);  /* This keeps it above the button that she leans with. */
   rotate: -3deg;
   background: var(--paper);
   color: var(--ink);
@@ -64,7 +64,7 @@
 .peeking.mood-growling .caption { background: #b81f33; color: white }
 
 @container (width < 34rem) {
-  .mood-calm .caption { left: 4rem; translate: none; padding-inline: 0.5em; background: none; font-size: 0.85rem }
+  .mood-calm .caption { left: 3.6rem; right: 10.5rem; translate: none; padding-inline: 0.2em; background: none; font-size: 0.85rem; white-space: normal }
 }
 
 @keyframes rumble { from { transform: translate(-2px, 1px) scale(1.01) } to { transform: translate(2px, -1px) scale(1.01) } }

@@ -56,6 +56,7 @@ fn length_of_growl(tab: BrowserTab, tick: Duration) -> Duration {
 }
 
 test "the growl shows for a whole second" {
+  set_time_limit(120s)
   tab = at_first_slot()
   tab.set_frame_rate(20)
   tab.key_down("space")
@@ -69,6 +70,7 @@ test "the growl shows for a whole second" {
 }
 
 test "if each frame stalls for a second, the growl still shows for ten of them" {
+  set_time_limit(120s)
   tab = at_first_slot()
   tab.set_frame_rate(1)
   tab.key_down("space")
@@ -113,12 +115,17 @@ test "the mouse is her eye, and its button leans until it's let go, even outside
   expect not is_leaning(tab)
 }
 
-test "on a phone, one finger drags her eye while another leans, until the touch is canceled" {
+fn at_first_slot_by_touch(width: Int) -> BrowserTab {
   tab = open_blank_tab()
   tab.add_touch_screen()
-  tab.resize(390, 800)
+  tab.resize(width, 800)
   tab.visit("/?town=1")
   tab.tap("Peek into No. 1")
+  tab
+}
+
+test "on a phone, one finger drags her eye while another leans, until the touch is canceled" {
+  tab = at_first_slot_by_touch(390)
   picture = role(:img, "The mail slot at No. 1")
   tab.finger_down(picture, -100.0, 0.0)
   tab.finger_move(picture, 90.0, 0.0)
@@ -129,4 +136,20 @@ test "on a phone, one finger drags her eye while another leans, until the touch 
   expect is_leaning(tab)
   tab.cancel_touch()
   expect not is_leaning(tab) and not tab.overflows_horizontally(css("html"))
+}
+
+fn is_caption_covered(tab: BrowserTab) -> Bool {
+  words = tab.bounding_box(css(".caption"))
+  tab.bounding_boxes(css(".lean, .gauge")).any(box => box.overlaps(words))
+}
+
+test "on a touch screen, the button that she's holding doesn't cover the growl's warning" {
+  set_time_limit(120s)
+  tab = at_first_slot_by_touch(each(320, 390, 600))
+  tab.set_frame_rate(10)
+  was_covered_asleep = is_caption_covered(tab)
+  tab.finger_down("Hold to lean in", 10.0, 10.0)
+  expect becomes_true(5s, () => tab.is_visible("GRRRR! Pull back!"))
+  expect not is_caption_covered(tab)
+  expect not was_covered_asleep
 }
