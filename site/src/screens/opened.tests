@@ -1,5 +1,6 @@
-import test_tabs { css, open_tab, role }
+import test_tabs { BrowserTab, css, open_tab, role }
 import ../playing { leave_parcels, right_parcels, swapped_parcels }
+import ../rules/household { Quirk }
 
 with test_tabs
 
@@ -41,4 +42,18 @@ test "once she has knocked, the doors stay open and the parcels can't be moved" 
   tab.click("No. 5")
   expect tab.is_visible(role(:img, "The whole hallway at No. 5"))
   expect tab.count(css(".tag button")) == 0 and not tab.is_visible("Knock on the doors")
+}
+
+fn clues_in(tab: BrowserTab) -> List<Quirk> {
+  Quirk.all.filter(quirk => tab.count(css("[data-clue={quirk.name}]")) > 0)
+}
+
+test "a door opens on the clues that showed through its slot" {
+  tab = open_tab("/?town=1")
+  leave_parcels(tab, right_parcels)
+  through_slot = clues_in(tab)
+  tab.click("Knock on the doors")
+  expect clues_in(tab) == [:antlers, :eye_stalks, :wings, :webbed_feet, :spider]
+  tab.click("No. 5")
+  expect clues_in(tab) == through_slot
 }

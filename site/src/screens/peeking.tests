@@ -101,6 +101,22 @@ test "switching tabs in the middle of a growl doesn't get her bitten" {
   expect becomes_true(2s, () => tab.is_visible("SNAP! It missed you."))
 }
 
+test "a slot that she left in mid-growl has to growl afresh when she comes back" {
+  set_time_limit(120s)
+  tab = at_first_slot()
+  tab.key_down("space")
+  expect becomes_true(5s, () => tab.is_visible("GRRRR! Pull back!"))
+  wait(700ms)
+  tab.click("Street")
+  tab.key_up("space")
+  tab.click("No. 1")
+  expect tab.is_visible("The slot is asleep.")
+  tab.key_down("space")
+  expect becomes_true(5s, () => tab.is_visible("GRRRR! Pull back!"))
+  wait(800ms)
+  expect tab.is_visible("GRRRR! Pull back!") and tab.is_visible("0 bites")
+}
+
 test "the mouse is her eye, and its button leans until it's let go, even outside the picture" {
   tab = at_first_slot()
   tab.point_at(role(:img, "The mail slot at No. 1"), -420.0, -245.0)
