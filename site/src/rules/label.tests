@@ -21,3 +21,10 @@ test "a label may say what its owner lacks" (seed: u32) {
   label = write_label(neighbors, 0, true, edit rng)
   expect label.hints.map(hint => hint.words()) == ["keeps a bat", "has no tail"]
 }
+
+test "each hint's words are true of just the households that it fits" (household: Household) {
+  for quirk in Quirk.all {
+    expect describes(Hint { quirk }.words(), household) == household.has(quirk)
+    expect describes(Hint { quirk, is_denied: true }.words(), household) == not household.has(quirk)
+  }
+}

@@ -1,4 +1,4 @@
-import test_tabs { BrowserTab, css, open_tab }
+import test_tabs { BoundingBox, BrowserTab, css, open_tab }
 import ../playing { open_street }
 import ../rules/household { Feature, Household, Quirk }
 import ../rules/reading { describes }
@@ -84,4 +84,23 @@ test "going by the page alone, each label describes one house, and its resident 
   tab.click("Knock on the doors")
   tab.click("Street")
   expect tab.is_visible("All delivered!")
+}
+
+test "no line of a long label is cut off or covered, on a wide screen or a narrow one" {
+  tab = open_street(:dead_end, town: 15)
+  tab.resize(each(1280, 360), 800)
+  tab.click("No. 1")
+  expect not tab.overflows_horizontally(css(".hints, .hints li"))
+  for position in 1..=6 {
+    tag = ".tag:nth-child({position})"
+    card = tab.bounding_box(css(tag))
+    others = tab.bounding_boxes(css("{tag} > :not(.hints)"))
+    for line in tab.bounding_boxes(css("{tag} .hints li")) {
+      expect line.y + line.height <= card.y + card.height
+
+      // A pixel less at each edge allows for boxes that only touch.
+      words = BoundingBox { ..line, y: line.y + 1.0, height: line.height - 2.0 }
+      expect not others.any(other => other.overlaps(words))
+    }
+  }
 }

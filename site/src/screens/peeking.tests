@@ -43,6 +43,27 @@ test "the slot growls, and then bites if she keeps leaning" {
   expect tab.is_visible("CHOMP! It got your cap.") and tab.count(css(".door-chewing .jaw")) == 2
 }
 
+fn are_teeth_shut(tab: BrowserTab) -> Bool {
+  jaws = tab.bounding_boxes(css(".jaw"))
+  jaws[0].overlaps(jaws[1])
+}
+
+fn jaws_showing(tab: BrowserTab) -> Int {
+  opening = tab.bounding_box(css(".opening"))
+  tab.bounding_boxes(css(".jaw")).count(jaw => jaw.overlaps(opening))
+}
+
+test "the teeth are hidden until the growl, and don't shut until the snap" {
+  tab = at_first_slot()
+  expect jaws_showing(tab) == 0
+  tab.key_down("space")
+  expect becomes_true(5s, () => tab.is_visible("GRRRR! Pull back!"))
+  expect jaws_showing(tab) == 2 and not are_teeth_shut(tab)
+  if each(false, true) { tab.key_up("space") }
+  wait(1.1s)
+  expect are_teeth_shut(tab)
+}
+
 // Waits until she's bitten, and returns how long the growl showed, to the nearest `tick`.
 fn length_of_growl(tab: BrowserTab, tick: Duration) -> Duration {
   var length = 0s
