@@ -81,6 +81,11 @@ pub fn Peek.advance(edit self, ms: Step, is_leaning: Bool, edit rng: Rng) {
   // If she never leans, the slot stays open for as long as she likes.
   claim if old @is_at_ease() and not is_leaning { @is_at_ease() }
 
+  // Whatever she does, a slot that has snapped counts down to opening again.
+  claim if old @slot.mood is :sulking | :chewing and @slot.mood != :calm {
+    @slot.ms_until_open() == old @slot.ms_until_open() - ms
+  }
+
   // Each frame brings her eye nearer to where she's aiming it, until it's there.
   claim @aim == old @aim
   claim if ms > 0 {
