@@ -4,10 +4,11 @@ You carry the mail in a town of monsters, where no door has a name on it and no 
 
 It's a web page of HTML and SVG, written in Stet. Stet's pages are experimental, and this one has only been tried in Chromium.
 
-    stet run --watch    # serves it at http://127.0.0.1:8080 (needs Node 22.15 or later)
-    stet test           # runs the tests (needs Chromium)
-    stet prove          # proves the claims
-    stet release        # writes the site to site/dist
+    stet run --watch     # serves it at http://127.0.0.1:8080 (needs Node 22.15 or later)
+    stet test            # runs the tests (needs Chromium)
+    stet test --scripts  # also checks the built page's pixels and sound
+    stet prove           # proves the claims
+    stet release         # writes the site to site/dist
 
 ## How to play
 
@@ -25,19 +26,27 @@ Your stamps are saved in the browser, but a street that's half done isn't. The h
 
 ## The rules, and what's proved
 
+No proof covers a view, a style sheet or what a sound is made of, or rules out a panic. The page tests and the scripts in test/ cover those, so use `--scripts` after changing a drawing, a style or a sound.
+
 **Every clue can be seen, directly or in the mirror.**
 - Proved: each hallway has a clue for all five of its household's quirks, no false clue, and no two things in one spot. For every point of each clue's rectangle, there's an allowed place for the eye, without leaning, whose line of sight passes through the slot, meets the mirror's glass if it has to, and is blocked by no other spot's outline.
+- Proved: each rectangle is inside the walls, is clear of its neighbors at the same depth, and looks at least a fifth as wide as the slot. Each step of a visit brings the eye nearer to where it's aimed. The slot stays open if you never lean, and opens again within three seconds of a snap, by the game's clock.
 - Only tested: that the drawings stay inside those rectangles and outlines, that the picture's perspective agrees with the proof's, and that the controls take the eye to those places.
+- Only tested: that the clues really show, and are the right ones. test/sight.mjs moves the eye, by mouse and by finger, and pieces each thing together from the pixels in the slot. A clue has to match its own drawing in the notebook and no other, and clutter none. It tries all fifteen clues, and all thirteen spots each way round, but not every clue in every spot, and only on the first street.
 
 **Each parcel fits exactly one household on the street.**
-- Proved: every label fits its own household and no other, and every household has one parcel. A delivery is marked right exactly when the label fits.
-- Only tested: what it means for a label to fit, and the words that are printed for it, both by examples. So is that making a street always finishes.
+- Proved: every label fits its own household and no other, and every household has one parcel. A label fits exactly when the words of each of its lines are true of the household. A delivery is marked right exactly when the label fits.
+- Taken on trust: what those thirty phrases mean, which rules/reading.stet spells out apart from the game's code. A new phrase needs a line there.
+- Only tested: that the mailbag shows every line, that a street can be solved from the page alone, and that making a street always finishes. test/notebook.mjs holds the notebook's titles and drawings to test/clues.png, which was checked by eye.
 
 **The slot always growls before it snaps.**
-- Proved: every snap has a full second of growling of its own before it, and a calm slot stays calm unless it's crowded. If you let go within the first 0.9 seconds of a growl and stay back, you aren't bitten.
-- Only tested: that leaning does make it growl and bite, that the page shows the growl, and that switching tabs in the middle of one costs no bite.
+- Proved: every snap has a full second of growling of its own before it, and no frame counts for more than a tenth of that, however long it stalls. A calm slot stays calm unless it's crowded. If you let go within the first 0.9 seconds of a growl and stay back, you aren't bitten.
+- Proved: the game asks for the growl's sound exactly when a growl begins, and for the snap's exactly when it ends. The compiler checks that nothing else on the page plays them, or moves the slot's temper on.
+- Only tested: that the page gives the rules each frame's real length, that leaning does make the slot growl and bite, and that switching tabs or walking off in mid-growl costs no bite. So is what you see: a warning that no button covers, and teeth that shut only at the snap. test/growl.mjs records the sound, to check that it can be heard through the growl, and checks that the warning shows with sound and motion off.
 
-It's also proved that no parcel is on two doorsteps, that a knock counts only when every doorstep has a parcel, that parcels can't be moved after it, and that recording a round never lowers your stamps. The screens, the notebook, the clock, the awarding of stamps and the saving are only tested. Whether each drawing looks like what it's meant to be was checked by eye. Nobody has listened to the sounds.
+It's also proved that a parcel goes where you leave it and is never on two doorsteps, that a knock counts exactly when every doorstep has a parcel, and that parcels can't be moved after it. So is that notes which are right never tick a false hint or strike out a true one, that each stamp is won exactly when its terms are met, that recording a round keeps your best, and that a street is reached exactly when all before it have a stamp.
+
+The screens, taking notes, adding up the seconds, bites and stamps, and the saving are only tested. That a household has one quirk for each feature, and that the eye is within its reach, are part of their types, and are checked at run time wherever the compiler can't prove them. Whether the monsters look like their quirks was checked by eye. Nobody has listened to the sounds, so nothing says that the growl sounds like one.
 
 ## The code
 
@@ -45,6 +54,8 @@ In site/src:
 - rules/ has the rules and their claims, with no vars or views. Start with street.stet, visibility.stet and slot.stet.
 - art/ has the drawings, and the camera that puts them in perspective.
 - screens/ has the screens and the controls. game.stet has the state, and app.stet the frame of the page.
+
+The scripts in test/ are in JavaScript, and drive Chromium themselves, since a page test can't read an SVG's pixels or hear anything. To run just one, use `stet build --dev && SITE=site/tmp/site test/sight.mjs`.
 
 It uses Stet's look, icons, dialog and storage, and leaves these parts:
 - widgets/tabs, for the row of doors, since its arrow keys would fight with the eye's.
