@@ -1,4 +1,6 @@
-import test_tabs { BrowserTab, becomes_true, css, open_blank_tab, open_tab, role, wait }
+import test_tabs {
+  BoundingBox, BrowserTab, becomes_true, css, open_blank_tab, open_tab, role, wait,
+}
 
 with test_tabs
 
@@ -43,14 +45,21 @@ test "the slot growls, and then bites if she keeps leaning" {
   expect tab.is_visible("CHOMP! It got your cap.") and tab.count(css(".door-chewing .jaw")) == 2
 }
 
+// The jaws slide in real time, and not by the test's clock. Any step, such as a hover, finishes
+// that.
+fn settled_jaws(tab: BrowserTab) -> List<BoundingBox> {
+  tab.hover(css("h1"))
+  tab.bounding_boxes(css(".jaw"))
+}
+
 fn are_teeth_shut(tab: BrowserTab) -> Bool {
-  jaws = tab.bounding_boxes(css(".jaw"))
+  jaws = settled_jaws(tab)
   jaws[0].overlaps(jaws[1])
 }
 
 fn jaws_showing(tab: BrowserTab) -> Int {
   opening = tab.bounding_box(css(".opening"))
-  tab.bounding_boxes(css(".jaw")).count(jaw => jaw.overlaps(opening))
+  settled_jaws(tab).count(jaw => jaw.overlaps(opening))
 }
 
 test "the teeth are hidden until the growl, and don't shut until the snap" {
