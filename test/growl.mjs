@@ -110,6 +110,29 @@ async function seeTheGrowlWithNoSoundOrMotion(tab) {
   assert.equal(loudness(await tab.run(() => playTape()), 0, 20_000), 0, "the sound is off");
 }
 
+// A browser suspends a page's sound by itself, as when a call comes in.
+async function hearAgainAfterAnInterruption(tab) {
+  await tab.beforeEachPage(() => {
+    window.AudioContext = class extends AudioContext {
+      constructor() { window.speaker = super(); }
+    };
+  });
+  await tab.visit("/?town=1");
+  await tab.press("No. 1");
+  await tab.press("Leave here: Ticking box");
+  await tab.run(() => speaker.suspend());
+
+  await tab.press("No. 3");
+  await lean(tab, "down");
+  await playUntil(tab, "GRRRR");
+  const state = await tab.run(async () => {
+    for (let tries = 0; tries < 1000 && speaker.state !== "running"; tries++) await realFrame();
+    return speaker.state;
+  });
+  assert.equal(state, "running", "the sound is back for the growl");
+}
+
 await withTab(desktop, hearEachGrowl);
+await withTab(desktop, hearAgainAfterAnInterruption);
 await withTab(desktop, seeTheGrowlWithNoSoundOrMotion);
 await withTab(phone, seeTheGrowlWithNoSoundOrMotion);
