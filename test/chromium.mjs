@@ -83,6 +83,11 @@ class Tab {
     return this.send("Input.dispatchMouseEvent", { type, x, y, button, clickCount: 1 });
   }
 
+  // Presses or lifts a key. `key` is what it types, and `code` is where it is on the keyboard.
+  key(action, key, code, modifiers = 0) {
+    return this.send("Input.dispatchKeyEvent", { type: { down: "keyDown", up: "keyUp" }[action], key, code, modifiers });
+  }
+
   // Presses a button by Enter, which the page never takes for half of a double click.
   async press(label) {
     await this.run((label) => document.querySelector(`button[aria-label="${label}"]`).focus(), label);

@@ -5,18 +5,30 @@ import { desktop, middleOf, phone, withTab } from "./chromium.mjs";
 
 const frameMs = 8;
 
-// Runs in the page, and sends its sound to a tape that keeps the game's time.
+// Runs in the page, and sends its sound to a tape that keeps the game's time. Like a strict browser,
+// it starts the sound only while the page is handling a press, and may suspend it again.
 function recordSound() {
   const samplesPerMs = 16;
   let tape;
+  let isRunning = false;
+  window.suspendSound = () => (isRunning = false);
+
+  // A finger that has only just come down may be about to scroll, so that isn't yet a press.
+  function isInPress() {
+    const { type, pointerType } = window.event ?? {};
+    return ["click", "keydown", pointerType === "mouse" ? "pointerdown" : "pointerup"].includes(type);
+  }
+
   window.AudioContext = class extends OfflineAudioContext {
     constructor() {
       super(1, 20_000 * samplesPerMs, 1000 * samplesPerMs);
-
-      // A real one would be silent if it were made before she had pressed anything.
-      if (navigator.userActivation.hasBeenActive) tape = this;
+      tape = this;
+      isRunning = isInPress();
     }
 
+    async resume() { isRunning ||= isInPress(); }
+    get state() { return isRunning ? "running" : "suspended"; }
+    get destination() { return isRunning ? super.destination : this.createGain(); }
     get currentTime() { return gameMs / 1000; }
   };
 
@@ -91,6 +103,33 @@ async function hearEachGrowl(tab) {
   }
 }
 
+async function hearTheGrowlHoweverSheComesToIt(tab) {
+  const suspend = () => tab.run(() => suspendSound());
+  const press = (label) => () => tab.press(label);
+  const holdButton = () => lean(tab, "down");
+  const holdSpace = () => tab.key("down", " ", "Space");
+  const touchDoor = async () => {
+    for (const action of ["down", "up"]) await tab.pointer(action, middleOf(await tab.box(".peeking")));
+  };
+
+  const ways = {
+    "at her first door": [press("No. 1"), holdButton],
+    "after turning the sound on": [press("Turn sound off"), press("No. 1"), press("Turn sound on"), holdButton],
+    "at the next door after a call": [press("No. 1"), suspend, press("No. 3"), holdButton],
+    "by the keys after a call": [press("No. 1"), suspend, holdSpace],
+    "once she has touched the door after a call": [press("No. 1"), suspend, touchDoor, holdButton],
+  };
+
+  await tab.beforeEachPage(recordSound);
+  for (const [way, steps] of Object.entries(ways)) {
+    await tab.visit("/?town=1");
+    for (const step of steps) await step();
+    const growl = await playUntil(tab, "GRRRR");
+    assert(loudness(await tab.run(() => playTape()), growl, growl + 900) > 0.02, `she hears the growl ${way}`);
+    if (steps.includes(holdButton)) await lean(tab, "up");
+  }
+}
+
 async function seeTheGrowlWithNoSoundOrMotion(tab) {
   await tab.beforeEachPage(recordSound);
   await tab.send("Emulation.setEmulatedMedia", { features: [{ name: "prefers-reduced-motion", value: "reduce" }] });
@@ -133,6 +172,8 @@ async function hearAgainAfterAnInterruption(tab) {
 }
 
 await withTab(desktop, hearEachGrowl);
+await withTab(desktop, hearTheGrowlHoweverSheComesToIt);
+await withTab(phone, hearTheGrowlHoweverSheComesToIt);
 await withTab(desktop, hearAgainAfterAnInterruption);
 await withTab(desktop, seeTheGrowlWithNoSoundOrMotion);
 await withTab(phone, seeTheGrowlWithNoSoundOrMotion);
