@@ -29,8 +29,13 @@ view Page() {
 
   <div
     class="page dark"
-    on.keydown={if game.place is :at_slot(_) { controls.key_down(event) }}
+    on.keydown={
+      sound.wake()
+      if game.place is :at_slot(_) { controls.key_down(event) }
+    }
     on.keyup={controls.key_up(event)}
+    on.pointerdown={sound.wake()}
+    on.pointerup={sound.wake()}
   >
     <header id="top">
       <h1>"Through the Mail Slot"</h1>

@@ -5,10 +5,27 @@ import storage
 live muting = storage.slot("muted", false)
 pub live is_muted = @muting.value
 
-// A browser allows sound only after a click or a key press, so this is made for the first note.
 var audio: AudioContext? = none
 
-pub fn toggle() { @muting.set(not @is_muted) }
+// A browser may suspend the sound at any time, and a strict one starts it only during a press. A
+// growl comes seconds after any press, so each press has to call this.
+pub action wake() {
+  restart if running
+
+  if @is_muted { return }
+  if @audio is none and window.supports("AudioContext") { @audio = AudioContext() }
+  context = @audio else return
+
+  // If the browser refuses, the game goes on in silence until the next press.
+  if context.state != :running {
+    await context.resume() catch _ {}
+  }
+}
+
+pub fn toggle() {
+  @muting.set(not @is_muted)
+  wake()
+}
 
 pub fn growl() {
   play(Note { from: 62.0, to: 104.0, seconds: 1.0, volume: 0.16, rasp: 27.0 })
@@ -56,7 +73,7 @@ data Note {
 
 fn play(note: Note) {
   if @is_muted { return }
-  if @audio is none and window.supports("AudioContext") { @audio = AudioContext() }
+  wake()
   context = @audio else return
   start = context.current_time + note.delay
   end = start + note.seconds
