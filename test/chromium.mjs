@@ -9,6 +9,7 @@ import { delimiter, extname, join } from "node:path";
 
 export const desktop = { width: 1280, height: 800, deviceScaleFactor: 1, mobile: false };
 export const phone = { width: 360, height: 640, deviceScaleFactor: 2, mobile: true };
+export const tablet = { width: 1024, height: 768, deviceScaleFactor: 1, mobile: true, hasPen: true };
 
 // Calls `play` with a Tab, and leaves nothing running afterward.
 export async function withTab(device, play) {
@@ -68,9 +69,9 @@ class Tab {
     return this.run((selector) => document.querySelector(selector).getBoundingClientRect().toJSON(), selector);
   }
 
-  // Presses, moves or lifts the mouse, or on a phone a finger.
+  // Presses, moves or lifts the mouse, a phone's finger or a tablet's pen.
   async pointer(action, { x, y }) {
-    if (this.device.mobile) {
+    if (this.device.mobile && !this.device.hasPen) {
       const type = { down: "touchStart", move: "touchMove", up: "touchEnd" }[action];
       await this.send("Input.dispatchTouchEvent", { type, touchPoints: action === "up" ? [] : [{ x, y }] });
 
@@ -80,7 +81,8 @@ class Tab {
 
     const type = { down: "mousePressed", move: "mouseMoved", up: "mouseReleased" }[action];
     const button = action === "move" ? "none" : "left";
-    return this.send("Input.dispatchMouseEvent", { type, x, y, button, clickCount: 1 });
+    const pointerType = this.device.hasPen ? "pen" : "mouse";
+    return this.send("Input.dispatchMouseEvent", { type, x, y, button, pointerType, clickCount: 1 });
   }
 
   // Presses or lifts a key. `key` is what it types, and `code` is where it is on the keyboard.
