@@ -1,7 +1,7 @@
 #!/usr/bin/env node
 // Her eye and her lean follow her hands, with input that a page test can't send.
 import assert from "node:assert/strict";
-import { middleOf, tablet, withTab } from "./chromium.mjs";
+import { desktop, middleOf, phone, tablet, withTab } from "./chromium.mjs";
 
 async function goToSlot(tab) {
   await tab.visit("/?town=1");
@@ -10,6 +10,17 @@ async function goToSlot(tab) {
 
 function isLeaning(tab) {
   return tab.run(() => document.querySelector(".lean").ariaPressed === "true");
+}
+
+// Where the gauge shows her eye, from -1 to 1 each way, with y running down.
+async function findEye(tab) {
+  const transform = await tab.run(() => document.querySelector(".gauge > g").getAttribute("transform"));
+  const [x, y] = transform.match(/-?\d+/g).map(Number);
+  return { x: x / 40, y: y / 27 };
+}
+
+function placeIn(box, across, down) {
+  return { x: box.x + box.width * across, y: box.y + box.height * down };
 }
 
 async function lookAboutWithAPen(tab) {
@@ -22,4 +33,24 @@ async function lookAboutWithAPen(tab) {
   assert.equal(await tab.run(() => document.querySelector("#bites").textContent), "0 bites");
 }
 
+// The proof of visibility counts on her getting her eye anywhere without leaning.
+async function reachEveryCornerAndLeanOnlyByChoice(tab) {
+  await goToSlot(tab);
+  const picture = await tab.box(".peeking");
+  await tab.pointer(tab.device.mobile ? "down" : "move", middleOf(picture));
+  for (const [x, y] of [[-1, -1], [1, -1], [1, 1], [-1, 1]]) {
+    await tab.pointer("move", placeIn(picture, 0.5 + 0.47 * x, 0.5 + 0.48 * y));
+    await tab.frames(12);
+    assert.deepEqual(await findEye(tab), { x, y }, "her eye gets to the corner");
+    assert(!await isLeaning(tab), "she gets there without leaning");
+  }
+
+  if (tab.device.mobile) await tab.pointer("up", middleOf(picture));
+  for (const action of ["down", "up"]) {
+    await tab.pointer(action, middleOf(await tab.box(".lean")));
+    assert.equal(await isLeaning(tab), action === "down", "she leans while she holds the button");
+  }
+}
+
+for (const device of [desktop, phone, tablet]) await withTab(device, reachEveryCornerAndLeanOnlyByChoice);
 await withTab(tablet, lookAboutWithAPen);
