@@ -43,6 +43,9 @@ pub fn key_up(event: KeyEvent) {
   release(control)
 }
 
+// Only a mouse can be counted on to move without being pressed, so only its press on the door leans.
+pub fn is_mouse(event: PointerEvent) -> Bool { not event.touch and not event.pen }
+
 // The mouse is the eye. A finger drags the eye instead, so that it needn't cover the slot.
 pub fn follow_pointer(event: PointerEvent) {
   if event.touch {

@@ -50,8 +50,10 @@ pub view Peeking(door: Int) {
       role="img"
       aria-label="The mail slot at No. {house_number(door)}"
       on.pointermove={controls.follow_pointer(event)}
-      on.pointerdown={if event.button == 0 and not event.touch { controls.hold(:lean_pointer) }}
-      on.pointerup={if not event.touch { controls.release(:lean_pointer) }}
+      on.pointerdown={
+        if event.button == 0 and controls.is_mouse(event) { controls.hold(:lean_pointer) }
+      }
+      on.pointerup={if controls.is_mouse(event) { controls.release(:lean_pointer) }}
       on.pointercancel={controls.release(:lean_pointer)}
       on.contextmenu.prevent={}
     >
