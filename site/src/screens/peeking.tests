@@ -161,6 +161,16 @@ test "the mouse is her eye, and its button leans until it's let go, even outside
   expect not is_leaning(tab)
 }
 
+test "her eye follows the mouse over the lean button" {
+  tab = at_first_slot()
+  door = tab.bounding_box(css(".peeking"))
+  button = tab.bounding_box("Hold to lean in")
+  expect door.overlaps(button)
+  tab.hover("Hold to lean in")
+  wait(1s)
+  expect eye(tab) != "translate(0 0)"
+}
+
 fn at_first_slot_by_touch(width: Int) -> BrowserTab {
   tab = open_blank_tab()
   tab.add_touch_screen()
