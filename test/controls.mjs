@@ -52,5 +52,22 @@ async function reachEveryCornerAndLeanOnlyByChoice(tab) {
   }
 }
 
+async function followTheMouseAllOverTheDoor(tab) {
+  await goToSlot(tab);
+  const picture = await tab.box(".peeking");
+
+  // Her reach ends a little inside the picture. The columns are far apart, so that a stuck eye shows.
+  const aim = (share) => Math.max(-1, Math.min(1, (share - 0.5) * 2.2));
+  for (let down = 0.04; down < 1; down += 0.046) {
+    for (const across of [0.07, 0.5, 0.93, 0.3, 0.8]) {
+      await tab.pointer("move", placeIn(picture, across, down));
+      await tab.frames(6);
+      const { x, y } = await findEye(tab);
+      assert(Math.hypot(x - aim(across), y - aim(down)) < 0.06, `her eye follows to ${across}, ${down.toFixed(2)}`);
+    }
+  }
+}
+
 for (const device of [desktop, phone, tablet]) await withTab(device, reachEveryCornerAndLeanOnlyByChoice);
 await withTab(tablet, lookAboutWithAPen);
+await withTab(desktop, followTheMouseAllOverTheDoor);
