@@ -42,14 +42,18 @@ pub view Peeking(door: Int) {
     }
   }
 
-  <div class="stage peeking mood-{@mood.name}">
+  // The mouse is followed even over the lean button. A finger or a pen only goes there to lean.
+  <div
+    class="stage peeking mood-{@mood.name}"
+    on.pointermove={if controls.is_mouse(event) { controls.follow_pointer(event) }}
+  >
     <svg
       class="inked"
       viewBox="-500 -310 1000 580"
       preserveAspectRatio="xMidYMid slice"
       role="img"
       aria-label="The mail slot at No. {house_number(door)}"
-      on.pointermove={controls.follow_pointer(event)}
+      on.pointermove={if not controls.is_mouse(event) { controls.follow_pointer(event) }}
       on.pointerdown={
         if event.button == 0 and controls.is_mouse(event) { controls.hold(:lean_pointer) }
       }
