@@ -3,6 +3,8 @@
 import assert from "node:assert/strict";
 import { desktop, middleOf, phone, tablet, withTab } from "./chromium.mjs";
 
+const modifier = { Alt: 1, Control: 2, Meta: 4, Shift: 8 };
+
 async function goToSlot(tab) {
   await tab.visit("/?town=1");
   await tab.press("No. 1");
@@ -68,6 +70,40 @@ async function followTheMouseAllOverTheDoor(tab) {
   }
 }
 
+async function letGoInAwkwardWays(tab) {
+  const stuck = [];
+  await goToSlot(tab);
+
+  // On a Mac, Option changes what a key types.
+  await tab.key("down", "a", "KeyA");
+  await tab.key("up", "å", "KeyA", modifier.Alt);
+  await tab.frames(10);
+  if ((await findEye(tab)).x !== 0) stuck.push("A, let go under Option");
+
+  // And a key that's let go under Command is never reported.
+  await goToSlot(tab);
+  await tab.key("down", " ", "Space");
+  await tab.key("down", "Meta", "MetaLeft", modifier.Meta);
+  await tab.key("up", "Meta", "MetaLeft");
+  if (await isLeaning(tab)) stuck.push("Space, let go under Command");
+
+  // There's no pointerup until the last of a mouse's buttons is up.
+  for (const target of [".peeking", ".lean"]) {
+    await goToSlot(tab);
+    const place = middleOf(await tab.box(target));
+    const mouse = (type, button, buttons) => tab.send("Input.dispatchMouseEvent", { type, ...place, button, buttons, clickCount: 1 });
+    await mouse("mousePressed", "left", 1);
+    await mouse("mousePressed", "right", 3);
+    assert(await isLeaning(tab));
+    await mouse("mouseReleased", "left", 2);
+    if (await isLeaning(tab)) stuck.push(`the left button, let go on ${target} under the right`);
+    await mouse("mouseReleased", "right", 0);
+  }
+
+  assert.deepEqual(stuck, []);
+}
+
 for (const device of [desktop, phone, tablet]) await withTab(device, reachEveryCornerAndLeanOnlyByChoice);
 await withTab(tablet, lookAboutWithAPen);
 await withTab(desktop, followTheMouseAllOverTheDoor);
+await withTab(desktop, letGoInAwkwardWays);
