@@ -103,7 +103,62 @@ async function letGoInAwkwardWays(tab) {
   assert.deepEqual(stuck, []);
 }
 
+// What each key of a Mac types by itself, with Shift and with Option.
+const keyboard = [
+  { code: "KeyA", types: ["a", "A", "å"], job: "left" },
+  { code: "KeyD", types: ["d", "D", "∂"], job: "right" },
+  { code: "KeyW", types: ["w", "W", "∑"], job: "up" },
+  { code: "KeyS", types: ["s", "S", "ß"], job: "down" },
+  { code: "Space", types: [" ", " ", "\u00a0"], job: "lean" },
+  ...["Left", "Right", "Up", "Down"].map((way) => ({ code: `Arrow${way}`, types: [`Arrow${way}`], job: way.toLowerCase() })),
+  ...Object.entries(modifier).map(([name, flag]) => ({ code: `${name}Left`, types: [name], flag })),
+];
+
+// Presses or lifts each of these keys in turn, and returns the jobs that she's left asking for.
+async function fumble(tab, keys) {
+  const down = new Set();
+  const meant = new Set();
+  let flags = 0;
+  for (const key of keys) {
+    const isPress = !down.delete(key);
+    if (isPress) down.add(key);
+    flags ^= key.flag ?? 0;
+
+    // A press under Option, Control or Command is a shortcut. Command also hides what's let go, so
+    // it has to end everything.
+    meant.delete(key);
+    if (isPress && (flags & ~modifier.Shift) === 0) meant.add(key);
+    if (flags & modifier.Meta) meant.clear();
+    if (flags & modifier.Meta && !isPress && !key.flag) continue;
+
+    const typed = key.types[flags & modifier.Alt ? 2 : flags & modifier.Shift ? 1 : 0] ?? key.types[0];
+    await tab.key(isPress ? "down" : "up", typed, key.code, flags);
+  }
+
+  return new Set([...meant].map((key) => key.job));
+}
+
+async function obeyJustTheKeysThatAreDown(tab) {
+  let seed = 1;
+  const pick = (choices) => choices[(seed = seed * 48271 % 2147483647) % choices.length];
+  await goToSlot(tab);
+  for (let round = 0; round < 120; round++) {
+    await tab.press(round % 2 ? "No. 1" : "No. 3");
+    const few = Array.from({ length: 4 }, () => pick(keyboard));
+    const keys = Array.from({ length: 7 }, () => pick(few));
+    const jobs = await fumble(tab, keys);
+    await tab.frames(3);
+    const { x, y } = await findEye(tab);
+    assert.deepEqual(
+      [Math.sign(x), Math.sign(y), await isLeaning(tab)],
+      [jobs.has("right") - jobs.has("left"), jobs.has("down") - jobs.has("up"), jobs.has("lean")],
+      `she does what's held after ${keys.map((key) => key.code).join(" ")}`,
+    );
+  }
+}
+
 for (const device of [desktop, phone, tablet]) await withTab(device, reachEveryCornerAndLeanOnlyByChoice);
 await withTab(tablet, lookAboutWithAPen);
 await withTab(desktop, followTheMouseAllOverTheDoor);
+await withTab(desktop, obeyJustTheKeysThatAreDown);
 await withTab(desktop, letGoInAwkwardWays);
