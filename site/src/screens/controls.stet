@@ -4,46 +4,51 @@ import ../rules/peek { Stance }
 import ../rules/sight { reach_across, reach_up }
 import ../rules/slot { Step }
 
-pub type Control = left | right | up | down | lean_key | lean_pointer
+type Control = left | right | up | down | lean
 
 table control_for(key: Str) -> Control? {
   "ArrowLeft" or "a" or "A"  => :left
   "ArrowRight" or "d" or "D" => :right
   "ArrowUp" or "w" or "W"    => :up
   "ArrowDown" or "s" or "S"  => :down
-  " "                        => :lean_key
+  " "                        => :lean
   else                       => none
 }
 
-var held = Set<Control>()
+// Keys are kept by their place on the keyboard, since what one types can change while it's down.
+var held_keys = Map<Text, Control>()
+var is_pointer_held = false
 
-pub live is_leaning = @held.has(:lean_key) or @held.has(:lean_pointer)
+pub live is_leaning = @is_pointer_held or is_held(:lean)
 
-pub fn hold(control: Control) { @held.add(control) }
+fn is_held(control: Control) -> Bool { @held_keys.any((_, held) => held == control) }
 
-pub fn release(control: Control) { @held.swap_remove(control) }
+pub fn hold_pointer() { @is_pointer_held = true }
+
+pub fn release_pointer() { @is_pointer_held = false }
 
 pub fn release_all() {
-  @held = Set<Control>()
+  @held_keys.clear()
+  release_pointer()
   game.jump_back()
 }
 
 pub fn key_down(event: KeyEvent) {
+  // A Mac doesn't report a key that's let go while Command is down.
+  if event.meta { @held_keys.clear() }
   if event.ctrl or event.alt or event.meta { return }
   control = control_for(event.key) else return
   event.prevent_default()
-  hold(control)
+  @held_keys[event.code] = control
 }
 
 pub fn key_up(event: KeyEvent) {
-  control = control_for(event.key) else return
-
   // Otherwise, letting go of Space would press whichever button has the focus.
-  if @held.has(control) { event.prevent_default() }
-  release(control)
+  if @held_keys.swap_remove(event.code) is not none { event.prevent_default() }
 }
 
-// Only a mouse can be counted on to move without being pressed, so only its press on the door leans.
+// Only a mouse can be counted on to move without being pressed, so only its press on the door
+// leans.
 pub fn is_mouse(event: PointerEvent) -> Bool { not event.touch and not event.pen }
 
 // The mouse is the eye. A finger drags the eye instead, so that it needn't cover the slot.
@@ -74,5 +79,5 @@ pub fn advance(ms: Step) {
 }
 
 fn axis(backward: Control, forward: Control) -> Int {
-  (if @held.has(forward) { 1 } else { 0 }) - (if @held.has(backward) { 1 } else { 0 })
+  (if is_held(forward) { 1 } else { 0 }) - (if is_held(backward) { 1 } else { 0 })
 }

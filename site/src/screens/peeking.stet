@@ -43,9 +43,11 @@ pub view Peeking(door: Int) {
   }
 
   // The mouse is followed even over the lean button. A finger or a pen only goes there to lean.
+  // A mouse sends no pointerup while another of its buttons is down, so mouseup lets go too.
   <div
     class="stage peeking mood-{@mood.name}"
     on.pointermove={if controls.is_mouse(event) { controls.follow_pointer(event) }}
+    on.mouseup={if event.button == 0 { controls.release_pointer() }}
   >
     <svg
       class="inked"
@@ -54,11 +56,9 @@ pub view Peeking(door: Int) {
       role="img"
       aria-label="The mail slot at No. {house_number(door)}"
       on.pointermove={if not controls.is_mouse(event) { controls.follow_pointer(event) }}
-      on.pointerdown={
-        if event.button == 0 and controls.is_mouse(event) { controls.hold(:lean_pointer) }
-      }
-      on.pointerup={if controls.is_mouse(event) { controls.release(:lean_pointer) }}
-      on.pointercancel={controls.release(:lean_pointer)}
+      on.pointerdown={if event.button == 0 and controls.is_mouse(event) { controls.hold_pointer() }}
+      on.pointerup={if controls.is_mouse(event) { controls.release_pointer() }}
+      on.pointercancel={controls.release_pointer()}
       on.contextmenu.prevent={}
     >
       <Hallway room={@room} camera={@camera} hue={@hue}/>
@@ -99,10 +99,10 @@ view LeanButton() {
   <button
     class="lean"
     aria-pressed={controls.is_leaning}
-    on.pointerdown={controls.hold(:lean_pointer)}
+    on.pointerdown={controls.hold_pointer()}
     on.pointermove={}
-    on.pointerup={controls.release(:lean_pointer)}
-    on.pointercancel={controls.release(:lean_pointer)}
+    on.pointerup={controls.release_pointer()}
+    on.pointercancel={controls.release_pointer()}
     on.contextmenu.prevent={}
   >
     <Icon name={icons.scan_eye}/>"Hold to lean in"
