@@ -1,0 +1,37 @@
+// What she needs to see is on the screen, whatever the window's shape.
+import test_tabs { BrowserTab, becomes_true, css }
+import ./playing { open_street }
+
+with test_tabs
+
+fn longest_street(width: Int, height: Int) -> BrowserTab {
+  tab = open_street(:dead_end, town: 15)
+  tab.resize(width, height)
+  tab.set_frame_rate(10)
+  tab
+}
+
+// A pixel at each edge allows for rounding.
+fn is_in_window(tab: BrowserTab, selector: Str, height: Int) -> Bool {
+  box = tab.bounding_box(css(selector))
+  box.y >= -1.0 and box.y + box.height <= F64(height + 1)
+}
+
+test "on a phone that's held sideways, the growl's warning is on the screen" {
+  set_time_limit(120s)
+  tab = longest_street(740, 280)
+  tab.click("No. 1")
+  tab.key_down("space")
+  expect becomes_true(5s, () => tab.is_visible("GRRRR! Pull back!"))
+  expect is_in_window(tab, ".caption", 280)
+}
+
+test "she sees the growl's warning even if she leans from down in the mailbag" {
+  set_time_limit(120s)
+  tab = longest_street(900, 600)
+  tab.click("No. 1")
+  tab.click("Leave here: Ticking box")
+  tab.key_down("space")
+  expect becomes_true(5s, () => tab.is_visible("GRRRR! Pull back!"))
+  expect is_in_window(tab, ".caption", 600)
+}
