@@ -1,8 +1,11 @@
 // What she needs to see is on the screen, whatever the window's shape.
 import test_tabs { BrowserTab, becomes_true, css }
-import ./playing { open_street }
+import ./playing { leave_parcels, open_street }
 
 with test_tabs
+
+// Phones each way up, half a laptop's screen, a small window, a zoomed one and a large one.
+const windows = [(320, 568), (740, 280), (700, 800), (900, 600), (980, 420), (1280, 800)]
 
 fn longest_street(width: Int, height: Int) -> BrowserTab {
   tab = open_street(:dead_end, town: 15)
@@ -34,4 +37,21 @@ test "she sees the growl's warning even if she leans from down in the mailbag" {
   tab.key_down("space")
   expect becomes_true(5s, () => tab.is_visible("GRRRR! Pull back!"))
   expect is_in_window(tab, ".caption", 600)
+}
+
+test "in any window, the whole picture shows at a new door, at a growl and when a door opens" {
+  set_time_limit(300s)
+  (width, height) = each(windows)
+  tab = longest_street(width, height)
+  tab.click("Creep up to No. 1")
+  expect is_in_window(tab, ".stage", height)
+
+  leave_parcels(tab, tab.texts(css(".tag h3")))
+  tab.key_down("space")
+  expect becomes_true(5s, () => tab.is_visible("GRRRR! Pull back!"))
+  expect is_in_window(tab, ".stage", height)
+
+  tab.key_up("space")
+  tab.click("Knock on the doors")
+  expect is_in_window(tab, ".stage", height)
 }
