@@ -52,6 +52,6 @@ test "in any window, the whole picture shows at a new door, at a growl and when 
   expect is_in_window(tab, ".stage", height)
 
   tab.key_up("space")
-  tab.click("Knock on the doors")
+  tab.press_in("Knock on the doors", "enter")
   expect is_in_window(tab, ".stage", height)
 }

@@ -20,7 +20,7 @@ pub view Opened(door: Int) {
   live room = game.round.rooms[door]
   live hue = game.hue_of(door)
 
-  <div class="stage">
+  <div id="picture" class="stage">
     <svg
       class="inked"
       viewBox="-500 -290 1000 580"

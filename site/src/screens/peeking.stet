@@ -34,6 +34,13 @@ pub view Peeking(door: Int) {
     }
   }
 
+  // Space leans even if she has scrolled away, and she may have the sound off.
+  task show_growl {
+    run while @mood == :growling
+
+    Window.scroll_into_view("picture")
+  }
+
   // A key that's let go in another window is never reported.
   task let_go_when_away {
     loop {
@@ -45,6 +52,7 @@ pub view Peeking(door: Int) {
   // The mouse is followed even over the lean button. A finger or a pen only goes there to lean.
   // A mouse sends no pointerup while another of its buttons is down, so mouseup lets go too.
   <div
+    id="picture"
     class="stage peeking mood-{@mood.name}"
     on.pointermove={if controls.is_mouse(event) { controls.follow_pointer(event) }}
     on.mouseup={if event.button == 0 { controls.release_pointer() }}
