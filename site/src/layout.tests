@@ -55,3 +55,15 @@ test "in any window, the whole picture shows at a new door, at a growl and when 
   tab.press_in("Knock on the doors", "enter")
   expect is_in_window(tab, ".stage", height)
 }
+
+fn is_focus_under_picture(tab: BrowserTab) -> Bool {
+  tab.bounding_box(css(":focus")).overlaps(tab.bounding_box(css(".stage")))
+}
+
+test "in an upright window, going back from the mailbag to the notebook keeps the focus in sight" {
+  tab = longest_street(700, 800)
+  tab.click("No. 1")
+  tab.focus("Leave here: Wriggling sack")
+  for _ in 0..6 { tab.press("shift+tab") }
+  expect tab.is_focused("A piranha") and not is_focus_under_picture(tab)
+}
