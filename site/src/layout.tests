@@ -67,3 +67,19 @@ test "in an upright window, going back from the mailbag to the notebook keeps th
   for _ in 0..6 { tab.press("shift+tab") }
   expect tab.is_focused("A piranha") and not is_focus_under_picture(tab)
 }
+
+test "in any window, each button of the notebook and the mailbag shows when she tabs to it" {
+  set_time_limit(300s)
+  (width, height) = each(windows)
+  tab = longest_street(width, height)
+  tab.click("No. 1")
+  tab.focus("Horns")
+  for key in ["tab", "shift+tab"] {
+    for _ in 1..tab.count(css(".notebook button, .tag button")) {
+      tab.press(key)
+      expect is_in_window(tab, ":focus", height) and not is_focus_under_picture(tab)
+    }
+  }
+
+  expect tab.is_focused("Horns")
+}
