@@ -37,6 +37,9 @@
 /* On a phone, the picture is cropped to the slot and stays put while the notebook scrolls. */
 @media (width < 60rem) and (orientation: portrait) {
   .stage.peeking { position: sticky; top: 0; z-index: 3; aspect-ratio: 810 / 580 }
+
+  /* A button that gets the focus is scrolled out from under it. */
+  .peeking ~ :global(* button) { scroll-margin-top: calc(100vw * 580 / 810) }
 }
 
 .gauge, .caption, .lean { position: absolute; z-index: 2; bottom: 2cqw }
