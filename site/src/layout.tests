@@ -83,3 +83,9 @@ test "in any window, each button of the notebook and the mailbag shows when she 
 
   expect tab.is_focused("Horns")
 }
+
+test "on a narrow phone, the route shows each street's stamps" {
+  tab = longest_street(320, 568)
+  tab.click("Route")
+  expect not tab.overflows_horizontally(css(".street"))
+}
