@@ -89,3 +89,16 @@ test "on a narrow phone, the route shows each street's stamps" {
   tab.click("Route")
   expect not tab.overflows_horizontally(css(".street"))
 }
+
+test "nothing spills sideways on any screen" {
+  set_time_limit(300s)
+  tab = open_street(:crooked_crescent, town: 15)
+  tab.resize(each(320, 960), 600)
+  boxes = css("html, dialog, aside, button, li, p, h2")
+  expect not tab.overflows_horizontally(boxes)
+  leave_parcels(tab, tab.texts(css(".tag h3")))
+  for button in ["Webbed feet", "Knock on the doors", "Street", "Route"] {
+    tab.press_in(button, "enter")
+    expect not tab.overflows_horizontally(boxes)
+  }
+}
