@@ -57,3 +57,26 @@ test "a door opens on the clues that showed through its slot" {
   tab.click("No. 5")
   expect clues_in(tab) == through_slot
 }
+
+const whole_hallway = role(:img, "The whole hallway at No. 1")
+
+// Where the nearest thing is drawn, which changes as she sways.
+fn viewpoint(tab: BrowserTab) -> Text? {
+  tab.attribute(css(".reflection ~ g:last-child"), "transform")
+}
+
+fn at_first_open_door() -> BrowserTab {
+  tab = open_tab("/?town=1")
+  leave_parcels(tab, right_parcels)
+  tab.click("Knock on the doors")
+  tab
+}
+
+test "an arrow key lets her see round the resident" {
+  tab = at_first_open_door()
+  straight_on = viewpoint(tab)
+  tab.press("left")
+  expect viewpoint(tab) != straight_on
+  tab.press("right")
+  expect viewpoint(tab) == straight_on
+}
