@@ -80,3 +80,15 @@ test "an arrow key lets her see round the resident" {
   tab.press("right")
   expect viewpoint(tab) == straight_on
 }
+
+test "each key sways her just as far as the mouse can, and the next door starts straight on" {
+  (key, edge) = each(("left", -499.9), ("a", -499.9), ("right", 499.9), ("d", 499.9))
+  tab = at_first_open_door()
+  straight_on = viewpoint(tab)
+  for _ in 0..6 { tab.press(key) }
+  by_key = viewpoint(tab)
+  for door in ["No. 3", "No. 1"] { tab.click(door) }
+  expect viewpoint(tab) == straight_on
+  tab.point_at(whole_hallway, edge, 0.0)
+  expect viewpoint(tab) == by_key
+}
