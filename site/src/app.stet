@@ -34,7 +34,7 @@ view Page() {
     class="page dark"
     on.keydown={
       sound.wake()
-      if game.place is :at_slot(_) { controls.key_down(event) }
+      controls.key_down(event)
     }
     on.keyup={controls.key_up(event)}
     on.pointerdown={sound.wake()}

@@ -30,6 +30,9 @@ pub var round = Round(@progress.furthest(), @seed)
 pub var place = Place.outside
 pub var peek = first_peek(@seed)
 
+// At an open door she can sway, from -1 on the left to 1 on the right, to see round the resident.
+pub var sway = 0.0
+
 fn town_in_address() -> Int? { Int(try u32.of(try router.query("town")?.to_int())) }
 
 fn first_peek(town: Int) -> Peek {
@@ -64,6 +67,7 @@ pub fn knock() {
 
 fn open_door(door: Int) {
   @place = :at_open_door(door)
+  @sway = 0.0
   sound.answer_door(@round.is_right(door))
 }
 
@@ -77,6 +81,8 @@ pub fn toggle_parcel(parcel: Int, door: Int) {
 pub fn aim_eye(aim: Stance) { @peek.aim = aim }
 
 pub fn nudge_eye(across: Int, up: Int) { @peek.nudge(across, up) }
+
+pub fn sway_to(side: F64) { @sway = side.clamp(-1.0, 1.0) }
 
 pub fn jump_back() { @peek.jump_back() }
 

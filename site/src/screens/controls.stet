@@ -4,6 +4,8 @@ import ../rules/peek { Stance }
 import ../rules/sight { reach_across, reach_up }
 import ../rules/slot { Step }
 
+const sway_per_press = 0.25
+
 type Control = left | right | up | down | lean
 
 table control_for(key: Str) -> Control? {
@@ -38,8 +40,14 @@ pub fn key_down(event: KeyEvent) {
   if event.meta { @held_keys.clear() }
   if event.ctrl or event.alt or event.meta { return }
   control = control_for(event.key) else return
+  match (game.place, control) {
+    (:at_slot(_), _) => @held_keys[event.code] = control
+    (:at_open_door(_), :left) => game.sway_to(game.sway - sway_per_press)
+    (:at_open_door(_), :right) => game.sway_to(game.sway + sway_per_press)
+    else => return
+  }
+
   event.prevent_default()
-  @held_keys[event.code] = control
 }
 
 pub fn key_up(event: KeyEvent) {

@@ -10,12 +10,10 @@ import ../rules/manners { remark, resident_name }
 import ../rules/round { house_number }
 
 const resident_depth = 1340
+const furthest_sway = 130.0
 
 pub view Opened(door: Int) {
-  // She can sway from side to side, to see round the resident.
-  var sway = 0.0
-
-  live camera = Camera { x: @sway, distance: 600.0, focal_length: 540.0 }
+  live camera = Camera { x: game.sway * furthest_sway, distance: 600.0, focal_length: 540.0 }
   live household = game.round.street.households[door]
   live room = game.round.rooms[door]
   live hue = game.hue_of(door)
@@ -26,9 +24,9 @@ pub view Opened(door: Int) {
       viewBox="-500 -290 1000 580"
       role="img"
       aria-label="The whole hallway at No. {house_number(door)}"
-      on.pointermove={@sway = (event.x / event.width - 0.5) * 260.0}
+      on.pointermove={game.sway_to(2.0 * event.x / event.width - 1.0)}
     >
-      <g transform="translate({@sway * -0.65} 0)">
+      <g transform="translate({@camera.x * -0.65} 0)">
         <Hallway room={@room} camera={@camera} hue={@hue} is_door_open={true}/>
         <g transform="{@camera.plane(resident_depth)} translate({if @room.is_flipped { -8 } else { 8 }} 100) scale(0.66)">
           <ellipse rx="58" ry="6" fill="black" opacity="0.35" stroke="none"/>
