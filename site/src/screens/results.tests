@@ -72,6 +72,13 @@ test "progress that can't be read starts her on the first street" {
   expect tab.texts(css(".street-sign")) == ["Mildew Mews"]
 }
 
+test "a saved count of minus one stamp doesn't open the next street" {
+  tab = open_tab("/?town=1")
+  tab.store(:local, "progress", `{"best":{"mildew_mews":-1}}`)
+  tab.reload()
+  expect tab.texts(css(".street-sign")) == ["Mildew Mews"]
+}
+
 test "a bad round in one tab doesn't wipe out the stamps that were won in another" {
   (first, second) = (open_tab("/?town=1"), open_tab("/?town=1"))
   leave_parcels(second, swapped_parcels)
