@@ -5,7 +5,11 @@ import ./route { Level }
 pub data Progress { best: Map<Text, Int> = Map() }
 Progress is Json
 
-pub fn Progress.stamps(self, level: Level) -> Int { @best.get(level.name) else 0 }
+pub fn Progress.stamps(self, level: Level) -> Int {
+  claim 0 <= result <= 3
+
+  @best.get(level.name) else 0
+}
 
 pub fn Progress.total(self) -> Int { Level.all.sum(level => @stamps(level)) }
 
@@ -25,7 +29,7 @@ pub fn Progress.furthest(self) -> Level {
 }
 
 pub fn Progress.has_reached(self, level: Level) -> Bool {
-  claim result == every earlier: Level { Int(earlier) >= Int(level) or @stamps(earlier) != 0 }
+  claim result == every earlier: Level { Int(earlier) >= Int(level) or @stamps(earlier) >= 1 }
 
   Int(level) <= Int(@furthest())
 }
