@@ -1,19 +1,22 @@
 // What's kept between visits: the most stamps that she has won on each street.
 import json { Json }
+import ./round { StampCount }
 import ./route { Level }
 
 pub data Progress { best: Map<Text, Int> = Map() }
 Progress is Json
 
+// A save can be damaged. A count that she couldn't have won is passed over here, and not refused by
+// the type, so that it doesn't cost her the other streets' stamps.
 pub fn Progress.stamps(self, level: Level) -> Int {
   claim 0 <= result <= 3
 
-  @best.get(level.name) else 0
+  StampCount.of(@best.get(level.name) else 0) else 0
 }
 
 pub fn Progress.total(self) -> Int { Level.all.sum(level => @stamps(level)) }
 
-pub fn Progress.record(edit self, level: Level, stamps: Int) {
+pub fn Progress.record(edit self, level: Level, stamps: StampCount) {
   claim @stamps(level) == max(stamps, (old self).stamps(level))
   claim every other: Level { other == level or @stamps(other) == (old self).stamps(other) }
 

@@ -147,6 +147,7 @@ pub fn Round.right_count(self) -> Int {
 }
 
 pub const stamps_per_street = 3
+pub type StampCount = Int where 0 <= it <= stamps_per_street
 
 pub data Stamps { delivered: Bool = false, unbitten: Bool = false, express: Bool = false }
 
@@ -164,4 +165,4 @@ pub fn Round.stamps(self) -> Stamps {
   }
 }
 
-pub fn Stamps.count(self) -> Int { [@delivered, @unbitten, @express].count(is_won => is_won) }
+pub fn Stamps.count(self) -> StampCount { [@delivered, @unbitten, @express].count(is_won => is_won) }
