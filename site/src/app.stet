@@ -15,6 +15,8 @@ import ./sound
 
 // No handler or task can move the slot on, or make its sounds, except by the proved way.
 claim never uses Slot.advance except [game.play_frame]
+claim never uses game.play_frame except [game.keep_peeking]
+claim never uses game.keep_peeking except [controls.advance]
 claim never uses sound.growl except [game.play_frame]
 claim never uses sound.snap except [game.play_frame]
 

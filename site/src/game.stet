@@ -101,6 +101,10 @@ fn play_frame(edit state: Peek, ms: Step, is_leaning: Bool, edit dice: Rng) -> B
   claim gives_fair_warning(old state.slot, state.slot, ms)
   claim result == (was == :growling and state.slot.mood == :chewing)
 
+  // Letting go in time is never counted as a bite, and never leaning never wakes the slot.
+  claim if (old state).can_escape() and not is_leaning { state.can_escape() and not result }
+  claim if (old state).is_at_ease() and not is_leaning { state.is_at_ease() }
+
   // She hears a growl just when one begins, and a snap or a bite just when one ends.
   claim (sound.growl called) == (was == :calm and state.slot.mood != :calm)
   claim (sound.snap called) == (was == :growling and state.slot.mood != :growling)

@@ -36,7 +36,7 @@ pub fn Peek.new(edit rng: Rng) -> Peek {
   Peek { slot: Slot(edit rng) }
 }
 
-spec fn Peek.is_at_ease(self) -> Bool { @lean == 0 and @slot.mood == :calm }
+pub spec fn Peek.is_at_ease(self) -> Bool { @lean == 0 and @slot.mood == :calm }
 
 // Leaning carries the eye straight toward the slot, so what's in the middle of the view stays
 // there.
@@ -61,7 +61,7 @@ pub fn Peek.jump_back(edit self) {
 }
 
 // Whether she'd be out of reach by the end of the growl, if she pulled back now.
-spec fn Peek.can_escape(self) -> Bool {
+pub spec fn Peek.can_escape(self) -> Bool {
   @slot.mood != :growling or @lean - (growl_ms - @slot.growled_ms) <= safe_lean
 }
 
