@@ -36,6 +36,8 @@ pub type Round {
 
 pub fn Round.new(level: Level, seed: Int) -> Round {
   claim result.level == level and not result.has_knocked
+  claim result.bites == 0 and result.peeking_ms == 0
+  claim every left in result.doorsteps { left is none }
 
   var rng = random.stream(seed, Int(level))
   street = Street(level, edit rng)
@@ -58,7 +60,16 @@ pub fn clock_time(seconds: Int) -> Text { "{seconds / 60}:{(seconds % 60).zero_p
 
 pub fn Round.seconds(self) -> Int { @peeking_ms / 1000 }
 
-pub fn Round.parcel_at(self, door: Int) -> Parcel? { @street.parcels[try @doorsteps[door]] }
+pub fn Round.parcel_at(self, door: Int) -> Parcel? {
+  // The parcel that she's marked on is the one that she left.
+  claim every position, parcel in @street.parcels {
+    if @doorsteps[door] == position { result == parcel }
+  }
+
+  claim (result is none) == (@doorsteps[door] is none)
+
+  @street.parcels[try @doorsteps[door]]
+}
 
 pub fn Round.doorstep_of(self, parcel: Int) -> Int? { @doorsteps.find(parcel) }
 
@@ -102,6 +113,18 @@ pub fn Round.notes(self, door: Int) -> List<Quirk> {
 // A household has one quirk for each feature, so a new note replaces its rivals.
 pub fn Round.toggle_note(edit self, quirk: Quirk, door: Int) {
   claim identical(self, Round { ..old self, notebook: @notebook })
+  claim every rival: Quirk {
+    if rival.feature == quirk.feature {
+      @notebook[door].has(rival) == (rival == quirk and not (old @notebook)[door].has(quirk))
+    }
+  }
+
+  // No note is lost or made in another row, or for another door.
+  claim every other: Quirk {
+    other.feature == quirk.feature or @notebook[door].has(other) == (old @notebook)[door].has(other)
+  }
+
+  claim every other, notes in old @notebook { other == door or @notebook[other] == notes }
 
   was_noted = @notebook[door].has(quirk)
   @notebook[door].retain(noted => noted.feature != quirk.feature)
@@ -165,4 +188,9 @@ pub fn Round.stamps(self) -> Stamps {
   }
 }
 
-pub fn Stamps.count(self) -> StampCount { [@delivered, @unbitten, @express].count(is_won => is_won) }
+pub fn Stamps.count(self) -> StampCount {
+  // Any count but 0 opens the next street.
+  claim (result == 0) == not (@delivered or @unbitten or @express)
+
+  [@delivered, @unbitten, @express].count(is_won => is_won)
+}
