@@ -45,6 +45,10 @@ pub fn Peek.eye(self) -> Eye {
     result == Eye { x: @stance.x, y: @stance.y, distance: standing_back }
   }
 
+  // Any lean widens the view, and a full one makes the slot look half as wide again.
+  claim if @lean > 0 { result.distance < standing_back }
+  claim if @lean == full_lean { 3 * result.distance <= 2 * standing_back }
+
   distance = standing_back - (standing_back - leaning_in) * @lean / full_lean
   Eye { x: @stance.x * distance / standing_back, y: @stance.y * distance / standing_back, distance }
 }
@@ -80,6 +84,15 @@ pub fn Peek.advance(edit self, ms: Step, is_leaning: Bool, edit rng: Rng) {
 
   // If she never leans, the slot stays open for as long as she likes.
   claim if old @is_at_ease() and not is_leaning { @is_at_ease() }
+
+  // She can lean right in within a quarter of a second, and staying there brings the snap nearer.
+  claim if is_leaning and old @slot.mood != :chewing {
+    @lean == full_lean or (@lean - old @lean) * 250 >= full_lean * ms
+  }
+
+  claim if @lean == full_lean and @slot.mood == old @slot.mood and @slot.mood is :calm | :growling {
+    @slot.ms_until_snap() <= old @slot.ms_until_snap() - ms
+  }
 
   // Whatever she does, a slot that has snapped counts down to opening again.
   claim if old @slot.mood is :sulking | :chewing and @slot.mood != :calm {

@@ -81,3 +81,12 @@ pub proof fn every_spot_can_be_made_out(spot: Spot, is_flipped: Bool) {
   claim width <= slot_opening.right - slot_opening.left <= 5 * width
   claim 100 <= height <= 3 * (slot_opening.top - slot_opening.bottom)
 }
+
+// She never sees the room whole. Wherever her eye is, and however far she leans, two points of the
+// far wall that show at once are less than a third of its height apart.
+pub proof fn only_a_slice_shows(eye: Eye, high: Point, low: Point) {
+  claim if crosses(eye, high.x, high.y, far_wall.z, slot_opening)
+      and crosses(eye, low.x, low.y, far_wall.z, slot_opening) {
+    3 * (high.y - low.y) < far_wall.top - far_wall.bottom
+  }
+}
