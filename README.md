@@ -10,19 +10,27 @@ It's a web page of HTML and SVG, written in Stet. Stet's pages are experimental,
     stet prove           # proves the claims
     stet release         # writes the site to site/dist
 
+## Questions for the owner
+
+The spec doesn't settle these.
+- **Should a street that's half done survive a reload?** Today its notes and parcels are lost without a warning, and only stamps are kept. The other way is to save it for each tab, with its clock and bites.
+- **Should a slot remember you?** Today, stepping away and coming back finds it asleep. That wipes out its temper, and skips the three seconds after a bite, though the bite still counts. The other way is to keep a slot for each door.
+- **Should the resident stand aside when the door opens?** Today its antlers or wings can hide part of a clue in the "full room", and the sheet beside it lists all five. You can sway a little, by mouse or keys.
+
 ## How to play
 
-| To | Mouse | Keys | Touch |
+| To | Mouse | Keys | Finger or pen |
 |-|-|-|-|
 | Move your eye | Move over the door | Arrows, or W A S D | Drag on the door |
 | Lean in | Hold the button down | Hold Space | Hold "Hold to lean in" |
+| Sway at an open door | Move over the room | Left and right, or A and D | |
 
 - The perspective is real, so go high to see the floor. Whatever hangs beside the door shows only in the mirror.
-- Leaning in widens the view, and wakes the slot. Let go when it growls, or it bites and stays shut for three seconds.
+- Leaning in widens the view, and wakes the slot. Let go when it growls, or it bites and stays shut for three seconds. A growl scrolls the door into view, and Command lets go of every key.
 - Circle what you see in the notebook. The labels are ticked against your notes, even if your notes are wrong. At a slot, Space always leans, so press buttons with Enter.
 - There are five streets, of three to six doors. Getting every parcel right opens the next street and wins a stamp. You then win another if you weren't bitten, and another if you beat the clock, which runs only at a slot.
 
-Your stamps are saved in the browser, but a street that's half done isn't. The households are new each time, unless the address has a number such as `/?town=7`.
+Your stamps are saved in the browser, but a street that's half done isn't. A saved count that's not from 0 to 3 counts as none. The households are new each time, unless the address has a number such as `/?town=7`.
 
 ## The rules, and what's proved
 
@@ -31,8 +39,12 @@ No proof covers a view, a style sheet or what a sound is made of, or rules out a
 **Every clue can be seen, directly or in the mirror.**
 - Proved: each hallway has a clue for all five of its household's quirks, no false clue, and no two things in one spot. For every point of each clue's rectangle, there's an allowed place for the eye, without leaning, whose line of sight passes through the slot, meets the mirror's glass if it has to, and is blocked by no other spot's outline.
 - Proved: each rectangle is inside the walls, is clear of its neighbors at the same depth, and looks at least a fifth as wide as the slot. Each step of a visit brings the eye nearer to where it's aimed. The slot stays open if you never lean, and opens again within three seconds of a snap, by the game's clock.
-- Only tested: that the drawings stay inside those rectangles and outlines, that the picture's perspective agrees with the proof's, and that the controls take the eye to those places.
-- Only tested: that the clues really show, and are the right ones. test/sight.mjs moves the eye, by mouse and by finger, and pieces each thing together from the pixels in the slot. A clue has to match its own drawing in the notebook and no other, and clutter none. It tries all fifteen clues, and all thirteen spots each way round, but not every clue in every spot, and only on the first street.
+- Only tested: that the drawings stay inside those rectangles and outlines, that the picture's perspective agrees with the proof's, and that the keys, a mouse, a finger and a pen take the eye to those places, in good time and without leaning.
+- Only tested: that the clues really show, and are the right ones. test/sight.mjs moves the eye, by mouse and by finger, and pieces each thing together from the pixels in the slot. A clue has to match its own drawing in the notebook and no other, and clutter none. It tries all fifteen clues, and all thirteen spots each way round, but not every clue in every spot, and only on the first street. slow/every_pair.mjs tries all 162 pairs by mouse, spread over the five streets.
+
+**You never see the room whole, and leaning has its price.**
+- Proved: from any one place, however far you lean, the slot shows less than a third of the far wall's height. Leaning brings the eye nearer, by a third or more at full lean, and every frame at full lean brings the next growl or snap nearer.
+- Only tested: that the picture widens to match.
 
 **Each parcel fits exactly one household on the street.**
 - Proved: every label fits its own household and no other, and every household has one parcel. A label fits exactly when the words of each of its lines are true of the household. A delivery is marked right exactly when the label fits.
@@ -42,11 +54,12 @@ No proof covers a view, a style sheet or what a sound is made of, or rules out a
 **The slot always growls before it snaps.**
 - Proved: every snap has a full second of growling of its own before it, and no frame counts for more than a tenth of that, however long it stalls. A calm slot stays calm unless it's crowded. If you let go within the first 0.9 seconds of a growl and stay back, you aren't bitten.
 - Proved: the game asks for the growl's sound exactly when a growl begins, and for the snap's exactly when it ends. The compiler checks that nothing else on the page plays them, or moves the slot's temper on.
-- Only tested: that the page gives the rules each frame's real length, that leaning does make the slot growl and bite, and that switching tabs or walking off in mid-growl costs no bite. So is what you see: a warning that no button covers, and teeth that shut only at the snap. test/growl.mjs records the sound, to check that it can be heard through the growl, and checks that the warning shows with sound and motion off.
+- Only tested: that the page gives the rules each frame's real length, that it knows when you've let go, and that switching tabs or walking off in mid-growl costs no bite. So is what you see: a warning that's on the screen and that no button covers, and teeth that shut only at the snap. test/growl.mjs records the sound, to check that it can be heard through the growl, and checks that the warning shows with sound and motion off.
+- Not tried in a real Safari: that a strict browser lets the growl be heard. Each press starts or resumes the sound, and test/growl.mjs only imitates such a browser. If one suspends the sound, and your very next touch holds the lean button, that growl may be seen and not heard.
 
-It's also proved that a parcel goes where you leave it and is never on two doorsteps, that a knock counts exactly when every doorstep has a parcel, and that parcels can't be moved after it. So is that notes which are right never tick a false hint or strike out a true one, that each stamp is won exactly when its terms are met, that recording a round keeps your best, and that a street is reached exactly when all before it have a stamp.
+It's also proved that a round starts with bare doorsteps, no bites and no time on the clock, that a parcel goes where you leave it and is never on two doorsteps, that a knock counts exactly when every doorstep has a parcel, and that parcels can't be moved after it. So is that circling a clue changes only its own row at its own door, that notes which are right never tick a false hint or strike out a true one, that each stamp is won exactly when its terms are met, that recording a round keeps your best, that a street has from 0 to 3 stamps, and that a street is reached exactly when all before it have a stamp.
 
-The screens, taking notes, adding up the seconds, bites and stamps, and the saving are only tested. That a household has one quirk for each feature, and that the eye is within its reach, are part of their types, and are checked at run time wherever the compiler can't prove them. Whether the monsters look like their quirks was checked by eye. Nobody has listened to the sounds, so nothing says that the growl sounds like one.
+The screens, adding up the seconds, bites and stamps, keeping you off a street that isn't reached, and the saving are only tested. That a household has one quirk for each feature, and that the eye is within its reach, are part of their types, and are checked at run time wherever the compiler can't prove them. Whether the monsters look like their quirks was checked by eye. Nobody has listened to the sounds, so nothing says that the growl sounds like one.
 
 ## The code
 
@@ -55,7 +68,7 @@ In site/src:
 - art/ has the drawings, and the camera that puts them in perspective.
 - screens/ has the screens and the controls. game.stet has the state, and app.stet the frame of the page.
 
-The scripts in test/ are in JavaScript, and drive Chromium themselves, since a page test can't read an SVG's pixels or hear anything. To run just one, use `stet build --dev && SITE=site/tmp/site test/sight.mjs`.
+The scripts in test/ are in JavaScript, and drive Chromium themselves, since a page test can't read an SVG's pixels, hear anything or hold a pen. To run just one, or the one in slow/, use `stet build --dev && SITE=site/tmp/site test/sight.mjs`.
 
 It uses Stet's look, icons, dialog and storage, and leaves these parts:
 - widgets/tabs, for the row of doors, since its arrow keys would fight with the eye's.
