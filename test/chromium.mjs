@@ -92,7 +92,9 @@ class Tab {
 
   // Presses a button by Enter, which the page never takes for half of a double click.
   async press(label) {
-    await this.run((label) => document.querySelector(`button[aria-label="${label}"]`).focus(), label);
+    await this.run((label) => {
+      [...document.querySelectorAll("button")].find((button) => (button.ariaLabel ?? button.textContent) === label).focus();
+    }, label);
     await this.send("Input.dispatchKeyEvent", { type: "keyDown", key: "Enter", text: "\r" });
     await this.send("Input.dispatchKeyEvent", { type: "keyUp", key: "Enter" });
     await this.frames(2);
