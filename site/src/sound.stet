@@ -7,6 +7,30 @@ pub live is_muted = @muting.value
 
 var audio: AudioContext? = none
 
+// Every note goes out through this, so that they can all be cut off together.
+var outlet: GainNode? = none
+
+// The sound can be turned off in another tab too.
+task fall_silent {
+  run while @is_muted
+
+  cut_off()
+}
+
+// Silences each note that's playing or still to come. Later notes get a new outlet.
+fn cut_off() {
+  old_outlet = @outlet.take() else return
+  old_outlet.gain.set_value_at_time(0.0, old_outlet.context.current_time)
+}
+
+fn open_outlet(context: AudioContext) -> GainNode {
+  if @outlet is some(outlet) { return outlet }
+  new_outlet = GainNode(context)
+  new_outlet.connect(context.destination)
+  @outlet = new_outlet
+  new_outlet
+}
+
 // A browser may suspend the sound at any time, and a strict one starts it only during a press. A
 // growl comes seconds after any press, so each press has to call this.
 pub action wake() {
@@ -95,7 +119,7 @@ fn play(note: Note) {
   }
 
   muffler = BiquadFilterNode(context, frequency: 1400.0)
-  voice.connect(throat).connect(muffler).connect(envelope).connect(context.destination)
+  voice.connect(throat).connect(muffler).connect(envelope).connect(open_outlet(context))
   voice.start(start)
   voice.stop(end)
 }
