@@ -10,13 +10,6 @@ It's a web page of HTML and SVG, written in Stet. Stet's pages are experimental,
     stet prove           # proves the claims
     stet release         # writes the site to site/dist
 
-## Questions for the owner
-
-The spec doesn't settle these.
-- **Should a street that's half done survive a reload?** Today its notes and parcels are lost without a warning, and only stamps are kept. The other way is to save it for each tab, with its clock and bites.
-- **Should a slot remember you?** Today, stepping away and coming back finds it asleep. That wipes out its temper, and skips the three seconds after a bite, though the bite still counts. The other way is to keep a slot for each door.
-- **Should the resident stand aside when the door opens?** Today its antlers or wings can hide part of a clue in the "full room", and the sheet beside it lists all five. You can sway a little, by mouse or keys.
-
 ## How to play
 
 | To | Mouse | Keys | Finger or pen |
@@ -28,9 +21,23 @@ The spec doesn't settle these.
 - The perspective is real, so go high to see the floor. Whatever hangs beside the door shows only in the mirror.
 - Leaning in widens the view, and wakes the slot. Let go when it growls, or it bites and stays shut for three seconds. A growl scrolls the door into view, and Command lets go of every key.
 - Circle what you see in the notebook. The labels are ticked against your notes, even if your notes are wrong. At a slot, Space always leans, so press buttons with Enter.
+- Each door opens with its resident in place. "Step aside" sends it off with its parcel, and "Come back" brings them back.
+- Turning the sound off stops every sound at once, and what was cut off doesn't come back.
 - There are five streets, of three to six doors. Getting every parcel right opens the next street and wins a stamp. You then win another if you weren't bitten, and another if you beat the clock, which runs only at a slot.
 
-Your stamps are saved in the browser, but a street that's half done isn't. A saved count that's not from 0 to 3 counts as none. The households are new each time, unless the address has a number such as `/?town=7`.
+### Each slot remembers you
+
+- A slot keeps its own temper until the street is started afresh. Leaning at one door never annoys another, and you always arrive without leaning.
+- A slot that you aren't at cools, or serves its time shut, only while the clock runs. Time at another slot counts. Time on the street, in the Route or in another tab doesn't.
+- A growl that you walk away from ends, with no snap and no bite. The slot is left open on the brink of growling, and its next growl lasts the full second.
+- Coming back to a shut slot brings no second bite or snap.
+
+### What's saved
+
+- Your stamps are saved in the browser. A saved count that's not from 0 to 3 counts as none.
+- Until you knock, each tab keeps its own street, with your notes, parcels and bites, the clock and each slot's temper. The clock and the tempers may be up to a second stale. A reload counts as walking away, and leaves you on the street.
+- A new tab, an address with another town, choosing a street in the Route, and a reload after the knock all start afresh. The households are then new, except that an address with a number, such as `/?town=7`, always opens on the same ones.
+- A saved street that can't be read, or that breaks a rule of the game, is dropped whole. You start afresh, and keep your stamps.
 
 ## The rules, and what's proved
 
