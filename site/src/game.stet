@@ -1,4 +1,4 @@
-// The state of the game: the street that she's on, and the slot that she's at.
+// The state of the game: the street that she's on, and how its slots feel.
 import random { Rng }
 import router
 import storage
@@ -24,37 +24,43 @@ pub live progress = @saved.value
 
 // An address such as /?town=7 always starts with the same households.
 var seed = town_in_address() else Random.below(1_000_000_000)
-var rng = random.new(@seed)
+
+// This gives a slot its patience after a snap. It's a stream apart from the one that gave the first.
+var rng = random.stream(@seed, 1)
 
 pub var round = Round(@progress.furthest(), @seed)
 pub var place = Place.outside
-pub var peek = first_peek(@seed)
+pub var peek = first_peek(@round.level, @seed)
 
 // At an open door she can sway, from -1 on the left to 1 on the right, to see round the resident.
 pub var sway = 0.0
 
 fn town_in_address() -> Int? { Int(try u32.of(try router.query("town")?.to_int())) }
 
-fn first_peek(town: Int) -> Peek {
+fn first_peek(level: Level, town: Int) -> Peek {
   var dice = random.new(town)
-  Peek(edit dice)
+  Peek(level.doors, edit dice)
 }
 
 pub fn start(level: Level) {
   @seed += 1
   @place = :outside
   @round = Round(level, @seed)
+  @peek = first_peek(level, @seed)
 }
 
 // A house's color depends only on where it stands, so it's never a clue.
 pub fn hue_of(door: Int) -> Int { (190 + 137 * door + 47 * Int(@round.level)) % 360 }
 
-pub fn step_outside() { @place = :outside }
+pub fn step_outside() {
+  @peek.walk_away()
+  @place = :outside
+}
 
 pub fn visit(door: Int) {
   if @place.door() == door { return }
   if @round.has_knocked { return open_door(door) }
-  @peek = Peek(edit @rng)
+  @peek.walk_to(door)
   @place = :at_slot(door)
 }
 
@@ -97,29 +103,29 @@ pub fn keep_peeking(ms: Step, is_leaning: Bool) {
 // Moves a visit on by one frame, with its sounds, and returns whether she was bitten. It's given
 // the vars that it changes, since a claim about a var can't be proved.
 fn play_frame(edit state: Peek, ms: Step, is_leaning: Bool, edit dice: Rng) -> Bool {
-  spec was = old state.slot.mood
-  claim gives_fair_warning(old state.slot, state.slot, ms)
-  claim result == (was == :growling and state.slot.mood == :chewing)
+  spec was = old state.slot().mood
+  claim gives_fair_warning(old state.slot(), state.slot(), ms)
+  claim result == (was == :growling and state.slot().mood == :chewing)
 
   // Letting go in time is never counted as a bite, and never leaning never wakes the slot.
   claim if (old state).can_escape() and not is_leaning { state.can_escape() and not result }
   claim if (old state).is_at_ease() and not is_leaning { state.is_at_ease() }
 
   // She hears a growl just when one begins, and a snap or a bite just when one ends.
-  claim (sound.growl called) == (was == :calm and state.slot.mood != :calm)
-  claim (sound.snap called) == (was == :growling and state.slot.mood != :growling)
+  claim (sound.growl called) == (was == :calm and state.slot().mood != :calm)
+  claim (sound.snap called) == (was == :growling and state.slot().mood != :growling)
   claim (sound.bite called) == result
 
-  before = state.slot.mood
+  before = state.slot().mood
   state.advance(ms, is_leaning, edit dice)
-  if state.slot.mood == before { return false }
+  if state.slot().mood == before { return false }
 
-  match state.slot.mood {
+  match state.slot().mood {
     :calm => {}
     :growling => sound.growl()
     :sulking => sound.snap()
     :chewing => sound.bite()
   }
 
-  state.slot.mood == :chewing
+  state.slot().mood == :chewing
 }

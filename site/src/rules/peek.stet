@@ -1,7 +1,7 @@
-// One visit to a mail slot: where the carrier's eye is, how far she leans, and how the slot feels.
+// Peeking along one street: where the carrier's eye is, how far she leans, and how each slot feels.
 import random { Rng }
 import ./sight { Eye, leaning_in, reach_across, reach_up, standing_back }
-import ./slot { Slot, Step, gives_fair_warning, growl_ms }
+import ./slot { Slot, Step, gives_fair_warning, growl_ms, is_left_in_peace }
 
 // A lean is measured by the milliseconds that it takes, in or out.
 const full_lean = 200
@@ -27,16 +27,55 @@ pub type Peek {
   pub aim: Stance = Stance {},
   pub readonly stance: Stance = Stance {},
   pub readonly lean: Lean = 0,
-  pub readonly slot: Slot,
+  // The door that she's at, or was at last.
+  pub readonly door: Int = 0,
+  pub readonly slots: List<Slot>,
+}
+  claim 0 <= @door < @slots.size
+  // No slot growls but the one where she stands, so no other can snap.
+  claim every other, slot in @slots { other == @door or slot.mood != :growling }
+
+pub fn Peek.new(doors: Size, edit rng: Rng) -> Peek {
+  require doors > 0
+  claim result.is_at_ease() and result.slots.size == doors
+  claim every slot in result.slots { slot.mood == :calm }
+
+  var slots = List<Slot>()
+  for _ in 0..doors { slots.push(Slot(edit rng)) }
+
+  Peek { slots }
 }
 
-pub fn Peek.new(edit rng: Rng) -> Peek {
-  claim result.is_at_ease()
+pub fn Peek.slot(self) -> Slot { @slots[@door] }
 
-  Peek { slot: Slot(edit rng) }
+pub fn Peek.walk_away(edit self) {
+  claim @lean == 0 and only_ends_growls(old @slots, @slots)
+
+  @lean = 0
+  @slots[@door].walk_away()
 }
 
-pub spec fn Peek.is_at_ease(self) -> Bool { @lean == 0 and @slot.mood == :calm }
+pub fn Peek.walk_to(edit self, door: Int) {
+  require 0 <= door < @slots.size
+  claim @door == door and @lean == 0 and only_ends_growls(old @slots, @slots)
+
+  @walk_away()
+  self = Peek { door, slots: @slots }
+}
+
+// Coming and going neither soothes a slot, nor shuts or opens one. After a growl that's cut short,
+// a moment's crowding brings another, which has its whole second to run.
+pub spec fn only_ends_growls(before: [Slot], after: [Slot]) -> Bool {
+  after.size == before.size and every door, slot in before {
+    if slot.mood == :growling {
+      after[door].mood == :calm and after[door].ms_until_snap() == 1001
+    } else {
+      after[door] == slot
+    }
+  }
+}
+
+pub spec fn Peek.is_at_ease(self) -> Bool { @lean == 0 and @slot().mood == :calm }
 
 // Leaning carries the eye straight toward the slot, so what's in the middle of the view stays
 // there.
@@ -59,44 +98,52 @@ pub fn Peek.nudge(edit self, across: Int, up: Int) {
 
 // For when the game is interrupted, which shouldn't cost her a bite.
 pub fn Peek.jump_back(edit self) {
-  claim @can_escape() and @slot == old @slot
+  claim @can_escape() and @slots == old @slots and @door == old @door
 
   @lean = 0
 }
 
 // Whether she'd be out of reach by the end of the growl, if she pulled back now.
 pub spec fn Peek.can_escape(self) -> Bool {
-  @slot.mood != :growling or @lean - (growl_ms - @slot.growled_ms) <= safe_lean
+  @slot().mood != :growling or @lean - (growl_ms - @slot().growled_ms) <= safe_lean
 }
 
 // The growl is a fair warning: however far she's leaning, she has 0.9 seconds to let go.
 pub proof fn has_time_to_let_go(peek: Peek) {
-  claim if peek.slot.growled_ms <= 900 { peek.can_escape() }
+  claim if peek.slot().growled_ms <= 900 { peek.can_escape() }
 }
 
 pub fn Peek.advance(edit self, ms: Step, is_leaning: Bool, edit rng: Rng) {
-  claim gives_fair_warning(old @slot, @slot, ms)
+  claim gives_fair_warning(old @slot(), @slot(), ms)
+
+  // Leaning at one door never annoys another.
+  claim @door == old @door and @slots.size == old @slots.size
+  claim every other, slot in old @slots {
+    other == @door or is_left_in_peace(slot, @slots[other], ms)
+  }
 
   // If she let go in time, she isn't bitten for as long as she stays back.
-  claim if old @can_escape() and old @slot.mood != :chewing and not is_leaning {
-    @can_escape() and @slot.mood != :chewing
+  claim if old @can_escape() and old @slot().mood != :chewing and not is_leaning {
+    @can_escape() and @slot().mood != :chewing
   }
 
   // If she never leans, the slot stays open for as long as she likes.
   claim if old @is_at_ease() and not is_leaning { @is_at_ease() }
 
   // She can lean right in within a quarter of a second, and staying there brings the snap nearer.
-  claim if is_leaning and old @slot.mood != :chewing {
+  claim if is_leaning and old @slot().mood != :chewing {
     @lean == full_lean or (@lean - old @lean) * 250 >= full_lean * ms
   }
 
-  claim if @lean == full_lean and @slot.mood == old @slot.mood and @slot.mood is :calm | :growling {
-    @slot.ms_until_snap() <= old @slot.ms_until_snap() - ms
+  claim if @lean == full_lean
+      and @slot().mood == old @slot().mood
+      and @slot().mood is :calm | :growling {
+    @slot().ms_until_snap() <= old @slot().ms_until_snap() - ms
   }
 
   // Whatever she does, a slot that has snapped counts down to opening again.
-  claim if old @slot.mood is :sulking | :chewing and @slot.mood != :calm {
-    @slot.ms_until_open() == old @slot.ms_until_open() - ms
+  claim if old @slot().mood is :sulking | :chewing and @slot().mood != :calm {
+    @slot().ms_until_open() == old @slot().ms_until_open() - ms
   }
 
   // Each frame brings her eye nearer to where she's aiming it, until it's there.
@@ -106,13 +153,15 @@ pub fn Peek.advance(edit self, ms: Step, is_leaning: Bool, edit rng: Rng) {
   }
 
   @stance = Stance.nearest(glide(@stance.x, @aim.x, ms), glide(@stance.y, @aim.y, ms))
-  @lean = if is_leaning and @slot.mood != :chewing {
+  @lean = if is_leaning and @slot().mood != :chewing {
     min(full_lean, @lean + ms)
   } else {
     max(0, @lean - ms)
   }
 
-  @slot.advance(ms, @lean > safe_lean, edit rng)
+  for door in 0..@slots.size {
+    @slots[door].advance(ms, door == @door and @lean > safe_lean, edit rng)
+  }
 }
 
 spec fn closes_in(before: Int, after: Int, goal: Int) -> Bool {

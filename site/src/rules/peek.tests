@@ -7,44 +7,44 @@ fn play(edit peek: Peek, ms: Int, is_leaning: Bool) {
 
 fn arrive(seed: u32) -> Peek {
   var rng = random.new(seed)
-  Peek(edit rng)
+  Peek(3, edit rng)
 }
 
 fn provoke(seed: u32) -> Peek {
   var peek = arrive(seed), waited = 0
-  while peek.slot.mood == :calm {
+  while peek.slot().mood == :calm {
     play(edit peek, 10, true)
     waited += 10
     expect waited <= 4700
   }
 
-  expect waited >= 2000 and peek.slot.mood == :growling
+  expect waited >= 2000 and peek.slot().mood == :growling
   peek
 }
 
 test "a slot that's ignored bites after a second, and chews for three" (seed: u32) {
   var peek = provoke(seed)
   play(edit peek, 990, true)
-  expect peek.slot.mood == :growling
+  expect peek.slot().mood == :growling
   play(edit peek, 3000, true)
-  expect peek.slot.mood == :chewing and peek.lean == 0
+  expect peek.slot().mood == :chewing and peek.lean == 0
   play(edit peek, 10, false)
-  expect peek.slot.mood == :calm and peek.slot.annoyance() == 0
+  expect peek.slot().mood == :calm and peek.slot().annoyance() == 0
 }
 
 test "she can pull back at the last moment" (seed: u32) {
   var peek = provoke(seed)
   play(edit peek, 900, true)
   play(edit peek, 100, false)
-  expect peek.slot.mood == :sulking
+  expect peek.slot().mood == :sulking
 }
 
 test "a slot calms down when she stands back" {
   var peek = arrive(1)
   play(edit peek, 1500, true)
-  expect peek.slot.annoyance() > 30
+  expect peek.slot().annoyance() > 30
   play(edit peek, 6000, false)
-  expect peek.slot.annoyance() == 0
+  expect peek.slot().annoyance() == 0
 }
 
 test "the eye arrives where it's aimed, and leans along its line of sight" {
@@ -54,4 +54,45 @@ test "the eye arrives where it's aimed, and leans along its line of sight" {
   expect peek.eye() == Eye { x: 700, y: -1100, distance: 1400 }
   play(edit peek, 200, true)
   expect peek.eye() == Eye { x: 440, y: -691, distance: 880 }
+}
+
+test "a slot that she isn't at cools, and serves its time, just as if she stood back from it" (
+  seed: u32,
+  tenths: u8,
+) {
+  var here = arrive(seed)
+  play(edit here, each(1500, 5600), true)
+  here.walk_away()
+  var away = copy here
+  away.walk_to(1)
+  play(edit here, 100 * Int(tenths), false)
+  play(edit away, 100 * Int(tenths), false)
+  expect away.slots == here.slots
+}
+
+type Move = lean(frames: u8) | stand_back(frames: u8) | walk_to(door: u8)
+
+test "however she comes and goes, each snap is at her door, after a second of growling there" (
+  seed: u32,
+  moves: List<Move>,
+) {
+  var peek = arrive(seed), rng = random.new(seed), heard_ms = 0
+  for move in moves {
+    match move {
+      :walk_to(door) => {
+        peek.walk_to(door % 3)
+        heard_ms = 0
+      }
+      :lean(frames) | :stand_back(frames) => for _ in 0..frames {
+        before = peek.slots.map(slot => slot.mood)
+        heard_ms = if before[peek.door] == :growling { heard_ms + 70 } else { 0 }
+        peek.advance(70, move is :lean(_), edit rng)
+        for door, slot in peek.slots {
+          if slot.mood.is_shut() and slot.mood != before[door] {
+            expect door == peek.door and heard_ms == 1050
+          }
+        }
+      }
+    }
+  }
 }

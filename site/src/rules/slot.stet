@@ -53,6 +53,18 @@ pub spec fn gives_fair_warning(before: Slot, after: Slot, ms: Int) -> Bool {
   }
 }
 
+// What one frame may do to a slot that she isn't at. It gets no nearer to snapping, and if it's shut
+// it serves that much of its time.
+pub spec fn is_left_in_peace(before: Slot, after: Slot, ms: Int) -> Bool {
+  match (before.mood, after.mood) {
+    (:calm, :calm) => after.ms_until_snap() >= before.ms_until_snap()
+    (:sulking, :sulking) | (:chewing, :chewing) => after.shut_ms == before.shut_ms + ms
+    (:sulking, :calm) => before.shut_ms + ms >= 800
+    (:chewing, :calm) => before.shut_ms + ms >= 3000
+    else => false
+  }
+}
+
 // Its patience varies, so that she has to listen for the growl and can't just count.
 pub fn Slot.new(edit rng: Rng) -> Slot {
   claim result.mood == :calm
@@ -62,6 +74,18 @@ pub fn Slot.new(edit rng: Rng) -> Slot {
 
 // How near it is to growling, from 0 to 100.
 pub fn Slot.annoyance(self) -> Int { min(100, @temper_ms * 100 / @patience_ms) }
+
+// A growl that she walks away from comes to nothing, and leaves the slot on the brink of another.
+pub fn Slot.walk_away(edit self) {
+  claim if old @mood == :growling {
+    @mood == :calm and @ms_until_snap() == 1001
+  } else {
+    self == old self
+  }
+
+  if @mood != :growling { return }
+  self = Slot { ..self, mood: :calm, growled_ms: 0, temper_ms: @patience_ms - 1 }
+}
 
 pub fn Slot.advance(edit self, ms: Step, is_crowded: Bool, edit rng: Rng) {
   claim gives_fair_warning(old self, self, ms)
@@ -75,6 +99,7 @@ pub fn Slot.advance(edit self, ms: Step, is_crowded: Bool, edit rng: Rng) {
   // It has to calm down after a snap, so an old growl is never used again.
   claim if (old @mood).is_shut() { @mood == old @mood or @mood == :calm }
   claim if old @mood == :calm and not is_crowded { @mood == :calm }
+  claim if old @mood != :growling and not is_crowded { is_left_in_peace(old self, self, ms) }
 
   // It never gets stuck: crowding it leads to a snap, and after a snap it opens again.
   claim if is_crowded and old @mood is :calm | :growling and @mood is :calm | :growling {

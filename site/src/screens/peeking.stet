@@ -21,8 +21,8 @@ pub view Peeking(door: Int) {
   live camera = Camera.at(game.peek.eye())
   live room = game.round.rooms[door]
   live hue = game.hue_of(door)
-  live mood = game.peek.slot.mood
-  live annoyance = game.peek.slot.annoyance()
+  live mood = game.peek.slot().mood
+  live annoyance = game.peek.slot().annoyance()
 
   task animate {
     controls.release_all()

@@ -131,20 +131,94 @@ test "switching tabs in the middle of a growl doesn't get her bitten" {
   expect becomes_true(2s, () => tab.is_visible("SNAP! It missed you."))
 }
 
-test "a slot that she left in mid-growl has to growl afresh when she comes back" {
-  set_time_limit(120s)
+fn back_after_a_growl(way_out: Str) -> BrowserTab {
   tab = at_first_slot()
   tab.key_down("space")
   expect becomes_true(5s, () => tab.is_visible("GRRRR! Pull back!"))
   wait(700ms)
-  tab.click("Street")
+  tab.click(way_out)
   tab.key_up("space")
   tab.click("No. 1")
-  expect tab.is_visible("The slot is asleep.")
+  expect tab.is_visible("The slot is stirring…") and tab.is_visible("0 bites")
+  tab
+}
+
+test "a slot that she left in mid-growl soon growls again if she leans, for a whole second" {
+  set_time_limit(120s)
+  tab = back_after_a_growl(each("Street", "No. 3"))
   tab.key_down("space")
-  expect becomes_true(5s, () => tab.is_visible("GRRRR! Pull back!"))
-  wait(800ms)
-  expect tab.is_visible("GRRRR! Pull back!") and tab.is_visible("0 bites")
+  for _ in 0..5 {
+    if not tab.is_visible("The slot is stirring…") { break }
+    wait(100ms)
+  }
+
+  expect tab.is_visible("0 bites") and length_of_growl(tab, 100ms) == 1s
+}
+
+test "a slot that she left in mid-growl cools off if she stays back" {
+  set_time_limit(120s)
+  tab = back_after_a_growl("Street")
+  always(() => tab.count(css(".mood-calm")) == 1, () => wait(11s))
+  expect tab.is_visible("The slot is asleep.")
+}
+
+test "stepping to the street doesn't soothe a slot, and leaning at it doesn't wake the next" {
+  set_time_limit(120s)
+  tab = at_first_slot()
+  var leans = 1
+  loop {
+    tab.key_down("space")
+    if becomes_true(1.5s, () => tab.is_visible("GRRRR! Pull back!")) { break }
+    tab.key_up("space")
+    for button in ["Street", "No. 1"] { tab.click(button) }
+    leans += 1
+    expect leans <= 4
+  }
+
+  tab.click("No. 3")
+  expect tab.is_visible("The slot is asleep.")
+}
+
+fn just_bitten() -> BrowserTab {
+  tab = at_first_slot()
+  tab.key_down("space")
+  expect becomes_true(6s, () => tab.is_visible("CHOMP! It got your cap."))
+  tab.key_up("space")
+  tab
+}
+
+test "a slot serves none of its time while she's on the street, in the Route or in another tab" {
+  set_time_limit(120s)
+  tab = just_bitten()
+  wait(1s)
+  tab.click("Street")
+  wait(10s)
+  tab.click("Route")
+  wait(10s)
+  for button in ["Carry on here", "No. 3"] { tab.click(button) }
+  tab.hide()
+  wait(10s)
+  tab.show()
+  tab.click("No. 1")
+  wait(1.7s)
+  expect tab.count(css(".door-chewing")) == 1
+  wait(500ms)
+  expect tab.is_visible("The slot is asleep.") and tab.is_visible("1 bite")
+}
+
+test "a slot serves its time while she's at another" {
+  set_time_limit(120s)
+  tab = just_bitten()
+  tab.click("No. 3")
+  wait(4s)
+  tab.click("No. 1")
+  expect tab.is_visible("The slot is asleep.") and tab.is_visible("1 bite")
+}
+
+test "the slots forget her when the street is started afresh" {
+  tab = just_bitten()
+  for button in ["Route", "Start Mildew Mews", "No. 1"] { tab.click(button) }
+  expect tab.is_visible("The slot is asleep.") and tab.is_visible("0 bites")
 }
 
 test "the mouse is her eye, and its button leans until it's let go, even outside the picture" {
