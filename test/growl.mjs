@@ -44,6 +44,40 @@ async function hearEachGrowl(tab) {
   }
 }
 
+// The door jolts when its slot snaps.
+function isJolting(tab) {
+  return tab.run(() => getComputedStyle(document.querySelector(".peeking > svg")).animationName.includes("jolt"));
+}
+
+async function comeAndGoWithNoSnap(tab) {
+  await tab.beforeEachPage(recordSound);
+  for (const wayOut of ["Street", "No. 3"]) {
+    await tab.visit("/?town=1");
+    await tab.press("No. 1");
+    await lean(tab, "down");
+    const left = await playUntil(tab, "GRRRR");
+    await lean(tab, "up");
+    for (const button of [wayOut, "No. 1"]) await tab.press(button);
+    await tab.frames(10);
+
+    await lean(tab, "down");
+    const growl = await playUntil(tab, "GRRRR");
+    const bite = await playUntil(tab, "CHOMP");
+    await lean(tab, "up");
+    assert(await isJolting(tab), "she sees the snap");
+    for (const button of [wayOut, "No. 1"]) await tab.press(button);
+    assert(!await isJolting(tab), "she sees no second snap");
+
+    const tape = await tab.run(() => playTape());
+    assert.equal(loudness(tape, left + 100, growl), 0, "the growl that she left ends, with no snap");
+    assert.equal(bite - growl, 1000, "the next growl lasts a second");
+    assert(loudness(tape, growl, growl + 900) > 0.02, "she hears the next growl");
+
+    // She's back at 200 ms, as the snap dies away, and the chewing begins at 560.
+    assert.equal(loudness(tape, bite + 210, bite + 550), 0, "she hears no second snap");
+  }
+}
+
 async function hearTheGrowlHoweverSheComesToIt(tab) {
   const suspend = () => tab.run(() => suspendSound());
   const press = (label) => () => tab.press(label);
@@ -113,6 +147,7 @@ async function hearAgainAfterAnInterruption(tab) {
 }
 
 await withTab(desktop, hearEachGrowl);
+await withTab(desktop, comeAndGoWithNoSnap);
 await withTab(desktop, hearTheGrowlHoweverSheComesToIt);
 await withTab(phone, hearTheGrowlHoweverSheComesToIt);
 await withTab(desktop, hearAgainAfterAnInterruption);

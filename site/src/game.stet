@@ -25,7 +25,8 @@ pub live progress = @saved.value
 // An address such as /?town=7 always starts with the same households.
 var seed = town_in_address() else Random.below(1_000_000_000)
 
-// This gives a slot its patience after a snap. It's a stream apart from the one that gave the first.
+// This gives a slot its patience after a snap. It's a stream apart from the one that gave the
+// first.
 var rng = random.stream(@seed, 1)
 
 pub var round = Round(@progress.furthest(), @seed)
@@ -53,6 +54,7 @@ pub fn start(level: Level) {
 pub fn hue_of(door: Int) -> Int { (190 + 137 * door + 47 * Int(@round.level)) % 360 }
 
 pub fn step_outside() {
+  if @peek.slot().mood == :growling { sound.cut_off() }
   @peek.walk_away()
   @place = :outside
 }
@@ -60,6 +62,7 @@ pub fn step_outside() {
 pub fn visit(door: Int) {
   if @place.door() == door { return }
   if @round.has_knocked { return open_door(door) }
+  step_outside()
   @peek.walk_to(door)
   @place = :at_slot(door)
 }
@@ -68,6 +71,7 @@ pub fn knock() {
   if not @round.knock() { return }
   (level, stamps) = (@round.level, @round.stamps().count())
   @saved.change(it => it.record(level, stamps))
+  step_outside()
   open_door(0)
 }
 

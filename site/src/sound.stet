@@ -18,7 +18,7 @@ task fall_silent {
 }
 
 // Silences each note that's playing or still to come. Later notes get a new outlet.
-fn cut_off() {
+pub fn cut_off() {
   old_outlet = @outlet.take() else return
   old_outlet.gain.set_value_at_time(0.0, old_outlet.context.current_time)
 }

@@ -53,8 +53,8 @@ pub spec fn gives_fair_warning(before: Slot, after: Slot, ms: Int) -> Bool {
   }
 }
 
-// What one frame may do to a slot that she isn't at. It gets no nearer to snapping, and if it's shut
-// it serves that much of its time.
+// What one frame may do to a slot that she isn't at. It gets no nearer to snapping, and if it's
+// shut it serves that much of its time.
 pub spec fn is_left_in_peace(before: Slot, after: Slot, ms: Int) -> Bool {
   match (before.mood, after.mood) {
     (:calm, :calm) => after.ms_until_snap() >= before.ms_until_snap()

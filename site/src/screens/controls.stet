@@ -41,6 +41,8 @@ pub fn key_down(event: KeyEvent) {
   if event.ctrl or event.alt or event.meta { return }
   control = control_for(event.key) else return
   match (game.place, control) {
+    // Space may still be down from the last door, and she has to arrive without leaning.
+    (:at_slot(_), :lean) if event.repeat => {}
     (:at_slot(_), _) => @held_keys[event.code] = control
     (:at_open_door(_), :left) => game.sway_to(game.sway - sway_per_press)
     (:at_open_door(_), :right) => game.sway_to(game.sway + sway_per_press)

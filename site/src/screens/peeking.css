@@ -12,7 +12,7 @@
 }
 .mood-growling::before { box-shadow: inset 0 0 12cqw 2cqw #d8263ac0 }
 .mood-growling > svg:first-child { animation: rumble 90ms linear infinite alternate }
-.mood-chewing > svg:first-child, .mood-sulking > svg:first-child { animation: jolt 300ms ease-out }
+.snapped > svg:first-child { animation: jolt 300ms ease-out }
 
 .directions {
   position: absolute;

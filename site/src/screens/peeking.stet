@@ -18,6 +18,8 @@ table caption(mood: Mood, is_stirring: Bool) -> Str {
 }
 
 pub view Peeking(door: Int) {
+  // A slot that was shut when she came mustn't jolt, as if it had snapped again.
+  var has_growled = false
   live camera = Camera.at(game.peek.eye())
   live room = game.round.rooms[door]
   live hue = game.hue_of(door)
@@ -38,6 +40,7 @@ pub view Peeking(door: Int) {
   task show_growl {
     run while @mood == :growling
 
+    @has_growled = true
     Window.scroll_into_view("picture")
   }
 
@@ -54,6 +57,7 @@ pub view Peeking(door: Int) {
   <div
     id="picture"
     class="stage peeking mood-{@mood.name}"
+    class.snapped={@has_growled and @mood.is_shut()}
     on.pointermove={if controls.is_mouse(event) { controls.follow_pointer(event) }}
     on.mouseup={if event.button == 0 { controls.release_pointer() }}
   >

@@ -221,6 +221,19 @@ test "the slots forget her when the street is started afresh" {
   expect tab.is_visible("The slot is asleep.") and tab.is_visible("0 bites")
 }
 
+test "she arrives without leaning, even if Space is still down and repeating" {
+  tab = at_first_slot()
+  tab.key_down("space")
+  tab.key_repeat("space")
+  expect is_leaning(tab)
+  tab.click("No. 3")
+  tab.key_repeat("space")
+  expect not is_leaning(tab)
+  tab.key_up("space")
+  tab.key_down("space")
+  expect is_leaning(tab)
+}
+
 test "the mouse is her eye, and its button leans until it's let go, even outside the picture" {
   tab = at_first_slot()
   tab.point_at(role(:img, "The mail slot at No. 1"), -420.0, -245.0)
