@@ -6,17 +6,22 @@ import ./room { Room }
 import ./route { Level }
 import ./street { Parcel, Street }
 
+type Count = Int where it >= 0
+
 pub type Round {
   pub readonly level: Level,
+  pub readonly seed: Int,
   pub readonly street: Street,
   pub readonly rooms: List<Room>,
   // For each door, the position in the mailbag of the parcel that's been left there.
   doorsteps: List<Int?>,
   notebook: List<List<Quirk>>,
   pub readonly has_knocked: Bool = false,
-  pub peeking_ms: Int = 0,
-  pub bites: Int = 0,
+  pub peeking_ms: Count = 0,
+  pub bites: Count = 0,
 }
+  // The level and the seed are enough to bring back the same households, labels and rooms.
+  claim (@street, @rooms) == deal(@level, @seed)
   // The room behind each door has the clues of the household that lives there.
   claim @rooms.size == @street.households.size and @rooms.size == @level.doors
   claim every door, room in @rooms {
@@ -27,6 +32,16 @@ pub type Round {
   // A parcel is never on two doorsteps.
   claim every door, left in @doorsteps {
     every other in 0..door { left is none or @doorsteps[other] != left }
+  }
+  claim every left in @doorsteps {
+    if left is some(parcel) { 0 <= parcel < @level.doors }
+  }
+  // A row of the notebook never has two notes.
+  claim @notebook.size == @rooms.size
+  claim every notes in @notebook {
+    every i, note in notes {
+      every j in 0..i { notes[j].feature != note.feature }
+    }
   }
   // No door opens until every doorstep has a parcel.
   claim @doorsteps.size == @rooms.size
@@ -39,17 +54,84 @@ pub fn Round.new(level: Level, seed: Int) -> Round {
   claim result.bites == 0 and result.peeking_ms == 0
   claim every left in result.doorsteps { left is none }
 
+  (street, rooms) = deal(level, seed)
+  Round {
+    level,
+    seed,
+    street,
+    rooms,
+    doorsteps: List.filled(level.doors, none),
+    notebook: List.filled(level.doors, []),
+  }
+}
+
+fn deal(level: Level, seed: Int) -> (Street, List<Room>) {
   var rng = random.stream(seed, Int(level))
   street = Street(level, edit rng)
   var rooms = List<Room>()
   for household in street.households { rooms.push(Room(household, edit rng)) }
 
-  Round {
-    level,
-    street,
-    rooms,
-    doorsteps: List.filled(level.doors, none),
-    notebook: List.filled(level.doors, []),
+  (street, rooms)
+}
+
+// What's written down of a round that's half done. The street itself is dealt again from the seed,
+// so no damage to this can hide a clue or spoil a label.
+pub data Logbook {
+  level: Level,
+  seed: Int,
+  doorsteps: List<Int?>,
+  notebook: List<List<Quirk>>,
+  peeking_ms: Int,
+  bites: Int,
+}
+
+pub fn Round.logbook(self) -> Logbook {
+  Logbook {
+    level: @level,
+    seed: @seed,
+    doorsteps: @doorsteps,
+    notebook: @notebook,
+    peeking_ms: @peeking_ms,
+    bites: @bites,
+  }
+}
+
+// No game gets near this, and counting on from a far larger number could overflow.
+const largest_count = 1_000_000_000_000_000
+
+pub fn Logbook.has_possible_counts(self) -> Bool {
+  [@seed, @peeking_ms, @bites].all(count => 0 <= count <= largest_count)
+}
+
+fn Logbook.keeps_the_rules(self) -> Bool {
+  for door, left in @doorsteps {
+    parcel = left else continue
+    if not (0 <= parcel < @level.doors) or @doorsteps.find(left) != door { return false }
+  }
+
+  for notes in @notebook {
+    for i, note in notes {
+      if notes[..i].any(earlier => earlier.feature == note.feature) { return false }
+    }
+  }
+
+  @doorsteps.size == @level.doors and @notebook.size == @level.doors and @has_possible_counts()
+}
+
+// Returns none if the logbook breaks a rule.
+pub fn Round.resume(logbook: Logbook) -> Round? {
+  // It's taken whole or not at all.
+  claim if result is some(round) { round.logbook() == logbook and not round.has_knocked }
+
+  if not logbook.keeps_the_rules() { return none }
+  Logbook { level, seed, doorsteps, notebook, peeking_ms, bites } = logbook
+  Round { ..Round(level, seed), doorsteps, notebook, peeking_ms, bites }
+}
+
+// Every round that's half done comes back just as it was.
+pub proof fn logbook_loses_nothing(round: Round) {
+  claim if not round.has_knocked and round.logbook().has_possible_counts() {
+    Round.resume(round.logbook()) == round
   }
 }
 
@@ -80,6 +162,7 @@ pub fn Round.parcels_in_bag(self) -> Int { @doorsteps.count(left => left is none
 // Leaves the parcel at the door, or picks it up if it's there already. A parcel that was in its way
 // goes back in the bag.
 pub fn Round.toggle_parcel(edit self, parcel: Int, door: Int) {
+  require 0 <= parcel < @street.parcels.size
   claim if @has_knocked { identical(self, old self) }
   claim identical(self, Round { ..old self, doorsteps: @doorsteps })
   claim if not @has_knocked {

@@ -42,3 +42,37 @@ test "two parcels that are swapped win no stamps" {
   round.toggle_parcel(1, round.street.parcels[0].door)
   expect round.right_count() == 1 and round.stamps() == Stamps {}
 }
+
+fn half_done() -> Round {
+  var round = Round(:mildew_mews, 1)
+  round.toggle_parcel(2, 0)
+  for quirk in [Quirk.bat, :horns] { round.toggle_note(quirk, 1) }
+  round.peeking_ms = 12_345
+  round.bites = 2
+  round
+}
+
+test "a round comes back from its logbook" {
+  expect Round.resume(half_done().logbook()) == half_done()
+}
+
+test "a logbook that breaks a rule gives no round" {
+  sound = half_done().logbook()
+  damaged = each(
+    Logbook { ..sound, doorsteps: [2, none, 2] },
+    Logbook { ..sound, doorsteps: [3, none, none] },
+    Logbook { ..sound, doorsteps: [-1, none, none] },
+    Logbook { ..sound, doorsteps: [2, none] },
+    Logbook { ..sound, notebook: [[], [:horns, :bat, :antlers], []] },
+    Logbook { ..sound, notebook: [[:bat, :bat], [], []] },
+    Logbook { ..sound, notebook: [] },
+    Logbook { ..sound, level: :gristle_lane },
+    Logbook { ..sound, peeking_ms: -1 },
+    Logbook { ..sound, peeking_ms: Int.max_value() },
+    Logbook { ..sound, bites: -1 },
+    Logbook { ..sound, bites: Int.max_value() },
+    Logbook { ..sound, seed: Int.max_value() },
+  )
+
+  expect Round.resume(damaged) is none
+}
