@@ -46,6 +46,16 @@ pub fn Peek.new(doors: Size, edit rng: Rng) -> Peek {
   Peek { slots }
 }
 
+// She comes back on the street, so this returns none if a slot is growling.
+pub fn Peek.resume(slots: [Slot]) -> Peek? {
+  claim if result is some(peek) {
+    peek.lean == 0 and peek.slots == slots and peek.slot().mood != :growling
+  }
+
+  if slots.is_empty() or slots.any(slot => slot.mood == :growling) { return none }
+  Peek { slots }
+}
+
 pub fn Peek.slot(self) -> Slot { @slots[@door] }
 
 pub fn Peek.walk_away(edit self) {

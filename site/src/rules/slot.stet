@@ -1,4 +1,5 @@
 // The mail slot's temper. Crowd it for long enough and it growls, and then it snaps.
+import json { Json }
 import random { Rng }
 
 pub const growl_ms = 1000
@@ -15,11 +16,11 @@ pub type Mood = calm | growling | sulking | chewing
 pub fn Mood.is_shut(self) -> Bool { self is :sulking | :chewing }
 
 pub type Slot {
-  pub readonly mood: Mood = :calm,
-  pub readonly growled_ms: Int = 0,
-  temper_ms: Int = 0,
+  pub readonly mood: Mood,
+  pub readonly growled_ms: Int,
+  temper_ms: Int,
   patience_ms: Int,
-  shut_ms: Int = 0,
+  shut_ms: Int,
 }
   // Every snap has a full second's growl of its own before it. Promises to the player are written
   // in plain numbers, so that they don't change along with the constants above.
@@ -27,7 +28,13 @@ pub type Slot {
   claim if @mood == :calm { @growled_ms == 0 }
   claim if @mood == :growling { 0 <= @growled_ms < growl_ms }
   claim 2000 <= @patience_ms <= 4500 and @temper_ms >= 0 and 0 <= @shut_ms < 3000
-  claim if @mood == :calm { @temper_ms < @patience_ms }
+  claim (@mood == :calm) == (@temper_ms < @patience_ms)
+  claim @temper_ms < @patience_ms + longest_step and @growled_ms < growl_ms + longest_step
+  claim if @mood is :calm | :growling { @shut_ms == 0 }
+  claim if @mood == :sulking { @shut_ms < sulk_ms }
+
+// A saved slot can't be read if it lacks a field, or breaks one of those claims.
+pub Slot is Json
 
 // How much more crowding it will take before it snaps.
 pub spec fn Slot.ms_until_snap(self) -> Int {
@@ -69,7 +76,7 @@ pub spec fn is_left_in_peace(before: Slot, after: Slot, ms: Int) -> Bool {
 pub fn Slot.new(edit rng: Rng) -> Slot {
   claim result.mood == :calm
 
-  Slot { patience_ms: 2000 + rng.below(2500) }
+  Slot { mood: :calm, growled_ms: 0, temper_ms: 0, patience_ms: 2000 + rng.below(2500), shut_ms: 0 }
 }
 
 // How near it is to growling, from 0 to 100.
