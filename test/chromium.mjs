@@ -53,7 +53,9 @@ class Tab {
     return reply.result.value;
   }
 
+  // Starts a street afresh, where the tab would otherwise take up its last.
   async visit(address) {
+    await this.run(() => location.protocol === "http:" && sessionStorage.clear());
     await this.send("Page.navigate", { url: this.origin + address });
     await this.run(async () => {
       while (!document.querySelector("main")) await new Promise((done) => setTimeout(done, 10));

@@ -5,8 +5,9 @@ import storage
 import ./rules/household { Quirk }
 import ./rules/peek { Peek, Stance }
 import ./rules/progress { Progress }
-import ./rules/round { Round }
+import ./rules/round { Logbook, Round }
 import ./rules/route { Level }
+import ./rules/save { Save }
 import ./rules/slot { Step, gives_fair_warning }
 import ./sound
 
@@ -23,31 +24,46 @@ live saved = storage.slot("progress", Progress {})
 pub live progress = @saved.value
 
 // An address such as /?town=7 always starts with the same households.
-var seed = town_in_address() else Random.below(1_000_000_000)
+var town = town_in_address()
 
-// This gives a slot its patience after a snap. It's a stream apart from the one that gave the
-// first.
-var rng = random.stream(@seed, 1)
+// Each tab keeps its own street, and takes it up again when the page opens.
+live saved_street = storage.slot<Save?>("street", none, area: :session)
+var resumed = @saved_street.value?.resume(@town, @progress)
 
-pub var round = Round(@progress.furthest(), @seed)
+pub var round =
+  @resumed?.round else Round(@progress.furthest(), @town else Random.below(1_000_000_000))
+
 pub var place = Place.outside
-pub var peek = first_peek(@round.level, @seed)
+pub var peek = @resumed?.peek else first_peek(@round)
+
+// This gives a slot new patience after a snap. It has its own stream, so as not to repeat the old.
+var rng = random.stream(@round.seed, 1)
 
 // At an open door she can sway, from -1 on the left to 1 on the right, to see round the resident.
 pub var sway = 0.0
 
+// The clock and the tempers change at each frame, so they wait for the next second, or for a growl,
+// a snap or a step away. All else is saved at once.
+task keep_street {
+  restart on Logbook { ..@round.logbook(), peeking_ms: 0 },
+    @round.seconds(),
+    @peek.slot().mood,
+    @place
+
+  @saved_street.set(Save.of_street(@town, @round, @peek))
+}
+
 fn town_in_address() -> Int? { Int(try u32.of(try router.query("town")?.to_int())) }
 
-fn first_peek(level: Level, town: Int) -> Peek {
-  var dice = random.new(town)
-  Peek(level.doors, edit dice)
+fn first_peek(fresh: Round) -> Peek {
+  var dice = random.new(fresh.seed)
+  Peek(fresh.level.doors, edit dice)
 }
 
 pub fn start(level: Level) {
-  @seed += 1
   @place = :outside
-  @round = Round(level, @seed)
-  @peek = first_peek(level, @seed)
+  @round = Round(level, @round.seed + 1)
+  @peek = first_peek(@round)
 }
 
 // A house's color depends only on where it stands, so it's never a clue.

@@ -1,0 +1,202 @@
+// A street that's half done survives a reload.
+import test_tabs { BrowserTab, becomes_true, css, open_tab, wait }
+import ./playing { leave_parcels, open_street, right_parcels, swapped_parcels }
+
+with test_tabs
+
+fn labels(tab: BrowserTab) -> List<Text> { tab.texts(css(".tag h3, .hints li")) }
+
+// Visits each door, and lists which clue is in which spot.
+fn rooms(tab: BrowserTab) -> List<Text?> {
+  var clues = List<Text?>()
+  for door in ["No. 1", "No. 3", "No. 5"] {
+    tab.click(door)
+    for quirk in Quirk.all {
+      spot = css(".reflection [data-spot]:has([data-clue={quirk.name}])")
+      clues.push(if tab.count(spot) > 0 { tab.attribute(spot, "data-spot") } else { none })
+    }
+  }
+
+  expect clues.count(spot => spot is not none) == 15
+  clues
+}
+
+fn at_first_slot() -> BrowserTab {
+  tab = open_tab("/?town=1")
+  tab.set_frame_rate(10)
+  tab.click("No. 1")
+  tab
+}
+
+fn lean_until(tab: BrowserTab, caption: Str) {
+  tab.key_down("space")
+  expect becomes_true(6s, () => tab.is_visible(caption))
+}
+
+test "a reload keeps her street, her note, her parcel, her bite and her time" {
+  set_time_limit(120s)
+  tab = at_first_slot()
+  for button in ["Horns", "Leave here: Wriggling sack"] { tab.click(button) }
+  lean_until(tab, "CHOMP! It got your cap.")
+  tab.key_up("space")
+  (mailbag, time) = (labels(tab), tab.texts(css("#time")))
+  tab.reload()
+  wait(5s)
+  expect tab.texts(css(".street-sign")) == ["Mildew Mews"] and labels(tab) == mailbag
+  expect tab.is_visible("1 bite") and tab.is_visible("2 parcels to leave")
+  expect tab.attribute(css(".house:nth-child(1) .noted"), "title") == "Horns"
+  expect tab.texts(css("#time")) == time and time != ["0:00 / 1:15"]
+
+  tab.click("No. 1")
+  wait(2.5s)
+  expect tab.count(css(".door-chewing")) == 1 and tab.is_visible("1 bite")
+  for door in 1..3 {
+    tab.click("No. {2 * door + 1}")
+    tab.click("Leave here: {right_parcels[door]}")
+  }
+
+  for button in ["Knock on the doors", "Street"] { tab.click(button) }
+  expect tab.texts(css(".won h3")) == ["Signed for", "Express"]
+  tab.reload()
+  expect tab.texts(css(".street-sign")) == ["Gristle Lane"]
+}
+
+test "a note or a parcel is kept the moment that she makes it, moves it or takes it back" {
+  set_time_limit(120s)
+  tab = at_first_slot()
+  work = css(".notebook [aria-pressed=true], .whereabouts")
+  for button in [
+    "Horns",
+    "Antlers",
+    "Antlers",
+    "Leave here: Staring jar",
+    "Take back: Staring jar",
+  ] {
+    before = tab.texts(work)
+    tab.click(button)
+    after = tab.texts(work)
+    tab.reload()
+    tab.click("No. 1")
+    expect tab.texts(work) == after and after != before
+  }
+}
+
+test "the clock and the tempers are kept while she only leans" {
+  tab = at_first_slot()
+  tab.key_down("space")
+  wait(2.3s)
+  expect tab.is_visible("The slot is stirring…")
+  tab.reload()
+  expect tab.texts(css("#time")) == ["0:02 / 1:15"]
+  tab.click("No. 1")
+  expect tab.is_visible("The slot is stirring…")
+}
+
+test "frames in which nothing happens are saved only once a second" {
+  tab = at_first_slot()
+  var saves = Set<Text?>()
+  for _ in 0..25 {
+    wait(100ms)
+    saves.add(tab.stored(:session, "street"))
+  }
+
+  expect saves.size == 3
+}
+
+test "a reload in mid-growl leaves the slot stirring, with a whole growl still to come" {
+  set_time_limit(120s)
+  tab = at_first_slot()
+  lean_until(tab, "GRRRR! Pull back!")
+  wait(700ms)
+  tab.reload()
+  tab.key_up("space")
+  tab.click("No. 1")
+  expect tab.is_visible("The slot is stirring…") and tab.is_visible("0 bites")
+  tab.key_down("space")
+  expect becomes_true(500ms, () => tab.is_visible("GRRRR! Pull back!"))
+  wait(900ms)
+  expect tab.is_visible("GRRRR! Pull back!") and tab.is_visible("0 bites")
+  wait(100ms)
+  expect tab.is_visible("1 bite")
+}
+
+test "a street that she hasn't touched comes back too" {
+  tab = open_tab("/")
+  mailbag = labels(tab)
+  tab.reload()
+  expect labels(tab) == mailbag and labels(open_tab("/")) != mailbag
+}
+
+test "each tab keeps its own street, and another town starts afresh" {
+  set_time_limit(120s)
+  first = open_tab("/")
+  for button in ["Route", "Start Mildew Mews"] { first.click(button) }
+  leave_parcels(first, first.texts(css(".tag h3"))[..1])
+  second = open_tab("/")
+  expect second.is_visible("3 parcels to leave")
+  leave_parcels(second, second.texts(css(".tag h3"))[..2])
+
+  streets = [first, second].map(tab => (labels(tab), rooms(tab)))
+  for tab in [first, second] { tab.reload() }
+  expect [first, second].map(tab => (labels(tab), rooms(tab))) == streets
+    and streets[0] != streets[1]
+  expect first.is_visible("2 parcels to leave") and second.is_visible("1 parcel to leave")
+
+  first.visit("/?town=1")
+  expect first.texts(css(".hints li")) == ["has six legs", "has long ears", "has antlers"]
+  expect first.is_visible("3 parcels to leave")
+}
+
+test "after a reload, the Route still gives new neighbors" {
+  tab = open_tab("/?town=1")
+  var seen = Set.of([labels(tab)])
+  for _ in 0..2 {
+    for button in ["Route", "Start Mildew Mews"] { tab.click(button) }
+    tab.reload()
+    seen.add(labels(tab))
+  }
+
+  expect seen.size == 3
+}
+
+test "a street that she's walking again is kept until she knocks, even if she then wins nothing" {
+  set_time_limit(120s)
+  tab = open_street(:gristle_lane, town: 0)
+  for button in ["Route", "Start Mildew Mews"] { tab.click(button) }
+  leave_parcels(tab, swapped_parcels)
+  tab.reload()
+  expect tab.texts(css(".street-sign")) == ["Mildew Mews"]
+  for button in ["Knock on the doors", "Street"] { tab.click(button) }
+  expect tab.is_visible("Return to sender")
+  tab.reload()
+  expect tab.texts(css(".street-sign")) == ["Gristle Lane"]
+}
+
+test "a damaged street is dropped whole, and she keeps her stamps" {
+  set_time_limit(120s)
+  tab = open_street(:gristle_lane, town: 1)
+  tab.set_frame_rate(10)
+  leave_parcels(tab, tab.texts(css(".tag h3"))[..2])
+  tab.click("Horns")
+  wait(1.5s)
+  tab.click("Street")
+  expect tab.texts(css("#time")) == ["0:01 / 2:00"]
+
+  // Howling Row has as many doors, so all that's wrong with it is that she hasn't reached it.
+  (sound_part, damaged_part) = each(
+    (`"logbook":`, "oops"),
+    (`"doorsteps":[0,1,`, `"doorsteps":[0,0,`),
+    (`"horns"`, `"horns","antlers"`),
+    (`"bites":0`, `"bites":-1`),
+    (`"peeking_ms":`, `"peeking_ms":-`),
+    ("gristle_lane", "dead_end"),
+    ("gristle_lane", "howling_row"),
+  )
+
+  tab.store(:session, "street", tab.stored(:session, "street")?.replace(sound_part, damaged_part))
+  tab.reload()
+  expect tab.texts(css("#time, #bites, .street-sign")) == ["0:00 / 2:00", "0 bites", "Gristle Lane"]
+  expect tab.is_visible("4 parcels to leave") and tab.count(css(".noted")) == 0
+  tab.click("Route")
+  expect tab.texts(css(".street:enabled small")) == ["1 of 3 stamps", "0 of 3 stamps"]
+}
