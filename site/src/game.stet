@@ -27,8 +27,11 @@ pub live progress = @saved.value
 var town = town_in_address()
 
 // Each tab keeps its own street, and takes it up again when the page opens.
-live saved_street = storage.slot<Save?>("street", none, area: :session)
+live saved_street = storage.slot<Save?>("street", none, area: :session, shows_notice: false)
 var resumed = @saved_street.value?.resume(@town, @progress)
+
+// The street shows this. The usual notice would come each second, and could cover a growl.
+pub live is_street_unsaved = @saved_street.has_failed
 
 pub var round =
   @resumed?.round else Round(@progress.furthest(), @town else Random.below(1_000_000_000))
@@ -50,7 +53,12 @@ task keep_street {
     @peek.slot().mood,
     @place
 
-  @saved_street.set(Save.of_street(@town, @round, @peek))
+  loop {
+    @saved_street.set(Save.of_street(@town, @round, @peek))
+
+    // Back can bring this page to life again, after another town has taken its place in the save.
+    await Window.wait_for(["pageshow"])
+  }
 }
 
 fn town_in_address() -> Int? { Int(try u32.of(try router.query("town")?.to_int())) }

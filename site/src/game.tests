@@ -1,5 +1,5 @@
 // A street that's half done survives a reload.
-import test_tabs { BrowserTab, becomes_true, css, open_tab, wait }
+import test_tabs { BrowserTab, becomes_true, css, open_tab, role, wait }
 import ./playing { leave_parcels, open_street, right_parcels, swapped_parcels }
 
 with test_tabs
@@ -199,4 +199,15 @@ test "a damaged street is dropped whole, and she keeps her stamps" {
   expect tab.is_visible("4 parcels to leave") and tab.count(css(".noted")) == 0
   tab.click("Route")
   expect tab.texts(css(".street:enabled small")) == ["1 of 3 stamps", "0 of 3 stamps"]
+}
+
+test "if her street can't be saved, she's told so on the street, and plays on undisturbed" {
+  warning = "This browser can't save your street, so don't reload."
+  tab = open_tab("/?town=1")
+  expect not tab.is_visible(warning)
+  tab.set_storage_full(true)
+  for button in ["No. 1", "Horns", "Leave here: Staring jar"] { tab.click(button) }
+  expect tab.texts(role(:alert)).all(notice => notice.is_empty())
+  tab.click("Street")
+  expect tab.texts(role(:alert)).has(warning) and tab.is_visible("2 parcels to leave")
 }

@@ -77,6 +77,9 @@ pub view Orders() {
     <p class="bonus">
       "You win a stamp for getting them all right. Then there's one more if you weren't bitten, and one if you peeked for no longer than {clock_time(game.round.level.par_seconds)}."
     </p>
+    if game.is_street_unsaved {
+      <p role="alert"><b>"This browser can't save your street, so don't reload."</b></p>
+    }
     <button class="primary" on.click={game.visit(@next_door)}>
       "Creep up to No. {house_number(@next_door)}"
     </button>
