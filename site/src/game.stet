@@ -44,6 +44,7 @@ var rng = random.stream(@round.seed, 1)
 
 // At an open door she can sway, from -1 on the left to 1 on the right, to see round the resident.
 pub var sway = 0.0
+pub var is_resident_aside = false
 
 // The clock and the tempers change at each frame, so they wait for the next second, or for a growl,
 // a snap or a step away. All else is saved at once.
@@ -102,6 +103,7 @@ pub fn knock() {
 fn open_door(door: Int) {
   @place = :at_open_door(door)
   @sway = 0.0
+  @is_resident_aside = false
   sound.answer_door(@round.is_right(door))
 }
 
@@ -117,6 +119,8 @@ pub fn aim_eye(aim: Stance) { @peek.aim = aim }
 pub fn nudge_eye(across: Int, up: Int) { @peek.nudge(across, up) }
 
 pub fn sway_to(side: F64) { @sway = side.clamp(-1.0, 1.0) }
+
+pub fn toggle_resident() { @is_resident_aside = not @is_resident_aside }
 
 pub fn jump_back() { @peek.jump_back() }
 

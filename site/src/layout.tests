@@ -54,6 +54,7 @@ test "in any window, the whole picture shows at a new door, at a growl and when 
   tab.key_up("space")
   tab.press_in("Knock on the doors", "enter")
   expect is_in_window(tab, ".stage", height)
+  expect not tab.bounding_box("Step aside").overlaps(tab.bounding_box(css(".stage")))
 }
 
 fn is_focus_under_picture(tab: BrowserTab) -> Bool {

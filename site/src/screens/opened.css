@@ -23,6 +23,10 @@
 @keyframes swing { to { transform: rotateY(100deg); filter: brightness(0.5) } }
 @keyframes step-inside { 0%, 62% { opacity: 1; scale: 1 } 100% { opacity: 1; scale: 3 } }
 
+header { display: flex; flex-wrap: wrap; gap: 0.5rem; align-items: center }
+header h2 { flex: 1 0 min-content }
+header button { min-width: 8em }  /* This keeps it still when its words change. */
+
 .verdict { display: grid; gap: 0.8rem; justify-items: start }
 q { font: italic 1.05rem / 1.35 var(--font-heading) }
 

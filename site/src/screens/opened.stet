@@ -28,12 +28,16 @@ pub view Opened(door: Int) {
     >
       <g transform="translate({@camera.x * -0.65} 0)">
         <Hallway room={@room} camera={@camera} hue={@hue} is_door_open={true}/>
-        <g transform="{@camera.plane(resident_depth)} translate({if @room.is_flipped { -8 } else { 8 }} 100) scale(0.66)">
-          <ellipse rx="58" ry="6" fill="black" opacity="0.35" stroke="none"/>
-          <Monster household={@household} hue={@hue} is_pleased={game.round.is_right(door)}>
-            if game.round.parcel_at(door) is some(parcel) { <Wrapped wrapping={parcel.wrapping}/> }
-          </Monster>
-        </g>
+        if not game.is_resident_aside {
+          <g transform="{@camera.plane(resident_depth)} translate({if @room.is_flipped { -8 } else { 8 }} 100) scale(0.66)">
+            <ellipse rx="58" ry="6" fill="black" opacity="0.35" stroke="none"/>
+            <Monster household={@household} hue={@hue} is_pleased={game.round.is_right(door)}>
+              if game.round.parcel_at(door) is some(parcel) {
+                <Wrapped wrapping={parcel.wrapping}/>
+              }
+            </Monster>
+          </g>
+        }
       </g>
     </svg>
     <SwingingDoor hue={@hue}/>
@@ -55,7 +59,12 @@ pub view Verdict(door: Int) {
   live is_right = game.round.is_right(door)
 
   <aside class="paper">
-    <h2>{resident_name(@household, door)}</h2>
+    <header>
+      <h2>{resident_name(@household, door)}</h2>
+      <button on.click={game.toggle_resident()}>
+        if game.is_resident_aside { "Come back" } else { "Step aside" }
+      </button>
+    </header>
     <div class="verdict" role="status">
       <p class="postmark" class.wrong={not @is_right}>
         if @is_right { "Delivered" } else { "Wrong house" }

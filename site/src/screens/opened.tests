@@ -1,5 +1,5 @@
-import test_tabs { BrowserTab, css, open_tab, role }
-import ../playing { leave_parcels, right_parcels, swapped_parcels }
+import test_tabs { BrowserTab, css, open_blank_tab, open_tab, role }
+import ../playing { leave_parcels, open_street, right_parcels, swapped_parcels }
 import ../rules/household { Quirk }
 
 with test_tabs
@@ -91,4 +91,59 @@ test "each key sways her just as far as the mouse can, and the next door starts 
   expect viewpoint(tab) == straight_on
   tab.point_at(whole_hallway, edge, 0.0)
   expect viewpoint(tab) == by_key
+}
+
+test "Dr. Snagglegut steps aside from his boots with his parcel, and comes back" {
+  set_time_limit(120s)
+  tab = open_street(:dead_end, town: 3)
+  leave_parcels(tab, tab.texts(css(".tag h3")))
+  tab.click("Knock on the doors")
+  rack = css("[data-clue=six_legs]:not(.reflection *)")
+  (boots, verdict) = (tab.bounding_box(rack), tab.texts(css(".verdict > *")))
+  expect tab.is_visible("Dr. Snagglegut") and tab.bounding_box(css(".wings")).overlaps(boots)
+
+  tab.click("Step aside")
+  in_front_of_room = css("#picture g:has(> .reflection) ~ *")
+  expect tab.count(in_front_of_room) == 0 and tab.bounding_box(rack) == boots
+  expect tab.texts(css(".verdict > *")) == verdict and not tab.is_visible("Step aside")
+
+  tab.click("Come back")
+  expect tab.count(in_front_of_room) == 1 and is_resident_in_place(tab)
+}
+
+fn is_resident_in_place(tab: BrowserTab) -> Bool {
+  tab.count(css("#picture .pleased [data-parcel], #picture .cross [data-parcel]")) == 1
+}
+
+test "whichever way she leaves a door, the next opens with its resident in place" {
+  set_time_limit(120s)
+  tab = at_first_open_door()
+  ways: List<List<Text>> = [["On to No. 3"], ["No. 1"], ["Street", "Visit No. 1"]]
+  for buttons in ways {
+    tab.click("Step aside")
+    expect not is_resident_in_place(tab)
+    for button in buttons { tab.click(button) }
+    expect is_resident_in_place(tab) and tab.is_visible("Step aside")
+  }
+}
+
+test "the resident steps aside and comes back by the keys" {
+  tab = at_first_open_door()
+  for key in ["shift+tab", "enter"] { tab.press(key) }
+  expect not is_resident_in_place(tab) and tab.is_focused("Come back")
+  tab.press("space")
+  expect is_resident_in_place(tab)
+}
+
+test "the resident steps aside and comes back by a finger" {
+  set_time_limit(120s)
+  tab = open_blank_tab()
+  tab.add_touch_screen()
+  tab.resize(390, 800)
+  tab.visit("/?town=1")
+  leave_parcels(tab, right_parcels)
+  for button in ["Knock on the doors", "Step aside"] { tab.tap(button) }
+  expect not is_resident_in_place(tab)
+  tab.tap("Come back")
+  expect is_resident_in_place(tab)
 }
