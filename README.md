@@ -27,9 +27,9 @@ It's a web page of HTML and SVG, written in Stet. Stet's pages are experimental,
 
 ### Each slot remembers you
 
-- A slot keeps its own temper until the street is started afresh. Leaning at one door never annoys another, and you always arrive without leaning.
+- A slot keeps its own temper until the street is started afresh. Leaning at one door never annoys another, and you always arrive without leaning, even if Space is still down.
 - A slot that you aren't at cools, or serves its time shut, only while the clock runs. Time at another slot counts. Time on the street, in the Route or in another tab doesn't.
-- A growl that you walk away from ends, with no snap and no bite. The slot is left open on the brink of growling, and its next growl lasts the full second.
+- A growl that you walk away from falls silent, with no snap and no bite. The slot is left open on the brink of growling, and its next growl lasts the full second.
 - Coming back to a shut slot brings no second bite or snap.
 
 ### What's saved
@@ -37,7 +37,8 @@ It's a web page of HTML and SVG, written in Stet. Stet's pages are experimental,
 - Your stamps are saved in the browser. A saved count that's not from 0 to 3 counts as none.
 - Until you knock, each tab keeps its own street, with your notes, parcels and bites, the clock and each slot's temper. The clock and the tempers may be up to a second stale. A reload counts as walking away, and leaves you on the street.
 - A new tab, an address with another town, choosing a street in the Route, and a reload after the knock all start afresh. The households are then new, except that an address with a number, such as `/?town=7`, always opens on the same ones.
-- A saved street that can't be read, or that breaks a rule of the game, is dropped whole. You start afresh, and keep your stamps.
+- A saved street that can't be read, or that breaks a rule of the game, is dropped whole. You start afresh, and keep your stamps. The same goes for a count of over 10^15, which no game reaches.
+- A tab that the browser duplicates starts with a copy of the street, and then keeps its own. If the street can't be saved, the sheet beside it says so.
 
 ## The rules, and what's proved
 
@@ -60,22 +61,28 @@ No proof covers a view, a style sheet or what a sound is made of, or rules out a
 
 **The slot always growls before it snaps.**
 - Proved: every snap has a full second of growling of its own before it, and no frame counts for more than a tenth of that, however long it stalls. A calm slot stays calm unless it's crowded. If you let go within the first 0.9 seconds of a growl and stay back, you aren't bitten.
-- Proved: the game asks for the growl's sound exactly when a growl begins, and for the snap's exactly when it ends. The compiler checks that nothing else on the page plays them, or moves the slot's temper on.
-- Only tested: that the page gives the rules each frame's real length, that it knows when you've let go, and that switching tabs or walking off in mid-growl costs no bite. So is what you see: a warning that's on the screen and that no button covers, and teeth that shut only at the snap. test/growl.mjs records the sound, to check that it can be heard through the growl, and checks that the warning shows with sound and motion off.
+- Proved: only the slot where you stand can growl or snap. Each frame brings no other slot nearer to snapping, and counts toward its time shut. Walking away, or to another door, ends your lean and any growl, leaves that slot on the brink with a whole growl to come, and changes no other slot.
+- Proved: the game asks for the growl's sound exactly when a growl begins, and for the snap's exactly when one runs its course. The compiler checks that nothing else on the page plays them, or moves the slot's temper on.
+- Only tested: that the page gives the rules each frame's real length, that it knows when you've let go, that each way of leaving a door counts as walking away, that a slot cools at the same rate wherever you're peeking, and that switching tabs in mid-growl costs no bite. So is what you see: a warning that's on the screen and that no button covers, and teeth that shut only at the snap. test/growl.mjs records the sound, to check that it can be heard through the growl, and checks that the warning shows with sound and motion off.
 - Not tried in a real Safari: that a strict browser lets the growl be heard. Each press starts or resumes the sound, and test/growl.mjs only imitates such a browser. If one suspends the sound, and your very next touch holds the lean button, that growl may be seen and not heard.
+
+**A reload loses nothing, and no save can spoil a street.**
+- Proved: a save reads back as it was written, and gives the same households, rooms, labels, notes, parcels, bites and time, with the slots as if you had walked away. That's for a street that you've reached, with a slot for each door, a bite counted for each slot that's chewing, and its seed and counts from 0 to 10^15.
+- Proved: whatever is in a save, it's taken whole or not at all. A street that comes from one has every clue in sight and one household for each parcel, as above. It's for the same town, and you've reached it. No parcel is on two doorsteps, no row has two notes, no count is negative and no slot is growling.
+- Only tested: that play meets the first proof's conditions, that the page saves at each note, parcel, growl, snap and step away and once a second, that it takes the save up again, that tabs are kept apart, and that stepping away leaves your notes, parcels and bites alone.
 
 It's also proved that a round starts with bare doorsteps, no bites and no time on the clock, that a parcel goes where you leave it and is never on two doorsteps, that a knock counts exactly when every doorstep has a parcel, and that parcels can't be moved after it. So is that circling a clue changes only its own row at its own door, that notes which are right never tick a false hint or strike out a true one, that each stamp is won exactly when its terms are met, that recording a round keeps your best, that a street has from 0 to 3 stamps, and that a street is reached exactly when all before it have a stamp.
 
-The screens, adding up the seconds, bites and stamps, keeping you off a street that isn't reached, and the saving are only tested. That a household has one quirk for each feature, and that the eye is within its reach, are part of their types, and are checked at run time wherever the compiler can't prove them. Whether the monsters look like their quirks was checked by eye. Nobody has listened to the sounds, so nothing says that the growl sounds like one.
+The screens, the resident's stepping aside, adding up the seconds, bites and stamps, the Route's locks and saving the stamps are only tested. So is turning the sound off: test/mute.mjs records each sound being cut off, from this tab and from another. That a household has one quirk for each feature, and that the eye is within its reach, are part of their types, and are checked at run time wherever the compiler can't prove them. Whether the monsters look like their quirks was checked by eye. Nobody has listened to the sounds, so nothing says that the growl sounds like one.
 
 ## The code
 
 In site/src:
-- rules/ has the rules and their claims, with no vars or views. Start with street.stet, visibility.stet and slot.stet.
+- rules/ has the rules and their claims, with no vars or views. Start with street.stet, visibility.stet, slot.stet and save.stet.
 - art/ has the drawings, and the camera that puts them in perspective.
 - screens/ has the screens and the controls. game.stet has the state, and app.stet the frame of the page.
 
-The scripts in test/ are in JavaScript, and drive Chromium themselves, since a page test can't read an SVG's pixels, hear anything or hold a pen. To run just one, or the one in slow/, use `stet build --dev && SITE=site/tmp/site test/sight.mjs`.
+The scripts in test/ are in JavaScript, and drive Chromium themselves, since a page test can't read an SVG's pixels, hear anything, hold a pen or go back to a cached page. To run just one, or the one in slow/, use `stet build --dev && SITE=site/tmp/site test/sight.mjs`.
 
 It uses Stet's look, icons, dialog and storage, and leaves these parts:
 - widgets/tabs, for the row of doors, since its arrow keys would fight with the eye's.
