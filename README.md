@@ -25,6 +25,24 @@ It's a web page of HTML and SVG, written in Stet. Stet's pages are experimental,
 - Turning the sound off stops every sound at once, and what was cut off doesn't come back.
 - There are five streets, of three to six doors. Getting every parcel right opens the next street and wins a stamp. You then win another if you weren't bitten, and another if you beat the clock, which runs only at a slot.
 
+### Gossip
+
+Howling Row and The Dead End have gossip. Their Express times are 2:10 and 3:40.
+
+- A label may end with "lives next to someone who…" or "lives next to nobody who…", and one of the fifteen plain phrases. That speaks of the houses on either side, and never of the resident. An end house has one neighbor.
+- Two of Howling Row's labels have gossip, and four of The Dead End's, after one to three ordinary lines. They come in pairs, which could change places if the gossip were covered.
+- It's ticked from your notes next door, right or wrong. "Someone" is ticked once either neighbor has that note, and struck out once every neighbor has another note in that row. "Nobody" is the reverse.
+- A resident whose parcel fails only on its gossip says why. If both neighbors give it the lie, it names the lower number.
+
+### Dark hallways
+
+Two of Crooked Crescent's houses are dark, and three of The Dead End's. Crooked Crescent's Express time is 2:50.
+
+- Which houses are dark tells nothing of who lives there. Their windows are unlit, and their buttons say so to a screen reader. After the knock, every house is lit.
+- Standing back, you see dim walls and furniture, and the same glint wherever something is kept. Aim at one, and lean in to raise your lantern.
+- The lantern shines only while you're near enough to annoy an open slot, and is brightest at full lean. The slot's temper is the same as at any other door.
+- Your eye stays where a finger or a pen left it, so you can aim and then hold "Hold to lean in". To allow that, a pen that only hovers over a dark door doesn't move your eye.
+
 ### Each slot remembers you
 
 - A slot keeps its own temper until the street is started afresh. Leaning at one door never annoys another, and you always arrive without leaning, even if Space is still down.
@@ -38,6 +56,7 @@ It's a web page of HTML and SVG, written in Stet. Stet's pages are experimental,
 - Until you knock, each tab keeps its own street, with your notes, parcels and bites, the clock and each slot's temper. The clock and the tempers may be up to a second stale. A reload counts as walking away, and leaves you on the street.
 - A new tab, an address with another town, choosing a street in the Route, and a reload after the knock all start afresh. The households are then new, except that an address with a number, such as `/?town=7`, always opens on the same ones.
 - A saved street that can't be read, or that breaks a rule of the game, is dropped whole. You start afresh, and keep your stamps. The same goes for a count of over 10^15, which no game reaches.
+- A half-done street that was saved before there was gossip is dropped whole too, whichever street it is.
 - A tab that the browser duplicates starts with a copy of the street, and then keeps its own. If the street can't be saved, the sheet beside it says so.
 
 ## The rules, and what's proved

@@ -76,3 +76,33 @@ test "a logbook that breaks a rule gives no round" {
 
   expect Round.resume(damaged) is none
 }
+
+// A hash of the households, rooms and labels that towns 1 to 200 have on this street.
+fn fingerprint(level: Level) -> u32 {
+  var words = List<Text>()
+  for town in 1..=200 {
+    round = Round(level, town)
+    for household in round.street.households {
+      for quirk in household.quirks() { words.push(quirk.name) }
+    }
+
+    for parcel in round.street.parcels {
+      words.push("{parcel.wrapping.name} {parcel.door}")
+      words.extend(parcel.label.hints.map(hint => hint.words()))
+    }
+
+    for room in round.rooms {
+      words.push("{room.is_flipped}")
+      for placed in room.things {
+        match placed.thing {
+          :clue(quirk) => words.push("{placed.spot.name} {quirk.name}")
+          :clutter(item) => words.push("{placed.spot.name} {item.name}")
+        }
+      }
+    }
+  }
+
+  var hash: u32 = 0
+  for byte in words.join(",").bytes { hash = hash *% 31 +% u32(byte) }
+  hash
+}
