@@ -106,3 +106,9 @@ fn fingerprint(level: Level) -> u32 {
   for byte in words.join(",").bytes { hash = hash *% 31 +% u32(byte) }
   hash
 }
+
+test "the streets that have no gossip deal just what they always have" {
+  expect fingerprint(:mildew_mews) == 2949913230
+  expect fingerprint(:gristle_lane) == 1659090567
+  expect fingerprint(:crooked_crescent) == 1999599567
+}
