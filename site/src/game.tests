@@ -201,6 +201,31 @@ test "a damaged street is dropped whole, and she keeps her stamps" {
   expect tab.texts(css(".street:enabled small")) == ["1 of 3 stamps", "0 of 3 stamps"]
 }
 
+test "a street that was saved before there was gossip is dropped whole, and she keeps her stamps" {
+  tab = open_street(:howling_row, town: 1)
+  slot = `{"mood":"calm","growled_ms":0,"temper_ms":0,"patience_ms":3757,"shut_ms":0}`
+  old_save = `{"town":1,"logbook":{"level":"LEVEL","seed":1,"doorsteps":[0,null,null,null],`
+    + `"notebook":[["horns"],[],[],[]],"peeking_ms":3300,"bites":0},"slots":[`
+    + "{slot},{slot},{slot},{slot}]}"
+
+  tab.store(:session, "street", old_save.replace("LEVEL", each("howling_row", "gristle_lane")))
+  tab.reload()
+  expect tab.texts(css("#time, .street-sign")) == ["0:00 / 2:10", "Howling Row"]
+  expect tab.is_visible("4 parcels to leave") and tab.count(css(".noted")) == 0
+  tab.click("Route")
+  expect tab.texts(css(".street:enabled small"))
+    == ["1 of 3 stamps", "1 of 3 stamps", "0 of 3 stamps"]
+
+  // Its age is all that was wrong with it.
+  tab.store(
+    :session,
+    "street",
+    old_save.replace("LEVEL", "howling_row").replace(`"town"`, `"edition":2,"town"`),
+  )
+  tab.reload()
+  expect tab.is_visible("3 parcels to leave")
+}
+
 test "if her street can't be saved, she's told so on the street, and plays on undisturbed" {
   warning = "This browser can't save your street, so don't reload."
   tab = open_tab("/?town=1")

@@ -1,5 +1,5 @@
-fn solved() -> Round {
-  var round = Round(:mildew_mews, 1)
+fn solved(level: Level = :mildew_mews) -> Round {
+  var round = Round(level, 1)
   for i, parcel in copy round.street.parcels { round.toggle_parcel(i, parcel.door) }
   round
 }
@@ -34,6 +34,16 @@ test "a bite or a late finish each costs a stamp" {
   expect round.stamps() == Stamps { delivered: true, express: true }
   round.peeking_ms = 76_000
   expect round.stamps() == Stamps { delivered: true }
+}
+
+test "the later streets allow 2:10, 2:50 and 3:40, and not a second more" {
+  (level, seconds) =
+    each((Level.howling_row, 130), (Level.crooked_crescent, 170), (Level.dead_end, 220))
+  var round = solved(level: level)
+  round.peeking_ms = seconds * 1000 + 999
+  expect round.stamps().count() == 3
+  round.peeking_ms += 1
+  expect round.stamps() == Stamps { delivered: true, unbitten: true }
 }
 
 test "two parcels that are swapped win no stamps" {

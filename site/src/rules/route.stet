@@ -6,9 +6,9 @@ pub table Level | title: Str | doors: Size | changes: Int | hints: Int | may_den
     | par_seconds: Int {
   mildew_mews      | "Mildew Mews"      | 3 | 12 | 1 | false | 75
   gristle_lane     | "Gristle Lane"     | 4 | 4  | 2 | false | 120
-  howling_row      | "Howling Row"      | 4 | 3  | 2 | true  | 110
-  crooked_crescent | "Crooked Crescent" | 5 | 3  | 3 | true  | 135
-  dead_end         | "The Dead End"     | 6 | 2  | 4 | true  | 150
+  howling_row      | "Howling Row"      | 4 | 3  | 2 | true  | 130
+  crooked_crescent | "Crooked Crescent" | 5 | 3  | 3 | true  | 170
+  dead_end         | "The Dead End"     | 6 | 2  | 4 | true  | 220
 }
 
 pub fn Level.next(self) -> Level? { Level.all.get(Int(self) + 1) }

@@ -5,8 +5,11 @@ import ./progress { Progress }
 import ./round { Logbook, Round }
 import ./slot { Slot }
 
-// `town` is the one in the address, if any.
-pub data Save { town: Int?, logbook: Logbook, slots: List<Slot> }
+// A save holds only its street's seed, so this has to go up whenever streets are dealt differently.
+const current_edition = 2
+
+// `town` is the one in the address, if any. The first edition's saves didn't give their number.
+pub data Save { edition: Int = 1, town: Int?, logbook: Logbook, slots: List<Slot> }
 pub Save is Json
 
 pub data Resumed { round: Round, peek: Peek }
@@ -17,19 +20,21 @@ pub fn Save.of_street(town: Int?, round: Round, take peek: Peek) -> Save? {
 
   if round.has_knocked { return none }
   peek.walk_away()
-  Save { town, logbook: round.logbook(), slots: peek.slots }
+  Save { edition: current_edition, town, logbook: round.logbook(), slots: peek.slots }
 }
 
-// Returns none if it's for another town, or breaks a rule.
+// Returns none if it's for another edition or town, or breaks a rule.
 pub fn Save.resume(self, town: Int?, progress: Progress) -> Resumed? {
   claim if result is some(Resumed { round, peek }) {
-    @town == town
+    @edition == current_edition
+      and @town == town
       and progress.has_reached(round.level)
       and round.logbook() == @logbook
       and peek.slots == @slots
       and belong_together(round, peek.slots)
   }
 
+  if @edition != current_edition { return none }
   if @town != town or not progress.has_reached(@logbook.level) { return none }
   round = try Round.resume(@logbook)
   if not belong_together(round, @slots) { return none }
