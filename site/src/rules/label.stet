@@ -1,7 +1,8 @@
 // A parcel has no address. Its label only describes whoever it's for.
 import random { Rng }
+import ./gossip { Gossip }
 import ./household { Household, Quirk }
-import ./reading { describes }
+import ./reading { describes, describes_neighbors }
 
 pub data Hint { quirk: Quirk, is_denied: Bool = false }
 
@@ -14,27 +15,40 @@ pub fn Hint.words(self) -> Text {
 
 pub fn Hint.fits(self, household: Household) -> Bool { household.has(@quirk) != @is_denied }
 
-pub data Label { hints: List<Hint> }
+// Its ordinary lines come first, and then any gossip.
+pub data Label { hints: List<Hint>, gossip: Gossip? = none }
 
-pub fn Label.fits(self, household: Household) -> Bool {
+// Whether it fits with its gossip covered.
+pub fn Label.looks_like(self, household: Household) -> Bool {
   claim result == every hint in @hints { describes(hint.words(), household) == true }
 
   @hints.all(hint => hint.fits(household))
 }
 
+pub fn Label.fits(self, households: [Household], door: Int) -> Bool {
+  require 0 <= door < households.size
+  claim result
+    == (@looks_like(households[door])
+      and if @gossip is some(gossip) {
+        describes_neighbors(gossip.words(), households, door) == true
+      })
+
+  @looks_like(households[door]) and @gossip?.fits(households, door) != false
+}
+
 // Whether the label fits the household at `door`, and none of the others.
 pub fn Label.singles_out(self, households: [Household], door: Int) -> Bool {
-  claim result == every other, household in households { @fits(household) == (other == door) }
+  claim result == every other in 0..households.size { @fits(households, other) == (other == door) }
 
-  for other, household in households {
-    if @fits(household) != (other == door) { return false }
+  for other in 0..households.size {
+    if @fits(households, other) != (other == door) { return false }
   }
 
   true
 }
 
 fn describe_fully(household: Household) -> Label {
-  claim every other: Household { result.fits(other) == (other == household) }
+  claim every other: Household { result.looks_like(other) == (other == household) }
 
   Label { hints: household.quirks().map(quirk => Hint { quirk }) }
 }

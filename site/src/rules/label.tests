@@ -5,7 +5,7 @@ const neighbors = [imp, Household { ..imp, body: :tail }, Household { ..imp, pet
 
 test "a label fits only if every one of its hints does" {
   label = Label { hints: [Hint { quirk: :wings }, Hint { quirk: :spider, is_denied: true }] }
-  expect neighbors.map(household => label.fits(household)) == [true, false, false]
+  expect [0, 1, 2].map(door => label.fits(neighbors, door)) == [true, false, false]
   expect label.hints.map(hint => hint.words()) == ["has wings", "keeps no spider"]
 }
 

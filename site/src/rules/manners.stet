@@ -1,5 +1,6 @@
 // What the residents are called, and what they say when they see their parcels.
 import ./household { Household }
+import ./label { Label }
 import ./round { house_number }
 import ./street { Parcel }
 
@@ -13,8 +14,23 @@ pub fn resident_name(household: Household, door: Int) -> Text {
   "{titles[(number + door) % titles.size]} {starts[door]}{endings[number % endings.size]}"
 }
 
-pub fn remark(household: Household, parcel: Parcel) -> Text {
-  misfit = parcel.label.hints.first_where(hint => not hint.fits(household))
-    else return parcel.wrapping.thanks
-  "Do I look like someone who {misfit.words()}? Try No. {house_number(parcel.door)}."
+pub fn remark(households: [Household], door: Int, parcel: Parcel) -> Text {
+  reason = complaint(households, door, parcel.label) else return parcel.wrapping.thanks
+  "{reason} Try No. {house_number(parcel.door)}."
+}
+
+fn complaint(households: [Household], door: Int, label: Label) -> Text? {
+  require 0 <= door < households.size
+  claim (result is none) == label.fits(households, door)
+
+  if label.hints.first_where(hint => not hint.fits(households[door])) is some(misfit) {
+    return "Do I look like someone who {misfit.words()}?"
+  }
+
+  gossip = try label.gossip
+  match (gossip.who, gossip.subject(households, door)) {
+    (:someone, none) => "Nobody next door {gossip.quirk.has}."
+    (:nobody, some(next)) => "But No. {house_number(next)} {gossip.quirk.has}."
+    else => none
+  }
 }

@@ -43,6 +43,20 @@ pub fn describes(words: Str, household: Household) -> Bool? {
   }
 }
 
+// The same for a line of gossip, about the one who lives at `door`.
+pub fn describes_neighbors(words: Str, households: [Household], door: Int) -> Bool? {
+  if words.strip_prefix("lives next to someone who ") is some(rest) {
+    is_next_door(rest, households, door)
+  } else {
+    not is_next_door(try words.strip_prefix("lives next to nobody who "), households, door)
+  }
+}
+
+fn is_next_door(words: Str, households: [Household], door: Int) -> Bool {
+  (door > 0 and describes(words, households[door - 1]) == true)
+    or (door + 1 < households.size and describes(words, households[door + 1]) == true)
+}
+
 fn eye_count(household: Household) -> Int {
   match household.eyes {
     :one_eye => 1

@@ -1,5 +1,6 @@
 // The work on one street: what she has noted, where she has left each parcel, and how it went.
 import random
+import ./gossip { Gossip, next_doors }
 import ./household { Household, Quirk }
 import ./label { Hint }
 import ./room { Room }
@@ -232,11 +233,41 @@ pub fn Round.tally(self, hint: Hint, door: Int) -> Tally {
   if (noted == hint.quirk) != hint.is_denied { :agrees } else { :disagrees }
 }
 
+// How gossip compares with her notes for the houses on either side.
+pub fn Round.tally_gossip(self, gossip: Gossip, door: Int) -> Tally {
+  require 0 <= door < @rooms.size
+  spec is_noted = any next, notes in @notebook {
+    (next - door).abs() == 1 and notes.has(gossip.quirk)
+  }
+
+  spec is_ruled_out = every next, notes in @notebook {
+    (next - door).abs() != 1 or any note in notes {
+      note.feature == gossip.quirk.feature and note != gossip.quirk
+    }
+  }
+
+  claim (result == :agrees) == if gossip.who == :someone { is_noted } else { is_ruled_out }
+  claim (result == :disagrees) == if gossip.who == :someone { is_ruled_out } else { is_noted }
+
+  // Notes that are right never tick false gossip, or strike out true gossip.
+  spec are_right = every other, notes in @notebook {
+    every note in notes { @street.households[other].has(note) }
+  }
+
+  claim if result != :unknown and are_right {
+    (result == :agrees) == gossip.fits(@street.households, door)
+  }
+
+  tallies = next_doors(door, @rooms.size).map(next => @tally(Hint { quirk: gossip.quirk }, next))
+  if tallies.has(:unknown) and not tallies.has(:agrees) { return :unknown }
+  if tallies.has(:agrees) == (gossip.who == :someone) { :agrees } else { :disagrees }
+}
+
 pub fn Round.is_right(self, door: Int) -> Bool {
   require 0 <= door < @rooms.size
 
   // She's never marked wrong for a parcel whose label fits, or right for one whose label doesn't.
-  claim result == (@parcel_at(door) is some(parcel) and parcel.label.fits(@street.households[door]))
+  claim result == (@parcel_at(door) is some(parcel) and parcel.label.fits(@street.households, door))
 
   @parcel_at(door)?.door == door
 }

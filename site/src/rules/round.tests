@@ -1,3 +1,5 @@
+import ./gossip { Who }
+
 fn solved(level: Level = :mildew_mews) -> Round {
   var round = Round(level, 1)
   for i, parcel in copy round.street.parcels { round.toggle_parcel(i, parcel.door) }
@@ -24,6 +26,34 @@ test "a note replaces its rival, and belongs to one door" {
   expect round.tally(Hint { quirk: :wings, is_denied: true }, 1) == :agrees
   expect round.tally(Hint { quirk: :bat, is_denied: true }, 1) == :disagrees
   expect round.tally(Hint { quirk: :horns }, 1) == :unknown
+}
+
+// How "someone who keeps a bat" and "nobody who keeps a bat" are marked at this door.
+fn bat_gossip(round: Round, door: Int) -> List<Tally> {
+  Who.all.map(who => round.tally_gossip(Gossip { who, quirk: :bat }, door))
+}
+
+test "gossip is ticked from her notes next door, right or wrong" {
+  var round = Round(:howling_row, 1)
+  expect bat_gossip(round, 1) == [:unknown, :unknown]
+  for (quirk, door) in [(Quirk.bat, 1), (Quirk.bat, 3), (Quirk.spider, 0), (Quirk.horns, 2)] {
+    round.toggle_note(quirk, door)
+    expect bat_gossip(round, 1) == [:unknown, :unknown]
+  }
+
+  round.toggle_note(:piranha, 2)
+  expect bat_gossip(round, 1) == [:disagrees, :agrees]
+  round.toggle_note(:bat, 2)
+  expect bat_gossip(round, 1) == [:agrees, :disagrees]
+  round.toggle_note(:spider, 0)
+  expect bat_gossip(round, 1) == [:agrees, :disagrees]
+}
+
+test "at an end house, one note settles the gossip" {
+  (door, next) = each((0, 1), (3, 2))
+  var round = Round(:howling_row, 1)
+  round.toggle_note(:spider, next)
+  expect bat_gossip(round, door) == [:disagrees, :agrees]
 }
 
 test "a bite or a late finish each costs a stamp" {

@@ -19,8 +19,8 @@ pub data Parcel { wrapping: Wrapping, label: Label, door: Int }
 pub type Street { pub readonly households: List<Household>, pub readonly parcels: List<Parcel> }
   // Each parcel fits the household at its own door, and no other.
   claim every parcel in @parcels {
-    0 <= parcel.door < @households.size and every door, household in @households {
-      parcel.label.fits(household) == (door == parcel.door)
+    0 <= parcel.door < @households.size and every door in 0..@households.size {
+      parcel.label.fits(@households, door) == (door == parcel.door)
     }
   }
   // Nobody is left without a parcel, and none is left over.

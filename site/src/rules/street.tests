@@ -1,10 +1,12 @@
 import random
 
+fn doors_of(street: Street) -> List<Int> { List.filled_by(street.households.size, door => door) }
+
 test "each parcel fits exactly one household" (level: Level, seed: u32) {
   var rng = random.new(seed)
   street = Street(level, edit rng)
   for parcel in street.parcels {
-    expect street.households.count(household => parcel.label.fits(household)) == 1
+    expect doors_of(street).count(door => parcel.label.fits(street.households, door)) == 1
     expect street.parcels.count(other => other.wrapping == parcel.wrapping) == 1
   }
 }

@@ -69,7 +69,9 @@ pub view Verdict(door: Int) {
       <p class="postmark" class.wrong={not @is_right}>
         if @is_right { "Delivered" } else { "Wrong house" }
       </p>
-      if game.round.parcel_at(door) is some(parcel) { <q>{remark(@household, parcel)}</q> }
+      if game.round.parcel_at(door) is some(parcel) {
+        <q>{remark(game.round.street.households, door, parcel)}</q>
+      }
     </div>
     <ul class="quirks">
       for quirk in @household.quirks() { <li><ClueIcon quirk={quirk}/>{quirk.has}</li> }
