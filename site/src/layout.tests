@@ -1,6 +1,6 @@
 // What she needs to see is on the screen, whatever the window's shape.
 import test_tabs { BrowserTab, becomes_true, css }
-import ./playing { leave_parcels, open_street }
+import ./playing { leave_parcels, open_street, wordy_town }
 
 with test_tabs
 
@@ -8,7 +8,7 @@ with test_tabs
 const windows = [(320, 568), (740, 280), (700, 800), (900, 600), (980, 420), (1280, 800)]
 
 fn longest_street(width: Int, height: Int) -> BrowserTab {
-  tab = open_street(:dead_end, town: 15)
+  tab = open_street(:dead_end, town: wordy_town)
   tab.resize(width, height)
   tab.set_frame_rate(10)
   tab
@@ -64,7 +64,7 @@ fn is_focus_under_picture(tab: BrowserTab) -> Bool {
 test "in an upright window, going back from the mailbag to the notebook keeps the focus in sight" {
   tab = longest_street(700, 800)
   tab.click("No. 1")
-  tab.focus("Leave here: Wriggling sack")
+  tab.focus(css(".tag:last-child button"))
   for _ in 0..6 { tab.press("shift+tab") }
   expect tab.is_focused("A piranha") and not is_focus_under_picture(tab)
 }

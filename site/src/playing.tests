@@ -8,6 +8,13 @@ import ./rules/route { Level }
 pub const right_parcels: List<Text> = ["Wriggling sack", "Staring jar", "Ticking box"]
 pub const swapped_parcels: List<Text> = ["Wriggling sack", "Ticking box", "Staring jar"]
 
+// The Dead End of this town has the longest label that there can be.
+pub const wordy_town = 994
+
+// On Howling Row in this town, only Nos. 1 and 7 keep a bat. No. 1's label says "lives next to
+// nobody who keeps a bat", and No. 5's says "someone".
+pub const bat_town = 4117
+
 pub fn leave_parcels(tab: BrowserTab, parcels: [Text]) {
   for door, parcel in parcels {
     tab.click("No. {2 * door + 1}")

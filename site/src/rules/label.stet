@@ -1,6 +1,6 @@
 // A parcel has no address. Its label only describes whoever it's for.
 import random { Rng }
-import ./gossip { Gossip }
+import ./gossip { Gossip, Who }
 import ./household { Household, Quirk }
 import ./reading { describes, describes_neighbors }
 
@@ -17,6 +17,10 @@ pub fn Hint.fits(self, household: Household) -> Bool { household.has(@quirk) != 
 
 // Its ordinary lines come first, and then any gossip.
 pub data Label { hints: List<Hint>, gossip: Gossip? = none }
+
+pub fn Label.line_count(self) -> Int {
+  @hints.size + (if @gossip is none { 0 } else { 1 })
+}
 
 // Whether it fits with its gossip covered.
 pub fn Label.looks_like(self, household: Household) -> Bool {
@@ -62,16 +66,42 @@ pub fn write_label(households: [Household], door: Int, may_deny: Bool, edit rng:
 
   claim result.singles_out(households, door)
 
-  var label = describe_fully(households[door])
+  label = shorten(describe_fully(households[door]), households, door, edit rng)
+  if not may_deny { return label }
+  denials(label).first_where(vaguer => vaguer.singles_out(households, door)) else label
+}
+
+// Labels for `door` whose ordinary lines fit `twin` too, so that only the gossip tells them apart.
+pub fn write_gossip(households: [Household], door: Int, twin: Int, edit rng: Rng) -> List<Label> {
+  claim every label in result { label.singles_out(households, door) }
+
+  hints = describe_fully(households[door]).hints.filter(hint => hint.fits(households[twin]))
+  var labels = List<Label>()
+  for who in Who.all {
+    for quirk in Quirk.all {
+      full = Label { hints, gossip: Gossip { who, quirk } }
+      if not full.singles_out(households, door) { continue }
+      label = shorten(full, households, door, edit rng)
+      if 1 <= label.hints.size <= 3 { labels.push(label) }
+    }
+  }
+
+  labels
+}
+
+// Drops each ordinary line that isn't needed.
+fn shorten(take label: Label, households: [Household], door: Int, edit rng: Rng) -> Label {
+  proved require label.singles_out(households, door)
+  claim result.singles_out(households, door)
+
   var hints = copy label.hints
   rng.shuffle(edit hints)
   for hint in hints {
-    shorter = Label { hints: label.hints.filter(other => other != hint) }
+    shorter = Label { ..label, hints: label.hints.filter(other => other != hint) }
     if shorter.singles_out(households, door) { label = shorter }
   }
 
-  if not may_deny { return label }
-  denials(label).first_where(vaguer => vaguer.singles_out(households, door)) else label
+  label
 }
 
 // Every way to swap one hint for a denial, such as "has wings" for "has no tail".
@@ -80,7 +110,7 @@ fn denials(label: Label) -> List<Label> {
   for hint in label.hints {
     rest = label.hints.filter(other => other != hint)
     for quirk in hint.quirk.feature.quirks() {
-      labels.push(Label { hints: rest + [Hint { quirk, is_denied: true }] })
+      labels.push(Label { ..label, hints: rest + [Hint { quirk, is_denied: true }] })
     }
   }
 

@@ -1,7 +1,7 @@
 // A street's households, and the parcels that are bound for them.
 import random { Rng }
 import ./household { Household }
-import ./label { Label, write_label }
+import ./label { Label, write_gossip, write_label }
 import ./route { Level }
 
 pub table Wrapping | title: Str       | thanks: Str {
@@ -28,9 +28,38 @@ pub type Street { pub readonly households: List<Household>, pub readonly parcels
   claim every door in 0..@households.size {
     any parcel in @parcels { parcel.door == door }
   }
+  // Gossip comes after one to three ordinary lines, and is needed. With it covered, that parcel
+  // and another could change places.
+  claim every parcel in @parcels {
+    if parcel.label.gossip is not none {
+      1 <= parcel.label.hints.size <= 3 and any other in @parcels {
+        other.door != parcel.door
+          and parcel.label.looks_like(@households[other.door])
+          and other.label.looks_like(@households[parcel.door])
+      }
+    }
+  }
+
+// Two streets have gossip on at least half of their labels, and the others have none.
+pub spec fn Street.suits(self, level: Level) -> Bool {
+  gossipy = @parcels.count(parcel => parcel.label.gossip is not none)
+  @households.size == level.doors
+    and if level is :howling_row | :dead_end { 2 * gossipy >= level.doors } else { gossipy == 0 }
+}
 
 pub fn Street.new(level: Level, edit rng: Rng) -> Street {
+  claim result.suits(level)
+
+  loop {
+    quiet = Street.without_gossip(level, edit rng)
+    if level.gossip_pairs == 0 { return quiet }
+    if quiet.with_gossip(level, edit rng) is some(street) { return street }
+  }
+}
+
+fn Street.without_gossip(level: Level, edit rng: Rng) -> Street {
   claim result.households.size == level.doors
+  claim every parcel in result.parcels { parcel.label.gossip is none }
 
   households = move_in(level, edit rng)
   wrappings = rng.sample(Wrapping.all, households.size)
@@ -43,6 +72,33 @@ pub fn Street.new(level: Level, edit rng: Rng) -> Street {
   // Otherwise the order of the mailbag would give the answer away.
   rng.shuffle(edit parcels)
   Street { households, parcels }
+}
+
+// Writes new labels for the top parcels in the mailbag, two by two. Returns none if a pair's
+// households have nothing in common, or no gossip tells them apart.
+fn Street.with_gossip(self, level: Level, edit rng: Rng) -> Street? {
+  var parcels = @parcels
+  for pair in 0..level.gossip_pairs {
+    (door, twin) = (parcels[2 * pair].door, parcels[2 * pair + 1].door)
+    parcels[2 * pair].label = try choose_gossip(@households, door, twin, level, edit rng)
+    parcels[2 * pair + 1].label = try choose_gossip(@households, twin, door, level, edit rng)
+  }
+
+  rng.shuffle(edit parcels)
+  Street { households: @households, parcels }
+}
+
+// Any one of the labels whose length best suits the level.
+fn choose_gossip(
+  households: [Household],
+  door: Int,
+  twin: Int,
+  level: Level,
+  edit rng: Rng,
+) -> Label? {
+  var drafts = write_gossip(households, door, twin, edit rng)
+  rng.shuffle(edit drafts)
+  drafts.min_by(draft => (draft.line_count() - level.hints).abs())
 }
 
 spec fn are_all_different(households: [Household]) -> Bool {

@@ -31,8 +31,8 @@ ul { margin: 0; padding: 0; list-style: none }
 .tag p { color: var(--faded-ink); font-size: 0.76rem; font-style: italic }
 
 .hints { flex: 1; margin-bottom: 0.3rem; font-size: 0.88rem; line-height: 1.25 }
-.hints li { display: flex; gap: 0.15rem; align-items: center; margin: 0 }
-.hints span { display: flex }
+.hints li { display: flex; gap: 0.15rem; margin: 0 }
+.hints li > :global(*) { display: flex; flex: none; align-items: center; height: 1.25em }
 .agrees { color: var(--right); font-weight: 700 }
 .disagrees { color: var(--wrong); text-decoration: line-through }
 

@@ -2,7 +2,6 @@
 import icons { Icon }
 import ../art/parcels { ParcelIcon }
 import ../game
-import ../rules/label { Hint }
 import ../rules/round { Tally, house_number }
 import ../rules/street { Parcel }
 
@@ -34,6 +33,7 @@ pub view Mailbag() {
 }
 
 view Tag(position: Int, parcel: Parcel) {
+  live peeked: Int? = if game.place is :at_slot(door) { door } else { none }
   live doorstep = game.round.doorstep_of(position)
   live is_here = @doorstep is not none and @doorstep == game.place.door()
   live verb = if @is_here {
@@ -49,7 +49,18 @@ view Tag(position: Int, parcel: Parcel) {
     <h3>{parcel.wrapping.title}</h3>
     <p>"For the one who…"</p>
     <ul class="hints">
-      for i, hint in parcel.label.hints key i { <HintLine hint={hint}/> }
+      for i, hint in parcel.label.hints key i {
+        <Line
+          words={hint.words()}
+          tally={@peeked.map(door => game.round.tally(hint, door)) else :unknown}
+        />
+      }
+      if parcel.label.gossip is some(gossip) {
+        <Line
+          words={gossip.words()}
+          tally={@peeked.map(door => game.round.tally_gossip(gossip, door)) else :unknown}
+        />
+      }
     </ul>
     <footer>
       <span class="whereabouts">
@@ -68,19 +79,13 @@ view Tag(position: Int, parcel: Parcel) {
   </li>
 }
 
-view HintLine(hint: Hint) {
-  live tally = if game.place is :at_slot(door) {
-    game.round.tally(hint, door)
-  } else {
-    Tally.unknown
-  }
-
-  <li class={@tally.name}>
-    match @tally {
+view Line(words: Str, tally: Tally) {
+  <li class={tally.name}>
+    match tally {
       :unknown => <Icon name={icons.dot}/>
       :agrees => <span role="img" aria-label="Your notes agree:"><Icon name={icons.check}/></span>
       :disagrees => <span role="img" aria-label="Your notes disagree:"><Icon name={icons.x}/></span>
     }
-    {hint.words()}
+    {words}
   </li>
 }

@@ -1,7 +1,7 @@
 import test_tabs { BoundingBox, BrowserTab, css, open_tab }
-import ../playing { open_street }
+import ../playing { bat_town, open_street, wordy_town }
 import ../rules/household { Feature, Household, Quirk }
-import ../rules/reading { describes }
+import ../rules/reading { describes, describes_neighbors }
 import ../rules/route { Level }
 
 with test_tabs
@@ -41,6 +41,28 @@ test "labels are checked against her notes for this door, and not against the tr
   expect tab.count(css(".unknown")) == 3
 }
 
+// How the page marks "someone who keeps a bat" and "nobody who keeps a bat".
+fn marks_after(tab: BrowserTab, buttons: [Str]) -> List<Text> {
+  for button in buttons { tab.click(button) }
+  ["someone", "nobody"].map(who => {
+    ["unknown", "agrees", "disagrees"]
+      .filter(mark => tab.texts(css(".{mark}")).has("lives next to {who} who keeps a bat"))
+      .join(" ")
+  })
+}
+
+test "gossip is checked against her notes next door, and not against the truth" {
+  set_time_limit(120s)
+  tab = open_street(:howling_row, town: bat_town)
+  expect marks_after(tab, ["No. 3"]) == ["unknown", "unknown"]
+  expect marks_after(tab, ["A bat", "No. 7", "A bat", "No. 3"]) == ["unknown", "unknown"]
+  expect marks_after(tab, ["No. 1", "A spider", "No. 3"]) == ["unknown", "unknown"]
+  expect marks_after(tab, ["No. 5", "A piranha", "No. 3"]) == ["disagrees", "agrees"]
+  expect marks_after(tab, ["No. 5", "A bat", "No. 3"]) == ["agrees", "disagrees"]
+  expect marks_after(tab, ["A spider", "No. 1"]) == ["disagrees", "agrees"]
+  expect marks_after(tab, ["Street"]) == ["unknown", "unknown"]
+}
+
 test "the street sends her to the first door that has no parcel" {
   tab = open_tab("/?town=1")
   for target in ["Creep up to No. 1", "Leave here: Staring jar", "Street"] { tab.click(target) }
@@ -64,19 +86,25 @@ fn snoop(tab: BrowserTab, door: Int) -> Household {
   }
 }
 
+fn is_true(line: Str, households: [Household], door: Int) -> Bool {
+  describes(line, households[door]) == true or describes_neighbors(line, households, door) == true
+}
+
 test "going by the page alone, each label describes one house, and its resident accepts the parcel" {
   set_time_limit(120s)
-  level = each(Level.gristle_lane, :dead_end)
-  tab = open_street(level, town: 15)
+  (level, town) =
+    each((Level.gristle_lane, 15), (Level.howling_row, 15), (Level.dead_end, wordy_town))
+  tab = open_street(level, town)
   households = List.filled_by(level.doors, door => snoop(tab, door))
   var longest = 0
   for position, title in tab.texts(css(".tag h3")) {
     lines = tab.texts(css(".tag:nth-child({position + 1}) .hints li"))
     longest = max(longest, lines.size)
-    owners = households.filter(household => lines.all(line => describes(line, household) == true))
+    owners = List
+      .filled_by(level.doors, door => door)
+      .filter(door => lines.all(line => is_true(line, households, door)))
     expect owners.size == 1
-    door = households.find(owners[0]) else panic("the owner lives on this street")
-    tab.click("No. {2 * door + 1}")
+    tab.click("No. {2 * owners[0] + 1}")
     tab.click("Leave here: {title}")
   }
 
@@ -87,10 +115,15 @@ test "going by the page alone, each label describes one house, and its resident 
 }
 
 test "no line of a long label is cut off or covered, on a wide screen or a narrow one" {
-  tab = open_street(:dead_end, town: 15)
-  tab.resize(each(1280, 360), 800)
-  tab.click("No. 1")
-  expect not tab.overflows_horizontally(css(".hints, .hints li"))
+  set_time_limit(120s)
+  (width, height) = each((1280, 800), (360, 800), (360, 640))
+  tab = open_street(:dead_end, town: wordy_town)
+  tab.resize(width, height)
+
+  // A line is at its longest when it's ticked, and so bold.
+  for button in ["No. 3", "One foot", "No. 1"] { tab.press_in(button, "enter") }
+  expect tab.texts(css(".agrees:nth-child(4)")) == ["lives next to someone who hops on one foot"]
+  expect not tab.overflows_horizontally(css("html, .hints, .hints li"))
   for position in 1..=6 {
     tag = ".tag:nth-child({position})"
     card = tab.bounding_box(css(tag))

@@ -1,5 +1,5 @@
 import test_tabs { BrowserTab, css, open_blank_tab, open_tab, role }
-import ../playing { leave_parcels, open_street, right_parcels, swapped_parcels }
+import ../playing { bat_town, leave_parcels, open_street, right_parcels, swapped_parcels }
 import ../rules/household { Quirk }
 
 with test_tabs
@@ -32,6 +32,19 @@ test "each door opens in turn, and its resident says whether the parcel is right
   tab.click("On to No. 5")
   tab.click("Finish the round")
   expect tab.count(css(".house .pleased")) == 1 and tab.count(css(".house .cross")) == 2
+}
+
+test "two residents whose parcels fail only on their gossip say why" {
+  set_time_limit(120s)
+  tab = open_street(:howling_row, town: bat_town)
+  leave_parcels(tab, ["Staring jar", "Tiny coffin", "Wriggling sack", "Dripping crate"])
+  tab.click("Knock on the doors")
+  expect tab.texts(css(".verdict > *"))
+    == ["Wrong house", "Nobody next door keeps a bat. Try No. 5."]
+  tab.click("No. 5")
+  expect tab.texts(css(".verdict > *")) == ["Wrong house", "But No. 7 keeps a bat. Try No. 1."]
+  tab.click("Street")
+  expect tab.is_visible("2 of 4 parcels right") and tab.count(css(".won")) == 0
 }
 
 test "once she has knocked, the doors stay open and the parcels can't be moved" {
@@ -95,7 +108,7 @@ test "each key sways her just as far as the mouse can, and the next door starts 
 
 test "Dr. Snagglegut steps aside from his boots with his parcel, and comes back" {
   set_time_limit(120s)
-  tab = open_street(:dead_end, town: 3)
+  tab = open_street(:dead_end, town: 880)
   leave_parcels(tab, tab.texts(css(".tag h3")))
   tab.click("Knock on the doors")
   rack = css("[data-clue=six_legs]:not(.reflection *)")

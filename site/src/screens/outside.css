@@ -41,6 +41,8 @@
 }
 .noted > :global(svg) { width: 3.8cqw; height: 3.6cqw }
 
+.news { font-size: 0.85rem; line-height: 1.3 }
+.news b { color: var(--wrong) }
 .steps { display: grid; gap: 0.5rem; margin: 0; padding-left: 1.3rem; list-style: decimal }
 .steps li::marker { color: var(--wrong); font: 700 1em var(--font-heading) }
 .bonus { color: var(--faded-ink); font-size: 0.85rem; font-style: italic }

@@ -5,6 +5,7 @@ import ../art/parcels { Wrapped }
 import ../art/town { House, Sky }
 import ../game
 import ../rules/round { clock_time, house_number }
+import ../rules/route { Level }
 
 pub view Outside() {
   <div class="stage">
@@ -63,9 +64,7 @@ pub view Orders() {
 
   <aside class="paper">
     <h2>"Tonight's round"</h2>
-    <p>
-      "Monsters don't put names on their doors, or addresses on their parcels. You'll have to snoop."
-    </p>
+    <Briefing level={game.round.level}/>
     <ol class="steps">
       <li>
         <b>"Pick a door"</b>
@@ -84,4 +83,18 @@ pub view Orders() {
       "Creep up to No. {house_number(@next_door)}"
     </button>
   </aside>
+}
+
+// By the later streets she knows why she's snooping, so their own rules take that space.
+view Briefing(level: Level) {
+  if level.gossip_pairs == 0 {
+    <p>
+      "Monsters don't put names on their doors, or addresses on their parcels. You'll have to snoop."
+    </p>
+  } else {
+    <p class="news">
+      <b>"Gossip."</b>
+      " “Lives next to…” speaks of the houses on either side, never of the resident. It's ticked from your notes next door."
+    </p>
+  }
 }
