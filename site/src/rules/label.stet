@@ -1,6 +1,6 @@
 // A parcel has no address. Its label only describes whoever it's for.
 import random { Rng }
-import ./gossip { Gossip, Who }
+import ./gossip { Gossip, Who, means_what_it_says }
 import ./household { Household, Quirk }
 import ./reading { describes, describes_neighbors }
 
@@ -37,6 +37,7 @@ pub fn Label.fits(self, households: [Household], door: Int) -> Bool {
         describes_neighbors(gossip.words(), households, door) == true
       })
 
+  proof if @gossip is some(gossip) { means_what_it_says(gossip, households, door) }
   @looks_like(households[door]) and @gossip?.fits(households, door) != false
 }
 
@@ -64,16 +65,25 @@ pub fn write_label(households: [Household], door: Int, may_deny: Bool, edit rng:
     other == door or household != households[door]
   }
 
-  claim result.singles_out(households, door)
+  claim result.singles_out(households, door) and result.gossip is none
 
   label = shorten(describe_fully(households[door]), households, door, edit rng)
   if not may_deny { return label }
   denials(label).first_where(vaguer => vaguer.singles_out(households, door)) else label
 }
 
-// Labels for `door` whose ordinary lines fit `twin` too, so that only the gossip tells them apart.
+// It's for `door`, but its ordinary lines fit `twin` too, so only its gossip tells them apart.
+pub spec fn Label.turns_on_gossip(self, households: [Household], door: Int, twin: Int) -> Bool {
+  @singles_out(households, door)
+    and @looks_like(households[twin])
+    and @gossip is not none
+    and 1 <= @hints.size <= 3
+}
+
+// Starts from all that the two have in common, and writes a label for each line of gossip that
+// serves.
 pub fn write_gossip(households: [Household], door: Int, twin: Int, edit rng: Rng) -> List<Label> {
-  claim every label in result { label.singles_out(households, door) }
+  claim every label in result { label.turns_on_gossip(households, door, twin) }
 
   hints = describe_fully(households[door]).hints.filter(hint => hint.fits(households[twin]))
   var labels = List<Label>()
@@ -92,7 +102,8 @@ pub fn write_gossip(households: [Household], door: Int, twin: Int, edit rng: Rng
 // Drops each ordinary line that isn't needed.
 fn shorten(take label: Label, households: [Household], door: Int, edit rng: Rng) -> Label {
   proved require label.singles_out(households, door)
-  claim result.singles_out(households, door)
+  claim result.singles_out(households, door) and result.gossip == old label.gossip
+  claim every hint in result.hints { (old label.hints).has(hint) }
 
   var hints = copy label.hints
   rng.shuffle(edit hints)
@@ -106,6 +117,8 @@ fn shorten(take label: Label, households: [Household], door: Int, edit rng: Rng)
 
 // Every way to swap one hint for a denial, such as "has wings" for "has no tail".
 fn denials(label: Label) -> List<Label> {
+  claim every vaguer in result { vaguer.gossip == label.gossip }
+
   var labels = List<Label>()
   for hint in label.hints {
     rest = label.hints.filter(other => other != hint)

@@ -1,6 +1,6 @@
 // The work on one street: what she has noted, where she has left each parcel, and how it went.
 import random
-import ./gossip { Gossip, next_doors }
+import ./gossip { Gossip }
 import ./household { Household, Quirk }
 import ./label { Hint }
 import ./room { Room }
@@ -23,6 +23,7 @@ pub type Round {
 }
   // The level and the seed are enough to bring back the same households, labels and rooms.
   claim (@street, @rooms) == deal(@level, @seed)
+  claim @street.suits(@level)
   // The room behind each door has the clues of the household that lives there.
   claim @rooms.size == @street.households.size and @rooms.size == @level.doors
   claim every door, room in @rooms {
@@ -258,9 +259,15 @@ pub fn Round.tally_gossip(self, gossip: Gossip, door: Int) -> Tally {
     (result == :agrees) == gossip.fits(@street.households, door)
   }
 
-  tallies = next_doors(door, @rooms.size).map(next => @tally(Hint { quirk: gossip.quirk }, next))
-  if tallies.has(:unknown) and not tallies.has(:agrees) { return :unknown }
-  if tallies.has(:agrees) == (gossip.who == :someone) { :agrees } else { :disagrees }
+  // Nobody lives past either end of the street.
+  hint = Hint { quirk: gossip.quirk }
+  left = if door > 0 { @tally(hint, door - 1) } else { Tally.disagrees }
+  right = if door + 1 < @rooms.size { @tally(hint, door + 1) } else { Tally.disagrees }
+  match (left, right) {
+    (:agrees, _) | (_, :agrees) => if gossip.who == :someone { :agrees } else { :disagrees }
+    (:disagrees, :disagrees) => if gossip.who == :nobody { :agrees } else { :disagrees }
+    else => :unknown
+  }
 }
 
 pub fn Round.is_right(self, door: Int) -> Bool {

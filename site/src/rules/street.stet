@@ -32,13 +32,16 @@ pub type Street { pub readonly households: List<Household>, pub readonly parcels
   // and another could change places.
   claim every parcel in @parcels {
     if parcel.label.gossip is not none {
-      1 <= parcel.label.hints.size <= 3 and any other in @parcels {
-        other.door != parcel.door
-          and parcel.label.looks_like(@households[other.door])
-          and other.label.looks_like(@households[parcel.door])
-      }
+      1 <= parcel.label.hints.size <= 3
+        and any other in @parcels { could_swap(parcel, other, @households) }
     }
   }
+
+spec fn could_swap(parcel: Parcel, other: Parcel, households: [Household]) -> Bool {
+  other.door != parcel.door
+    and parcel.label.looks_like(households[other.door])
+    and other.label.looks_like(households[parcel.door])
+}
 
 // Two streets have gossip on at least half of their labels, and the others have none.
 pub spec fn Street.suits(self, level: Level) -> Bool {
@@ -57,9 +60,16 @@ pub fn Street.new(level: Level, edit rng: Rng) -> Street {
   }
 }
 
+// None has gossip, and each is for a different door.
+spec fn are_plain(parcels: [Parcel]) -> Bool {
+  every i, parcel in parcels {
+    parcel.label.gossip is none and every j in 0..i { parcels[j].door != parcel.door }
+  }
+}
+
 fn Street.without_gossip(level: Level, edit rng: Rng) -> Street {
   claim result.households.size == level.doors
-  claim every parcel in result.parcels { parcel.label.gossip is none }
+  claim are_plain(result.parcels)
 
   households = move_in(level, edit rng)
   wrappings = rng.sample(Wrapping.all, households.size)
@@ -77,15 +87,41 @@ fn Street.without_gossip(level: Level, edit rng: Rng) -> Street {
 // Writes new labels for the top parcels in the mailbag, two by two. Returns none if a pair's
 // households have nothing in common, or no gossip tells them apart.
 fn Street.with_gossip(self, level: Level, edit rng: Rng) -> Street? {
+  proved require are_plain(@parcels)
+  claim if result is some(street) {
+    street.households == @households
+      and street.parcels.count(parcel => parcel.label.gossip is not none) >= 2 * level.gossip_pairs
+  }
+
   var parcels = @parcels
   for pair in 0..level.gossip_pairs {
+    invariant parcels.size == @parcels.size and 2 * pair <= parcels.size
+    invariant every i, parcel in parcels {
+      parcel.door == @parcels[i].door
+        and if i < 2 * pair {
+          parcel.label.turns_on_gossip(@households, parcel.door, @parcels[partner(i)].door)
+        } else {
+          parcel == @parcels[i]
+        }
+    }
+
+    invariant parcels.count(parcel => parcel.label.gossip is not none) == 2 * pair
+
     (door, twin) = (parcels[2 * pair].door, parcels[2 * pair + 1].door)
     parcels[2 * pair].label = try choose_gossip(@households, door, twin, level, edit rng)
     parcels[2 * pair + 1].label = try choose_gossip(@households, twin, door, level, edit rng)
   }
 
+  prove every i in 0..2 * level.gossip_pairs {
+    partner(i) < parcels.size and could_swap(parcels[i], parcels[partner(i)], @households)
+  }
+
   rng.shuffle(edit parcels)
   Street { households: @households, parcels }
+}
+
+spec fn partner(position: Int) -> Int {
+  if position % 2 == 0 { position + 1 } else { position - 1 }
 }
 
 // Any one of the labels whose length best suits the level.
@@ -96,6 +132,8 @@ fn choose_gossip(
   level: Level,
   edit rng: Rng,
 ) -> Label? {
+  claim if result is some(label) { label.turns_on_gossip(households, door, twin) }
+
   var drafts = write_gossip(households, door, twin, edit rng)
   rng.shuffle(edit drafts)
   drafts.min_by(draft => (draft.line_count() - level.hints).abs())
@@ -124,7 +162,7 @@ const label_drafts = 6
 // Writes a few labels, and keeps the one whose length best suits the level.
 fn choose_label(households: [Household], door: Int, level: Level, edit rng: Rng) -> Label {
   proved require 0 <= door < households.size and are_all_different(households)
-  claim result.singles_out(households, door)
+  claim result.singles_out(households, door) and result.gossip is none
 
   var best = write_label(households, door, level.may_deny, edit rng)
   for _ in 1..label_drafts {
