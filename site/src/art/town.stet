@@ -59,7 +59,7 @@ view Moon() {
 }
 
 // A house that stands on the origin. Its children stand in its doorway.
-pub view House(door: Int, hue: Int, floors: Int, is_open: Bool = false, children: view()) {
+pub view House(door: Int, hue: Int, floors: Int, is_open: Bool, is_dark: Bool, children: view()) {
   eaves = -135 - floors * 66 - door * 17 % 30
 
   <svg class="inked" viewBox="-100 {eaves - 104} 200 {112 - eaves}" aria-hidden="true">
@@ -76,7 +76,7 @@ pub view House(door: Int, hue: Int, floors: Int, is_open: Bool = false, children
       for floor in 0..floors {
         for side in [-1, 1] {
           <g transform="translate({side * 38} {eaves + 66 + floor * 66})">
-            <Casement is_lit={(door + floor + side + 1) % 3 != 0}/>
+            <Casement is_lit={not is_dark and (door + floor + side + 1) % 3 != 0} eyes={if is_dark { "#6b6179" } else { flame }}/>
           </g>
         }
       }
@@ -96,15 +96,16 @@ view Roof(style: Int) {
   <Eyeball x={0} y={-28} radius={14}/>
 }
 
-view Casement(is_lit: Bool) {
+view Casement(is_lit: Bool, eyes: Literal) {
   <path
+    class.lit={is_lit}
     d="M-18 0 V-28 Q-18 -44 0 -50 Q18 -44 18 -28 V0Z"
     fill={if is_lit { "#ffd95e" } else { "#241733" }}
   />
   if is_lit {
     <path d="M0 0 V-50 M-18 -22 H18"/>
   } else {
-    <Pair><path d="M3 -18 l10 -6 q0 9 -10 6Z" fill={flame} stroke="none"/></Pair>
+    <Pair><path d="M3 -18 l10 -6 q0 9 -10 6Z" fill={eyes} stroke="none"/></Pair>
   }
   <Tube d="M-21 2 H21" width={3} color={bone}/>
 }

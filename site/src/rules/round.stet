@@ -14,6 +14,7 @@ pub type Round {
   pub readonly seed: Int,
   pub readonly street: Street,
   pub readonly rooms: List<Room>,
+  darkness: List<Bool>,
   // For each door, the position in the mailbag of the parcel that's been left there.
   doorsteps: List<Int?>,
   notebook: List<List<Quirk>>,
@@ -24,6 +25,7 @@ pub type Round {
   // The level and the seed are enough to bring back the same households, labels and rooms.
   claim (@street, @rooms) == deal(@level, @seed)
   claim @street.suits(@level)
+  claim @darkness == deal_darkness(@level, @seed)
   // The room behind each door has the clues of the household that lives there.
   claim @rooms.size == @street.households.size and @rooms.size == @level.doors
   claim every door, room in @rooms {
@@ -62,6 +64,7 @@ pub fn Round.new(level: Level, seed: Int) -> Round {
     seed,
     street,
     rooms,
+    darkness: deal_darkness(level, seed),
     doorsteps: List.filled(level.doors, none),
     notebook: List.filled(level.doors, []),
   }
@@ -74,6 +77,28 @@ fn deal(level: Level, seed: Int) -> (Street, List<Room>) {
   for household in street.households { rooms.push(Room(household, edit rng)) }
 
   (street, rooms)
+}
+
+// Whether each house is dark. This has a stream of its own, and never sees who lives there.
+fn deal_darkness(level: Level, seed: Int) -> List<Bool> {
+  claim result.size == level.doors
+  claim result.count(is_dark => is_dark) == match level {
+    :crooked_crescent => 2
+    :dead_end => 3
+    else => 0
+  }
+
+  var rng = random.stream(seed, Level.all.size + Int(level))
+  var darkness =
+    List.filled(level.dark_houses, true) + List.filled(level.doors - level.dark_houses, false)
+  rng.shuffle(edit darkness)
+  darkness
+}
+
+pub fn Round.is_dark(self, door: Int) -> Bool {
+  claim if @has_knocked { not result }
+
+  @darkness[door] and not @has_knocked
 }
 
 // What's written down of a round that's half done. The street itself is dealt again from the seed,

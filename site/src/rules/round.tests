@@ -152,3 +152,22 @@ test "the streets that have no gossip deal just what they always have" {
   expect fingerprint(:gristle_lane) == 1659090567
   expect fingerprint(:crooked_crescent) == 1999599567
 }
+
+test "in towns 1 to 200, the last two streets have dark houses, and any of their doors may be one" {
+  set_time_limit(120s)
+  level = each(Level.all)
+  expected = [0, 0, 0, 2, 3][Int(level)]
+  var doors = Set<(Int, Bool)>(), quirks = Set<(Quirk, Bool)>()
+  for town in 1..=200 {
+    round = Round(level, town)
+    expect List.filled_by(level.doors, door => round.is_dark(door)).count(is_dark => is_dark)
+      == expected
+    for door, household in round.street.households {
+      doors.add((door, round.is_dark(door)))
+      for quirk in household.quirks() { quirks.add((quirk, round.is_dark(door))) }
+    }
+  }
+
+  ways = if expected == 0 { 1 } else { 2 }
+  expect doors.size == ways * level.doors and quirks.size == ways * 15
+}

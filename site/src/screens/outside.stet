@@ -19,11 +19,12 @@ pub view Outside() {
 
 view Address(door: Int) {
   live hue = game.hue_of(door)
+  live is_dark = game.round.is_dark(door)
   live verb = if game.round.has_knocked { "Visit" } else { "Peek into" }
 
   <button
     class="plain house"
-    aria-label="{@verb} No. {house_number(door)}"
+    aria-label="{@verb} No. {house_number(door)}{if @is_dark { ", which is dark" } else { "" }}"
     on.click={game.visit(door)}
   >
     if not game.round.has_knocked { <Noted door={door}/> }
@@ -32,6 +33,7 @@ view Address(door: Int) {
       hue={@hue}
       floors={max(1, game.round.level.doors - 3)}
       is_open={game.round.has_knocked}
+      is_dark={@is_dark}
     >
       if game.round.has_knocked {
         <g transform="translate(0 -5) scale(0.8)">
@@ -87,14 +89,21 @@ pub view Orders() {
 
 // By the later streets she knows why she's snooping, so their own rules take that space.
 view Briefing(level: Level) {
-  if level.gossip_pairs == 0 {
+  if level.gossip_pairs == 0 and level.dark_houses == 0 {
     <p>
       "Monsters don't put names on their doors, or addresses on their parcels. You'll have to snoop."
     </p>
-  } else {
+  }
+  if level.gossip_pairs > 0 {
     <p class="news">
       <b>"Gossip."</b>
       " “Lives next to…” speaks of the houses on either side, never of the resident. It's ticked from your notes next door."
+    </p>
+  }
+  if level.dark_houses > 0 {
+    <p class="news">
+      <b>"Dark hallways."</b>
+      " {level.dark_houses} houses are unlit. Aim at a glint, and lean in to raise your lantern."
     </p>
   }
 }
