@@ -76,7 +76,10 @@ pub view House(door: Int, hue: Int, floors: Int, is_open: Bool, is_dark: Bool, c
       for floor in 0..floors {
         for side in [-1, 1] {
           <g transform="translate({side * 38} {eaves + 66 + floor * 66})">
-            <Casement is_lit={not is_dark and (door + floor + side + 1) % 3 != 0} eyes={if is_dark { "#6b6179" } else { flame }}/>
+            <Casement
+              is_lit={not is_dark and (door + floor + side + 1) % 3 != 0}
+              eyes={if is_dark { "#6b6179" } else { flame }}
+            />
           </g>
         }
       }

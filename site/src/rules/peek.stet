@@ -1,12 +1,15 @@
 // Peeking along one street: where the carrier's eye is, how far she leans, and how each slot feels.
 import random { Rng }
-import ./sight { Eye, leaning_in, reach_across, reach_up, standing_back }
+import ./sight { Eye, leaning_from, leaning_in, reach_across, reach_up, standing_back }
 import ./slot { Slot, Step, gives_fair_warning, growl_ms, is_left_in_peace }
 
 // A lean is measured by the milliseconds that it takes, in or out.
 const full_lean = 200
 const safe_lean = 100
 type Lean = Int where 0 <= it <= full_lean
+
+pub const full_light = 100
+pub type Light = Int where 0 <= it <= full_light
 
 const glide_ms = 70
 
@@ -94,12 +97,28 @@ pub fn Peek.eye(self) -> Eye {
     result == Eye { x: @stance.x, y: @stance.y, distance: standing_back }
   }
 
+  claim if @lean == full_lean { result == leaning_from(Eye { x: @stance.x, y: @stance.y }) }
+
   // Any lean widens the view, and a full one makes the slot look half as wide again.
   claim if @lean > 0 { result.distance < standing_back }
   claim if @lean == full_lean { 3 * result.distance <= 2 * standing_back }
 
   distance = standing_back - (standing_back - leaning_in) * @lean / full_lean
   Eye { x: @stance.x * distance / standing_back, y: @stance.y * distance / standing_back, distance }
+}
+
+// How brightly her lantern shines into the hallway.
+pub fn Peek.lantern(self) -> Light {
+  claim if @lean == 0 or @slot().mood is :sulking | :chewing { result == 0 }
+  claim (result == full_light) == (@lean == full_lean and @slot().mood is :calm | :growling)
+
+  if @lean <= safe_lean or @slot().mood.is_shut() { return 0 }
+  full_light * (@lean - safe_lean) / (full_lean - safe_lean)
+}
+
+// Whether she's on her way in, and any growl is one that began since she set out.
+spec fn Peek.is_raising_lantern(self) -> Bool {
+  @lean < full_lean and @slot().mood is :calm | :growling and @slot().growled_ms <= @lean
 }
 
 pub fn Peek.nudge(edit self, across: Int, up: Int) {
@@ -149,6 +168,17 @@ pub fn Peek.advance(edit self, ms: Step, is_leaning: Bool, edit rng: Rng) {
       and @slot().mood == old @slot().mood
       and @slot().mood is :calm | :growling {
     @slot().ms_until_snap() <= old @slot().ms_until_snap() - ms
+  }
+
+  // There's no free look. Any frame that ends with light has brought the snap nearer, unless it's
+  // the very one in which the slot opens or begins to growl.
+  claim if @lantern() > 0 and @slot().mood == old @slot().mood {
+    @slot().ms_until_snap() <= old @slot().ms_until_snap() - ms
+  }
+
+  // However cross a calm slot is, leaning in gives her full light with 0.6 seconds still to let go.
+  claim if is_leaning and (old @slot().mood == :calm or old @is_raising_lantern()) {
+    @is_raising_lantern() or (@lantern() == full_light and @slot().growled_ms <= 300)
   }
 
   // Whatever she does, a slot that has snapped counts down to opening again.

@@ -70,6 +70,28 @@ test "a slot that she isn't at cools, and serves its time, just as if she stood 
   expect away.slots == here.slots
 }
 
+test "the lantern shines from the moment that she annoys the slot, and is brightest at full lean" {
+  var peek = arrive(1)
+  untouched = copy peek.slots
+  play(edit peek, 100, true)
+  expect peek.lantern() == 0 and peek.slots == untouched
+  play(edit peek, 10, true)
+  expect peek.lantern() == 10 and peek.slots != untouched
+  play(edit peek, 90, true)
+  expect peek.lantern() == 100
+  play(edit peek, 100, false)
+  expect peek.lantern() == 0
+}
+
+test "the lantern doesn't shine through a shut slot" (seed: u32) {
+  var peek = provoke(seed)
+  play(edit peek, 1000, false)
+  play(edit peek, 790, true)
+  expect peek.slot().mood == :sulking and peek.lean == 200 and peek.lantern() == 0
+  play(edit peek, 10, true)
+  expect peek.lantern() == 100
+}
+
 type Move = lean(frames: u8) | stand_back(frames: u8) | walk_to(door: u8)
 
 test "however she comes and goes, each snap is at her door, after a second of growling there" (

@@ -2,7 +2,9 @@
 import random { Rng }
 import ./floor_plan { Spot }
 import ./household { Household, Quirk }
-import ./visibility { every_spot_is_in_sight, is_in_sight }
+import ./visibility {
+  every_spot_is_in_lamplight, every_spot_is_in_sight, is_in_lamplight, is_in_sight,
+}
 
 pub type Clutter = broom | umbrella | skull | candles | potions | clock | pumpkin | flytrap
 pub type Thing = clue(Quirk) | clutter(Clutter)
@@ -10,6 +12,7 @@ pub data Placed { key spot: Spot, thing: Thing }
 
 pub type Room { pub readonly things: List<Placed>, pub readonly is_flipped: Bool }
   claim every placed in @things { is_in_sight(placed.spot, @is_flipped) }
+  claim every placed in @things { is_in_lamplight(placed.spot, @is_flipped) }
   // No two things share a spot, so neither can cover the other.
   claim every i, placed in @things {
     every j in 0..i { @things[j].spot != placed.spot }
@@ -25,6 +28,10 @@ pub fn Room.new(household: Household, edit rng: Rng) -> Room {
   is_flipped = rng.below(2) == 0
   prove every spot: Spot { is_in_sight(spot, is_flipped) } by {
     every_spot_is_in_sight(spot, is_flipped)
+  }
+
+  prove every spot: Spot { is_in_lamplight(spot, is_flipped) } by {
+    every_spot_is_in_lamplight(spot, is_flipped)
   }
 
   Room {

@@ -50,3 +50,12 @@ pub fn vantage(point: Point) -> Eye {
     y: (-point.y * standing_back / point.z).clamp(-reach_up, reach_up),
   }
 }
+
+// Where her eye gets to if she stands back at `eye`, and then leans right in.
+pub fn leaning_from(eye: Eye) -> Eye {
+  Eye {
+    x: eye.x * leaning_in / standing_back,
+    y: eye.y * leaning_in / standing_back,
+    distance: leaning_in,
+  }
+}

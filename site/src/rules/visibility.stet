@@ -1,6 +1,6 @@
 // The proof that nothing in the floor plan is out of sight.
 import ./floor_plan { Spot, far_wall, mirror, reflected }
-import ./sight { Eye, Flat, Point, crosses, slot_opening, standing_back, vantage }
+import ./sight { Eye, Flat, Point, crosses, leaning_from, slot_opening, standing_back, vantage }
 
 // The line of sight goes through the slot, and through the mirror's glass if the point is a
 // reflection. Nothing is in its way on either leg, even if every outline were solid.
@@ -43,6 +43,42 @@ pub proof fn every_spot_is_in_sight(spot: Spot, is_flipped: Bool) {
     }
   } by {
     is_seen_from_vantage(spot, is_flipped, x, y)
+  }
+}
+
+// In the dark she has to lean right in, and every point of the spot can be seen that way too.
+pub spec fn is_in_lamplight(spot: Spot, is_flipped: Bool) -> Bool {
+  target = spot.target(is_flipped)
+  every x in target.left..=target.right {
+    every y in target.bottom..=target.top { can_lean_to_see(x, y, target.z, is_flipped) }
+  }
+}
+
+spec fn can_lean_to_see(x: Int, y: Int, z: Int, is_flipped: Bool) -> Bool {
+  any eye: Eye {
+    eye.distance == standing_back and can_see(leaning_from(eye), x, y, z, is_flipped)
+  }
+}
+
+proof fn is_seen_leaning_from_vantage(spot: Spot, is_flipped: Bool, x: Int, y: Int) {
+  require spot.target(is_flipped).left <= x <= spot.target(is_flipped).right
+  require spot.target(is_flipped).bottom <= y <= spot.target(is_flipped).top
+
+  spec z = spot.target(is_flipped).z
+  claim can_lean_to_see(x, y, z, is_flipped)
+
+  eye = vantage(Point { x, y, z })
+  prove eye.distance == standing_back and can_see(leaning_from(eye), x, y, z, is_flipped)
+}
+
+pub proof fn every_spot_is_in_lamplight(spot: Spot, is_flipped: Bool) {
+  claim is_in_lamplight(spot, is_flipped)
+
+  target = spot.target(is_flipped)
+  prove every x in target.left..=target.right {
+    every y in target.bottom..=target.top { can_lean_to_see(x, y, target.z, is_flipped) }
+  } by {
+    is_seen_leaning_from_vantage(spot, is_flipped, x, y)
   }
 }
 
