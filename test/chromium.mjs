@@ -11,6 +11,8 @@ export const desktop = { width: 1280, height: 800, deviceScaleFactor: 1, mobile:
 export const phone = { width: 360, height: 640, deviceScaleFactor: 2, mobile: true };
 export const tablet = { width: 1024, height: 768, deviceScaleFactor: 1, mobile: true, hasPen: true };
 
+export const streets = ["mildew_mews", "gristle_lane", "howling_row", "crooked_crescent", "dead_end"];
+
 // Calls `play` with a Tab, and leaves nothing running afterward.
 export async function withTab(device, play) {
   const server = await serve(process.env.SITE);
@@ -60,6 +62,14 @@ class Tab {
     await this.run(async () => {
       while (!document.querySelector("main")) await new Promise((done) => setTimeout(done, 10));
     });
+  }
+
+  // The page opens on the first street that has no stamp.
+  async openStreet(street, town) {
+    const best = Object.fromEntries(streets.slice(0, streets.indexOf(street)).map((earlier) => [earlier, 1]));
+    await this.visit("/");
+    await this.run((best) => localStorage.setItem("progress", JSON.stringify({ best })), best);
+    await this.visit(`/?town=${town}`);
   }
 
   // Plays `count` frames, each of which takes `ms` by the game's clock.

@@ -17,9 +17,9 @@ async function share(tab, selector, test) {
 const isRed = ([red, green, blue]) => red > 1.4 * blue && red > 2 * green;
 const isWhite = (color) => Math.min(...color) > 200;
 
-async function hearEachGrowl(tab) {
+async function hearEachGrowl(tab, street) {
   await tab.beforeEachPage(recordSound);
-  await tab.visit("/?town=1");
+  await tab.openStreet(street, 1);
   await tab.press("No. 1");
 
   // She heeds the first growl, and not the second.
@@ -105,10 +105,10 @@ async function hearTheGrowlHoweverSheComesToIt(tab) {
   }
 }
 
-async function seeTheGrowlWithNoSoundOrMotion(tab) {
+async function seeTheGrowlWithNoSoundOrMotion(tab, street) {
   await tab.beforeEachPage(recordSound);
   await tab.send("Emulation.setEmulatedMedia", { features: [{ name: "prefers-reduced-motion", value: "reduce" }] });
-  await tab.visit("/?town=1");
+  await tab.openStreet(street, 1);
   await tab.press("Turn sound off");
   await tab.press("No. 1");
   await lean(tab, "down");
@@ -146,10 +146,14 @@ async function hearAgainAfterAnInterruption(tab) {
   assert.equal(state, "running", "the sound is back for the growl");
 }
 
-await withTab(desktop, hearEachGrowl);
 await withTab(desktop, comeAndGoWithNoSnap);
 await withTab(desktop, hearTheGrowlHoweverSheComesToIt);
 await withTab(phone, hearTheGrowlHoweverSheComesToIt);
 await withTab(desktop, hearAgainAfterAnInterruption);
-await withTab(desktop, seeTheGrowlWithNoSoundOrMotion);
-await withTab(phone, seeTheGrowlWithNoSoundOrMotion);
+
+// In town 1, No. 1 Crooked Crescent is dark.
+for (const street of ["mildew_mews", "crooked_crescent"]) {
+  await withTab(desktop, (tab) => hearEachGrowl(tab, street));
+  await withTab(desktop, (tab) => seeTheGrowlWithNoSoundOrMotion(tab, street));
+  await withTab(phone, (tab) => seeTheGrowlWithNoSoundOrMotion(tab, street));
+}

@@ -1,6 +1,9 @@
 // A street that's half done survives a reload.
 import test_tabs { BrowserTab, becomes_true, css, open_tab, role, wait }
-import ./playing { leave_parcels, open_street, right_parcels, swapped_parcels }
+import ./playing {
+  is_in_lamplight, is_in_the_dark, leave_parcels, open_street, right_parcels, swapped_parcels,
+  wordy_town,
+}
 
 with test_tabs
 
@@ -118,6 +121,25 @@ test "a reload in mid-growl leaves the slot stirring, with a whole growl still t
   expect tab.is_visible("GRRRR! Pull back!") and tab.is_visible("0 bites")
   wait(100ms)
   expect tab.is_visible("1 bite")
+}
+
+test "a reload while she leans at a dark door keeps the gossip and the dark, and not the lantern" {
+  set_time_limit(120s)
+  tab = open_street(:dead_end, town: wordy_town)
+  tab.set_frame_rate(10)
+  (mailbag, dark_houses) = (labels(tab), css(".house[aria-label*=dark] .plate"))
+  expect tab.texts(dark_houses) == ["No. 3", "No. 7", "No. 9"]
+  for button in ["No. 1", "One foot", "Leave here: Tiny coffin", "No. 3"] { tab.click(button) }
+  tab.key_down("space")
+  expect becomes_true(1s, () => is_in_lamplight(tab))
+
+  tab.reload()
+  expect labels(tab) == mailbag and tab.texts(dark_houses) == ["No. 3", "No. 7", "No. 9"]
+  expect tab.count(css(".house:nth-child(1) [data-parcel=coffin]")) == 1
+  tab.click("No. 3")
+  wait(500ms)
+  expect is_in_the_dark(tab)
+  expect tab.texts(css(".agrees")) == ["lives next to someone who hops on one foot"]
 }
 
 test "a street that she hasn't touched comes back too" {

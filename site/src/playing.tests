@@ -32,3 +32,15 @@ pub fn open_street(level: Level, town: Int) -> BrowserTab {
   expect tab.texts(css(".street-sign")) == [level.title]
   tab
 }
+
+// There's a glint for each of the ten things in the hallway and the thirteen in the mirror, and no
+// clue.
+pub fn is_in_the_dark(tab: BrowserTab) -> Bool {
+  tab.count(css(".glint")) == 23 and tab.count(css("[data-clue], .lamplight")) == 0
+}
+
+pub fn is_in_lamplight(tab: BrowserTab) -> Bool {
+  tab.count(css(".reflection [data-clue]")) == 5
+    and tab.count(css(".lamplight")) == 2
+    and tab.count(css(".gloom")) == 0
+}

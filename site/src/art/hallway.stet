@@ -6,27 +6,50 @@ import ./camera { Camera }
 import ./clues { Clue }
 import ./clutter { Oddment }
 import ./furniture { Furniture, drawing_width }
+import ./lighting { Gloom, Lamplight, LamplightColors, Lighting, Shadow }
 import ./shapes { Pair, brass }
 import ./walls { DoorFromInside, EndWall, Sides }
 
-pub view Hallway(room: Room, camera: Camera, hue: Int, is_door_open: Bool = false) {
+pub view Hallway(
+  room: Room,
+  camera: Camera,
+  hue: Int,
+  is_door_open: Bool = false,
+  lighting: Lighting = :lamps,
+) {
   live far_to_near = room.things.sorted_by(placed => -placed.spot.z)
 
   // Clothes take the opposite color to the wallpaper, so that they stand out.
   <g style.color="oklch(0.74 0.15 {hue + 180})">
     <Sides camera={camera} near={0} hue={hue}/>
     <EndWall camera={camera} z={far_wall.z} hue={hue}><MirrorFrame/></EndWall>
-    <Reflection room={room} camera={camera} hue={hue} is_door_open={is_door_open}/>
+    <Lamplight lighting={lighting}/>
+    <Reflection
+      room={room}
+      camera={camera}
+      hue={hue}
+      is_door_open={is_door_open}
+      lighting={lighting}
+    />
     for placed in @far_to_near {
       if not placed.spot.is_by_door() {
-        <Belonging placed={placed} frame={placed.spot.frame(room.is_flipped)} camera={camera}/>
+        <Belonging
+          placed={placed}
+          frame={placed.spot.frame(room.is_flipped)}
+          camera={camera}
+          lighting={lighting}
+        />
       }
+    }
+    if lighting is :lantern(light) {
+      <LamplightColors/>
+      <Gloom light={light} is_flipped={room.is_flipped} camera={camera}/>
     }
   </g>
 }
 
 // The hallway's twin behind the glass, which ends at the wall that the front door is in.
-view Reflection(room: Room, camera: Camera, hue: Int, is_door_open: Bool) {
+view Reflection(room: Room, camera: Camera, hue: Int, is_door_open: Bool, lighting: Lighting) {
   live far_to_near = room.things.sorted_by(placed => placed.spot.z)
   live glass = camera.rect(mirror)
 
@@ -38,11 +61,13 @@ view Reflection(room: Room, camera: Camera, hue: Int, is_door_open: Bool) {
     <EndWall camera={camera} z={2 * mirror.z} hue={hue}>
       <DoorFromInside is_open={is_door_open}/>
     </EndWall>
+    <Lamplight lighting={lighting}/>
     for placed in @far_to_near {
       <Belonging
         placed={placed}
         frame={reflected(placed.spot.frame(room.is_flipped))}
         camera={camera}
+        lighting={lighting}
       />
     }
     <g transform={camera.plane(mirror.z)} fill="#d5f3ff" stroke="none">
@@ -66,7 +91,8 @@ view MirrorFrame() {
   </g>
 }
 
-view Belonging(placed: Placed, frame: Flat, camera: Camera) {
+// In the dark a thing isn't drawn at all, since even its dim outline would tell her what it is.
+view Belonging(placed: Placed, frame: Flat, camera: Camera, lighting: Lighting) {
   scale = F64(frame.right - frame.left) / F64(10 * drawing_width)
 
   <g transform={camera.plane(frame.z)}>
@@ -75,9 +101,12 @@ view Belonging(placed: Placed, frame: Flat, camera: Camera) {
       transform="translate({(frame.left + frame.right) / 20} {-frame.bottom / 10}) scale({scale})"
     >
       <Furniture spot={placed.spot}/>
-      match placed.thing {
-        :clue(quirk) => <g data-clue={quirk.name}><Clue quirk={quirk}/></g>
-        :clutter(item) => <Oddment item={item}/>
+      if lighting != :lantern(0) {
+        if lighting != :lamps { <Shadow spot={placed.spot}/> }
+        match placed.thing {
+          :clue(quirk) => <g data-clue={quirk.name}><Clue quirk={quirk}/></g>
+          :clutter(item) => <Oddment item={item}/>
+        }
       }
     </g>
   </g>

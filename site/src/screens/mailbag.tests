@@ -1,4 +1,4 @@
-import test_tabs { BoundingBox, BrowserTab, css, open_tab }
+import test_tabs { BoundingBox, BrowserTab, css, open_tab, wait }
 import ../playing { bat_town, open_street, wordy_town }
 import ../rules/household { Feature, Household, Quirk }
 import ../rules/reading { describes, describes_neighbors }
@@ -77,6 +77,12 @@ fn clue_in_hallway(tab: BrowserTab, feature: Feature) -> Quirk {
 
 fn snoop(tab: BrowserTab, door: Int) -> Household {
   tab.click("No. {2 * door + 1}")
+  if tab.has_text(css(".directions"), "lean in for light") {
+    tab.key_down("space")
+    wait(300ms)
+    tab.key_up("space")
+  }
+
   Household {
     head: clue_in_hallway(tab, :head),
     eyes: clue_in_hallway(tab, :eyes),

@@ -28,6 +28,7 @@
 .faded { opacity: 0 }
 .for-mouse { display: block }
 .for-touch { display: none }
+.for-dark { color: #ffd95e }
 
 @media (pointer: coarse) {
   .for-mouse { display: none }

@@ -22,6 +22,7 @@ pub view Peeking(door: Int) {
   var has_growled = false
   live camera = Camera.at(game.peek.eye())
   live room = game.round.rooms[door]
+  live is_dark = game.round.is_dark(door)
   live hue = game.hue_of(door)
   live mood = game.peek.slot().mood
   live annoyance = game.peek.slot().annoyance()
@@ -73,25 +74,34 @@ pub view Peeking(door: Int) {
       on.pointercancel={controls.release_pointer()}
       on.contextmenu.prevent={}
     >
-      <Hallway room={@room} camera={@camera} hue={@hue}/>
+      <Hallway
+        room={@room}
+        camera={@camera}
+        hue={@hue}
+        lighting={if @is_dark { :lantern(game.peek.lantern()) } else { :lamps }}
+      />
       <g transform={@camera.plane(0)}>
         <Door hue={door_hue(@hue)} mood={@mood} annoyance={@annoyance}/>
       </g>
     </svg>
-    <Directions/>
+    <Directions is_dark={@is_dark}/>
     <EyeGauge/>
     <p class="caption" role="status">{caption(@mood, @annoyance > 25)}</p>
     <LeanButton/>
   </div>
 }
 
-view Directions() {
+view Directions(is_dark: Bool) {
   <p class="directions" class.faded={game.peek.lean > 0}>
     <b class="for-mouse">
       "Move your eye with the mouse or the arrow keys. Hold a click or Space to lean in."
     </b>
     <b class="for-touch">"Drag on the door to move your eye."</b>
-    "Go high to see the floor, and left to see the right."
+    if is_dark {
+      <b class="for-dark">"It's dark. Aim at a glint, and lean in for light."</b>
+    } else {
+      "Go high to see the floor, and left to see the right."
+    }
   </p>
 }
 

@@ -1,6 +1,7 @@
 import test_tabs {
   BoundingBox, BrowserTab, becomes_true, css, open_blank_tab, open_tab, role, wait,
 }
+import ../playing { is_in_the_dark, is_in_lamplight, leave_parcels, open_street }
 
 with test_tabs
 
@@ -295,4 +296,73 @@ test "on a touch screen, the button that she's holding doesn't cover the growl's
   expect becomes_true(5s, () => tab.is_visible("GRRRR! Pull back!"))
   expect not is_caption_covered(tab)
   expect not was_covered_asleep
+}
+
+// Nos. 1 and 5 are dark here.
+fn at_dark_slot() -> BrowserTab {
+  tab = open_street(:crooked_crescent, town: 1)
+  tab.set_frame_rate(10)
+  tab.click("Peek into No. 1, which is dark")
+  tab
+}
+
+test "a dark door tells her to lean in, and a lit one beside it shows its clues without that" {
+  advice = "It's dark. Aim at a glint, and lean in for light."
+  tab = at_dark_slot()
+  expect tab.is_visible(advice) and is_in_the_dark(tab)
+  tab.click("No. 3")
+  expect not tab.is_visible(advice) and is_plainly_lit(tab)
+}
+
+fn is_plainly_lit(tab: BrowserTab) -> Bool {
+  tab.count(css(".reflection [data-clue]")) == 5 and tab.count(css(".gloom, .lamplight")) == 0
+}
+
+test "the lantern goes out when she heeds a growl or goes to another door, and shines when she leans" {
+  set_time_limit(120s)
+  tab = at_dark_slot()
+  tab.key_down("space")
+  for _ in 0..50 {
+    if tab.is_visible("GRRRR! Pull back!") { break }
+    wait(100ms)
+  }
+
+  wait(500ms)
+  expect is_in_lamplight(tab)
+  tab.key_up("space")
+  wait(400ms)
+  expect is_in_the_dark(tab) and tab.is_visible("GRRRR! Pull back!")
+  wait(100ms)
+  expect tab.is_visible("SNAP! It missed you.") and tab.is_visible("0 bites")
+
+  expect becomes_true(1s, () => tab.is_visible("The slot is asleep."))
+  tab.key_down("space")
+  wait(200ms)
+  expect is_in_lamplight(tab)
+  always(
+    () => tab.is_visible("Who lives at No. 1?") or is_in_the_dark(tab),
+    () => {
+      tab.click("No. 5")
+      tab.key_repeat("space")
+      wait(500ms)
+    },
+  )
+  expect is_in_the_dark(tab)
+}
+
+test "the keys move her eye while Space holds up the lantern" {
+  tab = at_dark_slot()
+  for key in ["space", "left"] { tab.key_down(key) }
+  wait(1.9s)
+  expect eye(tab) == "translate(-40 0)" and is_in_lamplight(tab)
+}
+
+test "after the knock, each door opens on a lit room" {
+  set_time_limit(120s)
+  tab = at_dark_slot()
+  leave_parcels(tab, tab.texts(css(".tag h3")))
+  for button in ["Knock on the doors", "No. 3", "No. 5", "No. 7", "No. 9"] {
+    tab.click(button)
+    expect is_plainly_lit(tab)
+  }
 }
