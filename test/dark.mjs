@@ -2,7 +2,7 @@
 // A dark hallway gives nothing away until she tempts the slot, and then shows every clue without a
 // bite, going by the pixels on the screen.
 import assert from "node:assert/strict";
-import { desktop, phone, withTab } from "./chromium.mjs";
+import { desktop, phone, tablet, withTab } from "./chromium.mjs";
 import { listThings, lookAt, onScreen, seeEveryClue, takeHold } from "./looking.mjs";
 
 // Every third pixel of the slot, each way.
@@ -70,6 +70,6 @@ async function seeAGlintAtEverySpot(tab) {
 // Each gets to close its browser, even if another fails.
 const outcomes = await Promise.allSettled([
   withTab(desktop, (tab) => seeNoDifferenceInTheDark(tab).then(() => seeAGlintAtEverySpot(tab))),
-  ...[desktop, phone].map((device) => withTab(device, (tab) => seeEveryClue(tab, "dead_end", true))),
+  ...[desktop, phone, tablet].map((device) => withTab(device, (tab) => seeEveryClue(tab, "dead_end", true))),
 ]);
 for (const { status, reason } of outcomes) if (status === "rejected") throw reason;

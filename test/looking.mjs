@@ -30,6 +30,9 @@ async function holdPointer(tab, view, action) {
   if (!tab.device.mobile) return tab.pointer(action, view.pointer);
   if (action === "down") {
     await tab.pointer("up", view.pointer);
+
+    // A pen hovers over the door on its way there.
+    if (tab.device.hasPen) await tab.pointer("move", { ...view.button, y: view.button.y - 50 });
     return tab.pointer("down", view.button);
   }
 

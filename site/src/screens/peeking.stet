@@ -20,6 +20,7 @@ table caption(mood: Mood, is_stirring: Bool) -> Str {
 pub view Peeking(door: Int) {
   // A slot that was shut when she came mustn't jolt, as if it had snapped again.
   var has_growled = false
+  var is_pen_down = false
   live camera = Camera.at(game.peek.eye())
   live room = game.round.rooms[door]
   live is_dark = game.round.is_dark(door)
@@ -53,6 +54,12 @@ pub view Peeking(door: Int) {
     }
   }
 
+  // In the dark, a pen has to keep her aim as it hovers across the door to the lean button.
+  fn follow_hand(event: PointerEvent) {
+    if event.pen and @is_dark and not @is_pen_down { return }
+    if not controls.is_mouse(event) { controls.follow_pointer(event) }
+  }
+
   // The mouse is followed even over the lean button. A finger or a pen only goes there to lean.
   // A mouse sends no pointerup while another of its buttons is down, so mouseup lets go too.
   <div
@@ -68,10 +75,20 @@ pub view Peeking(door: Int) {
       preserveAspectRatio="xMidYMid slice"
       role="img"
       aria-label="The mail slot at No. {house_number(door)}"
-      on.pointermove={if not controls.is_mouse(event) { controls.follow_pointer(event) }}
-      on.pointerdown={if event.button == 0 and controls.is_mouse(event) { controls.hold_pointer() }}
-      on.pointerup={if controls.is_mouse(event) { controls.release_pointer() }}
-      on.pointercancel={controls.release_pointer()}
+      on.pointermove={follow_hand(event)}
+      on.pointerdown={
+        if event.button == 0 and controls.is_mouse(event) { controls.hold_pointer() }
+        @is_pen_down = event.pen
+        if event.pen and @is_dark { controls.follow_pointer(event) }
+      }
+      on.pointerup={
+        if controls.is_mouse(event) { controls.release_pointer() }
+        @is_pen_down = false
+      }
+      on.pointercancel={
+        controls.release_pointer()
+        @is_pen_down = false
+      }
       on.contextmenu.prevent={}
     >
       <Hallway
