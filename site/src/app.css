@@ -19,3 +19,14 @@ main { display: grid; grid-template-columns: minmax(0, 1fr) 20.5rem; gap: 0.8rem
   .score { order: 2; flex-direction: column; gap: 0; font-size: 0.78rem }
   main { grid-template-columns: minmax(0, 1fr) }
 }
+
+/* A short window has room for just one row above the door. */
+@media (width < 60rem) and (height < 36rem) and (orientation: landscape) {
+  .page { gap: 0.4rem; max-width: none; padding-top: 0.3rem }
+  header { flex-wrap: nowrap; gap: 0.6rem }
+  header > * { flex: none }
+  header > h1 { flex: 1; max-height: 2.3em; overflow: hidden; font-size: 2.1vw; line-height: 1.15 }
+  .tools { order: 3 }
+  header :global(.wide-only) { display: none }
+  main { justify-self: center; width: min(100%, 160dvh - 1rem) }
+}

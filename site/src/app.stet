@@ -28,7 +28,7 @@ view Page() {
     await next_draw()
     Window.scroll_into_view("top")
 
-    // In a short window there isn't room for both, and a door matters more than the header.
+    // If there isn't room for both, a door matters more than the header.
     if game.place != :outside { Window.scroll_into_view("picture") }
   }
 

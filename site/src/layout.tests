@@ -57,6 +57,22 @@ test "in any window, the whole picture shows at a new door, at a growl and when 
   expect not tab.bounding_box("Step aside").overlaps(tab.bounding_box(css(".stage")))
 }
 
+test "in a short window, a new door shows with the clock and the row of doors" {
+  set_time_limit(120s)
+  (width, height) = each((800, 380), (568, 320), (740, 280), (900, 500), (980, 420))
+  tab = longest_street(width, height)
+
+  // The first is lit, and the second dark.
+  for button in ["Creep up to No. 1", "No. 3"] {
+    tab.click(button)
+    for part in ["#time", "nav", ".stage", ".opening", ".caption", ".lean"] {
+      expect is_in_window(tab, part, height)
+    }
+  }
+
+  expect not tab.overflows_horizontally(css("html"))
+}
+
 fn is_focus_under_picture(tab: BrowserTab) -> Bool {
   tab.bounding_box(css(":focus")).overlaps(tab.bounding_box(css(".stage")))
 }

@@ -35,6 +35,11 @@
   .for-touch { display: block }
 }
 
+/* In a short window, the picture is cropped to leave room for the clock and the row of doors. */
+@media (orientation: landscape) {
+  .stage.peeking { max-height: calc(100dvh - 3.8rem) }
+}
+
 /* On a phone, the picture is cropped to the slot and stays put while the notebook scrolls. */
 @media (width < 60rem) and (orientation: portrait) {
   .stage.peeking { position: sticky; top: 0; z-index: 3; aspect-ratio: 810 / 580 }
