@@ -5,7 +5,9 @@ import ./playing { leave_parcels, open_street, wordy_town }
 with test_tabs
 
 // Phones each way up, half a laptop's screen, a small window, a zoomed one and a large one.
-const windows = [(320, 568), (740, 280), (700, 800), (900, 600), (980, 420), (1280, 800)]
+const windows = [
+  (320, 568), (390, 800), (740, 280), (700, 800), (900, 600), (980, 420), (1280, 800),
+]
 
 fn longest_street(width: Int, height: Int) -> BrowserTab {
   tab = open_street(:dead_end, town: wordy_town)
@@ -99,6 +101,46 @@ test "in any window, each button of the notebook and the mailbag shows when she 
   }
 
   expect tab.is_focused("Horns")
+}
+
+fn is_in_plain_view(tab: BrowserTab, selector: Str, width: Int, height: Int) -> Bool {
+  box = tab.bounding_box(css(selector))
+  is_in_window(tab, selector, height)
+    and box.x >= -1.0
+    and box.x + box.width <= F64(width + 1)
+    and not box.overlaps(tab.bounding_box(css(".stage")))
+}
+
+test "on an upright phone, she can swipe to each label and circle each row, with the slot in view" {
+  set_time_limit(300s)
+  (width, height) = each((390, 800), (360, 640))
+  tab = longest_street(width, height)
+  tab.click("No. 1")
+  for position in 1..=6 {
+    tag = ".tag:nth-child({position})"
+    tab.scroll_by(css(".parcels"), tab.bounding_box(css(tag)).x - 8.0, 0.0)
+    expect is_in_plain_view(tab, tag, width, height)
+    expect is_in_window(tab, ".stage", height) and is_in_window(tab, "#time", height)
+  }
+
+  tab.focus("Hold to lean in")
+  for _ in 0..15 {
+    for key in ["tab", "enter"] { tab.press(key) }
+    expect is_in_plain_view(tab, ":focus", width, height) and is_in_window(tab, ".stage", height)
+    expect not tab.bounding_box(css(":focus")).overlaps(tab.bounding_box(css(".parcels")))
+    expect is_in_plain_view(tab, ".tag:last-child", width, height)
+  }
+
+  expect tab.is_focused("A piranha")
+  expect tab.texts(css(".tag:last-child .disagrees")) == ["has three eyes", "hops on one foot"]
+}
+
+test "on an upright phone, the knock comes into view once every doorstep has a parcel" {
+  set_time_limit(120s)
+  tab = longest_street(390, 800)
+  leave_parcels(tab, tab.texts(css(".tag h3")))
+  tab.click("No. 1")
+  expect is_in_plain_view(tab, "section header button", 390, 800)
 }
 
 test "on a narrow phone, the route shows each street's stamps" {

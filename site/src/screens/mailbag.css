@@ -41,3 +41,23 @@ footer button { border-color: transparent; background: #3a2547; color: var(--pap
 footer button:hover { background: #5c3a73 }
 .whereabouts { color: var(--faded-ink); font-size: 0.76rem }
 :is(.here, .elsewhere) .whereabouts { color: var(--ink); font-weight: 700 }
+
+/* On an upright phone, the labels are a strip that stays at the foot of the window while she peeks.
+   That needs room for the picture, which is 72vw high, and for two rows of the notebook. */
+@media (width < 60rem) and (height >= calc(72vw + 23rem)) {
+  .at-slot { position: sticky; bottom: -3.2rem; z-index: 3; gap: 0; margin: 0 -0.5rem -0.5rem; background: var(--night); box-shadow: 0 -0.3rem 0.6rem #0008 }
+  .at-slot .parcels { display: flex; gap: 0.5rem; padding: 0.5rem; overflow-x: auto; scrollbar-width: thin }
+
+  /* The heading waits under the strip, out of the way, until she can knock. */
+  .at-slot:has(header button:enabled) { bottom: 0 }
+  .at-slot header { order: 1; flex-wrap: nowrap; gap: 0.5rem; height: 3.2rem; padding-inline: 0.5rem; font-size: 0.8rem; line-height: 1.1 }
+  .at-slot header button { flex: none; font-size: inherit }
+
+  /* A third label shows at the edge, so that she knows to swipe. */
+  .at-slot .tag { flex: 0 0 min(44%, 12rem); padding: 0.55rem 0.4rem 0.3rem }
+  .at-slot .tag p { display: none }
+  .at-slot .tag h3 { margin-bottom: 0.35rem; padding-right: 1.4rem; font-size: 0.76rem }
+  .at-slot .tag > :global(svg) { width: 1.8rem }
+  .at-slot .hints { margin-bottom: 0.1rem; font-size: 0.8rem; line-height: 1.2 }
+  .at-slot footer button { padding-inline: 0.4rem; font-size: 0.78rem; scroll-margin-inline: 8rem 1rem }
+}

@@ -8,7 +8,7 @@ import ../rules/street { Parcel }
 pub view Mailbag() {
   live left = game.round.parcels_in_bag()
 
-  <section aria-label="Mailbag">
+  <section aria-label="Mailbag" class.at-slot={game.place is :at_slot(_)}>
     <header>
       <h2>"Mailbag"</h2>
       <p>

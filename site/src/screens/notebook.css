@@ -23,3 +23,8 @@ button[aria-pressed="true"] { border-color: var(--wrong); background: #fffaf0 }
 
 /* Once one clue in a row is circled, its rivals fade. */
 [role="group"]:has([aria-pressed="true"]) [aria-pressed="false"] > :global(svg) { opacity: 0.35 }
+
+/* A button that gets the focus is scrolled out from under the strip of labels. */
+@media (width < 60rem) and (height >= calc(72vw + 23rem)) {
+  button { scroll-margin-bottom: 15rem }
+}
