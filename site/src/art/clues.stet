@@ -5,7 +5,8 @@ import ./shapes { Eyeball, Headpiece, Pair, Tail, Tube, Wings, blood, bone, bras
 pub view Clue(quirk: Quirk) {
   match quirk {
     :horns | :antlers | :long_ears => <Hat quirk={quirk}/>
-    :one_eye | :three_eyes | :eye_stalks => <Glasses quirk={quirk}/>
+    :one_eye => <Goggle/>
+    :three_eyes | :eye_stalks => <Glasses quirk={quirk}/>
     :four_arms | :wings | :tail => <Coat quirk={quirk}/>
     :one_foot => <SpringBoot/>
     :webbed_feet => <Flippers/>
@@ -32,13 +33,27 @@ view Hat(quirk: Quirk) {
   <path d="M-42 -30 Q0 -24 42 -30 Q42 -19 0 -19 Q-42 -19 -42 -30Z" fill="currentColor"/>
 }
 
+// One lens with a notch for the nose, on a strap that buckles round the head. On a cushion, it
+// would pass for a table mirror.
+view Goggle() {
+  <Tube d="M-32 -34 C-70 -48 -48 -86 0 -86 C48 -86 70 -48 32 -34" width={9} color={bone}/>
+  <rect x="-9" y="-95" width="18" height="18" rx="4" fill={brass}/>
+  <path d="M-4 -90 h8 v8 h-8Z M0 -86 h12 M20 -84 h0.5 M29 -81 h0.5" fill={bone}/>
+  <Pair><rect x="30" y="-47" width="13" height="20" rx="4" fill={brass}/></Pair>
+  <path
+    d="M0 -68 C44 -68 44 -3 20 -3 C8 -3 9 -16 0 -16 C-9 -16 -8 -3 -20 -3 C-44 -3 -44 -68 0 -68Z"
+    fill="currentColor"
+  />
+  <path
+    d="M0 -60 C33 -60 35 -12 20 -12 C13 -12 13 -24 0 -24 C-13 -24 -13 -12 -20 -12 C-35 -12 -33 -60 0 -60Z"
+    fill={glass}
+  />
+  <path d="M-17 -36 L-3 -50" stroke="white" stroke-width="3"/>
+}
+
 view Glasses(quirk: Quirk) {
   <path d="M-46 -2 Q-40 -9 -46 -16 Q0 -22 46 -16 Q40 -9 46 -2Z" fill="#8d2f55"/>
   match quirk {
-    :one_eye => {
-      <Pair><Tube d="M30 -54 L50 -60 Q57 -56 53 -40" width={3}/></Pair>
-      <Lens x={0} y={-52} radius={31}/>
-    }
     :three_eyes => {
       <Pair><Tube d="M38 -40 L51 -48 Q57 -44 54 -32" width={3}/></Pair>
       <Pair><Lens x={21} y={-37} radius={17}/></Pair>
