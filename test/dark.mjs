@@ -3,7 +3,7 @@
 // bite, going by the pixels on the screen.
 import assert from "node:assert/strict";
 import { desktop, phone, tablet, withTab } from "./chromium.mjs";
-import { listThings, lookAt, onScreen, seeEveryClue, takeHold } from "./looking.mjs";
+import { listThings, lookAt, onScreen, recognize, seeEveryClue, takeHold } from "./looking.mjs";
 
 // Every third pixel of the slot, each way.
 async function slotColors(tab) {
@@ -67,9 +67,17 @@ async function seeAGlintAtEverySpot(tab) {
   }
 }
 
+async function seeAWholeHallway(tab) {
+  await tab.openStreet("crooked_crescent", 1);
+  await tab.press("No. 1");
+  await recognize(tab, "by the lantern", await listThings(tab));
+  assert.equal(await tab.run(() => document.querySelector("#bites").textContent), "0 bites");
+}
+
 // Each gets to close its browser, even if another fails.
 const outcomes = await Promise.allSettled([
   withTab(desktop, (tab) => seeNoDifferenceInTheDark(tab).then(() => seeAGlintAtEverySpot(tab))),
-  ...[desktop, phone, tablet].map((device) => withTab(device, (tab) => seeEveryClue(tab, "dead_end", true))),
+  withTab(tablet, seeAWholeHallway),
+  ...[desktop, phone].map((device) => withTab(device, (tab) => seeEveryClue(tab, "dead_end", true))),
 ]);
 for (const { status, reason } of outcomes) if (status === "rejected") throw reason;
