@@ -1,5 +1,6 @@
 import test_tabs { BrowserTab, becomes_true, css, open_tab, wait }
-import ../playing { leave_parcels, right_parcels, swapped_parcels }
+import ../playing { leave_parcels, open_street, right_parcels, swapped_parcels }
+import ../rules/round { Round }
 
 with test_tabs
 
@@ -43,6 +44,21 @@ test "dawdling costs the express stamp" {
   expect tab.texts(css(".won h3")) == ["Signed for", "Not a scratch"]
   expect tab.texts(css(".detail"))
     == ["3 of 3 parcels right", "0 bites", "1:16 of 1:15 at the slots"]
+}
+
+test "Crooked Crescent wins three stamps at 2:50, and two at 2:51" {
+  set_time_limit(120s)
+  (ms, time, stamps) = each((170_000, "2:50", 3), (171_000, "2:51", 2))
+  tab = open_street(:crooked_crescent, town: 1)
+  tab.store(
+    :session,
+    "street",
+    tab.stored(:session, "street")?.replace(`"peeking_ms":0`, "\"peeking_ms\":{ms}"),
+  )
+  tab.reload()
+  parcels = Round(:crooked_crescent, 1).street.parcels.sorted_by(parcel => parcel.door)
+  finish(tab, parcels.map(parcel => "{parcel.wrapping.title}"))
+  expect tab.is_visible("{time} of 2:50 at the slots") and tab.count(css(".won")) == stamps
 }
 
 test "a mix-up wins nothing, and she tries the same street again" {
