@@ -21,6 +21,7 @@ It's a web page of HTML and SVG, written in Stet. Stet's pages are experimental,
 - The perspective is real, so go high to see the floor. Whatever hangs beside the door shows only in the mirror.
 - Leaning in widens the view, and wakes the slot. Let go when it growls, or it bites and stays shut for three seconds. A growl scrolls the door into view, and Command lets go of every key.
 - Circle what you see in the notebook. The labels are ticked against your notes, even if your notes are wrong. At a slot, Space always leans, so press buttons with Enter.
+- On an upright phone, the labels stay in a strip at the foot of the window while you peek. Swipe it for the rest, and scroll the notebook between it and the slot. If the window is too short for that, as at 320 by 568, you scroll down to the labels under the pinned slot.
 - Each door opens with its resident in place. "Step aside" sends it off with its parcel, and "Come back" brings them back.
 - Turning the sound off stops every sound at once, and what was cut off doesn't come back.
 - There are five streets, of three to six doors. Getting every parcel right opens the next street and wins a stamp. You then win another if you weren't bitten, and another if you beat the clock, which runs only at a slot.
@@ -32,7 +33,7 @@ Howling Row and The Dead End have gossip. Their Express times are 2:10 and 3:40.
 - A label may end with "lives next to someone who…" or "lives next to nobody who…", and one of the fifteen plain phrases. That speaks of the houses on either side, and never of the resident. An end house has one neighbor.
 - Two of Howling Row's labels have gossip, and four of The Dead End's, after one to three ordinary lines. They come in pairs, which could change places if the gossip were covered.
 - It's ticked from your notes next door, right or wrong. "Someone" is ticked once either neighbor has that note, and struck out once every neighbor has another note in that row. "Nobody" is the reverse.
-- A resident whose parcel fails only on its gossip says why. If both neighbors give it the lie, it names the lower number.
+- A resident whose parcel fails only on its gossip says why. If it could name either neighbor, it names the lower number.
 
 ### Dark hallways
 
@@ -64,30 +65,38 @@ Two of Crooked Crescent's houses are dark, and three of The Dead End's. Crooked 
 No proof covers a view, a style sheet or what a sound is made of, or rules out a panic. The page tests and the scripts in test/ cover those, so use `--scripts` after changing a drawing, a style or a sound.
 
 **Every clue can be seen, directly or in the mirror.**
-- Proved: each hallway has a clue for all five of its household's quirks, no false clue, and no two things in one spot. For every point of each clue's rectangle, there's an allowed place for the eye, without leaning, whose line of sight passes through the slot, meets the mirror's glass if it has to, and is blocked by no other spot's outline.
+- Proved: each hallway has a clue for all five of its household's quirks, no false clue, and no two things in one spot. For every point of each clue's rectangle, there's an allowed place for the eye without leaning, and another at full lean, whose line of sight passes through the slot, meets the mirror's glass if it has to, and is blocked by no other spot's outline.
 - Proved: each rectangle is inside the walls, is clear of its neighbors at the same depth, and looks at least a fifth as wide as the slot. Each step of a visit brings the eye nearer to where it's aimed. The slot stays open if you never lean, and opens again within three seconds of a snap, by the game's clock.
 - Only tested: that the drawings stay inside those rectangles and outlines, that the picture's perspective agrees with the proof's, and that the keys, a mouse, a finger and a pen take the eye to those places, in good time and without leaning.
-- Only tested: that the clues really show, and are the right ones. test/sight.mjs moves the eye, by mouse and by finger, and pieces each thing together from the pixels in the slot. A clue has to match its own drawing in the notebook and no other, and clutter none. It tries all fifteen clues, and all thirteen spots each way round, but not every clue in every spot, and only on the first street. slow/every_pair.mjs tries all 162 pairs by mouse, spread over the five streets.
+- Only tested: that the clues really show, and are the right ones. test/sight.mjs moves the eye, by mouse and by finger, and pieces each thing together from the pixels in the slot. A clue has to match its own drawing in the notebook and no other, and clutter none. It tries all fifteen clues, and all thirteen spots each way round, but not every clue in every spot, and only on the first street. test/lantern.mjs does the same in The Dead End's dark hallways. slow/every_pair.mjs tries all 162 pairs by mouse, in lit hallways and again in dark ones, and every clue by pen in the dark.
+
+**In the dark, only tempting the slot shows a clue, and that needn't cost a bite.**
+- Proved: Crooked Crescent is dealt two dark houses, The Dead End three and the others none, and no house is dark after the knock.
+- Proved: the lantern is out when you stand back, when you arrive and while the slot is shut. Every frame that ends with it shining has brought the snap nearer, apart from one in which the slot opens or begins to growl.
+- Proved: however cross a calm slot is, leaning right in gives full light with at least 0.6 seconds still to let go. As above, every point of each clue is in sight from some place at full lean.
+- Only tested: that the picture follows the lantern. test/dark.mjs finds the same pixels in two hallways that differ in every spot, standing back and during a tap, and a glint at each spot. It's also only tested that a mouse, one finger or a pen can piece the clues together with no bite, that the keys can aim and lean at once, and that any door and any quirk may be dark or lit. The code that picks the dark houses is never given the households. That the light looks like a lamp's was checked by eye.
 
 **You never see the room whole, and leaning has its price.**
 - Proved: from any one place, however far you lean, the slot shows less than a third of the far wall's height. Leaning brings the eye nearer, by a third or more at full lean, and every frame at full lean brings the next growl or snap nearer.
 - Only tested: that the picture widens to match.
 
 **Each parcel fits exactly one household on the street.**
-- Proved: every label fits its own household and no other, and every household has one parcel. A label fits exactly when the words of each of its lines are true of the household. A delivery is marked right exactly when the label fits.
-- Taken on trust: what those thirty phrases mean, which rules/reading.stet spells out apart from the game's code. A new phrase needs a line there.
+- Proved: every label fits its own household and no other, and every household has one parcel. A label fits exactly when the words of each of its lines are true of the household and its neighbors. A delivery is marked right exactly when the label fits.
+- Proved: on Howling Row and The Dead End at least half of the labels have gossip, and elsewhere none does. Each of those has one to three ordinary lines, by which it could change places with another parcel. So the ordinary lines alone never settle the mailbag.
+- Proved: gossip is ticked and struck out by the rule above, and notes that are right never tick false gossip or strike out true gossip. A resident has a complaint exactly when the label doesn't fit. Its wording is only tested.
+- Taken on trust: what the thirty phrases and "lives next to" mean, which rules/reading.stet spells out apart from the game's code. A new phrase needs a line there.
 - Only tested: that the mailbag shows every line, that a street can be solved from the page alone, and that making a street always finishes. test/notebook.mjs holds the notebook's titles and drawings to test/clues.png, which was checked by eye.
 
 **The slot always growls before it snaps.**
 - Proved: every snap has a full second of growling of its own before it, and no frame counts for more than a tenth of that, however long it stalls. A calm slot stays calm unless it's crowded. If you let go within the first 0.9 seconds of a growl and stay back, you aren't bitten.
 - Proved: only the slot where you stand can growl or snap. Each frame brings no other slot nearer to snapping, and counts toward its time shut. Walking away, or to another door, ends your lean and any growl, leaves that slot on the brink with a whole growl to come, and changes no other slot.
 - Proved: the game asks for the growl's sound exactly when a growl begins, and for the snap's exactly when one runs its course. The compiler checks that nothing else on the page plays them, or moves the slot's temper on.
-- Only tested: that the page gives the rules each frame's real length, that it knows when you've let go, that each way of leaving a door counts as walking away, that a slot cools at the same rate wherever you're peeking, and that switching tabs in mid-growl costs no bite. So is what you see: a warning that's on the screen and that no button covers, and teeth that shut only at the snap. test/growl.mjs records the sound, to check that it can be heard through the growl, and checks that the warning shows with sound and motion off.
+- Only tested: that the page gives the rules each frame's real length, that it knows when you've let go, that each way of leaving a door counts as walking away, that a slot cools at the same rate wherever you're peeking, and that switching tabs in mid-growl costs no bite. So is what you see: a warning that's on the screen and that no button covers, and teeth that shut only at the snap. test/growl.mjs records the sound, to check that it can be heard through the growl, and checks that the warning shows with sound and motion off, at a lit door and at a dark one.
 - Not tried in a real Safari: that a strict browser lets the growl be heard. Each press starts or resumes the sound, and test/growl.mjs only imitates such a browser. If one suspends the sound, and your very next touch holds the lean button, that growl may be seen and not heard.
 
 **A reload loses nothing, and no save can spoil a street.**
-- Proved: a save reads back as it was written, and gives the same households, rooms, labels, notes, parcels, bites and time, with the slots as if you had walked away. That's for a street that you've reached, with a slot for each door, a bite counted for each slot that's chewing, and its seed and counts from 0 to 10^15.
-- Proved: whatever is in a save, it's taken whole or not at all. A street that comes from one has every clue in sight and one household for each parcel, as above. It's for the same town, and you've reached it. No parcel is on two doorsteps, no row has two notes, no count is negative and no slot is growling.
+- Proved: a save reads back as it was written, and gives the same households, rooms, labels, dark houses, notes, parcels, bites and time, with the slots as if you had walked away. That's for a street that you've reached, with a slot for each door, a bite counted for each slot that's chewing, and its seed and counts from 0 to 10^15.
+- Proved: whatever is in a save, it's taken whole or not at all. A street that comes from one has every clue in sight and one household for each parcel, as above. It's for the same town, you've reached it, and its save has today's edition number. No parcel is on two doorsteps, no row has two notes, no count is negative and no slot is growling.
 - Only tested: that play meets the first proof's conditions, that the page saves at each note, parcel, growl, snap and step away and once a second, that it takes the save up again, that tabs are kept apart, and that stepping away leaves your notes, parcels and bites alone.
 
 It's also proved that a round starts with bare doorsteps, no bites and no time on the clock, that a parcel goes where you leave it and is never on two doorsteps, that a knock counts exactly when every doorstep has a parcel, and that parcels can't be moved after it. So is that circling a clue changes only its own row at its own door, that notes which are right never tick a false hint or strike out a true one, that each stamp is won exactly when its terms are met, that recording a round keeps your best, that a street has from 0 to 3 stamps, and that a street is reached exactly when all before it have a stamp.
@@ -97,7 +106,7 @@ The screens, the resident's stepping aside, adding up the seconds, bites and sta
 ## The code
 
 In site/src:
-- rules/ has the rules and their claims, with no vars or views. Start with street.stet, visibility.stet, slot.stet and save.stet.
+- rules/ has the rules and their claims, with no vars or views. Start with street.stet, visibility.stet, slot.stet and save.stet. If you change how streets are dealt, raise `current_edition` in save.stet.
 - art/ has the drawings, and the camera that puts them in perspective.
 - screens/ has the screens and the controls. game.stet has the state, and app.stet the frame of the page.
 
