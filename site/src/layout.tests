@@ -135,10 +135,13 @@ test "on an upright phone, she can swipe to each label and circle each row, with
   expect tab.texts(css(".tag:last-child .disagrees")) == ["has three eyes", "hops on one foot"]
 }
 
-test "on an upright phone, the knock comes into view once every doorstep has a parcel" {
+test "on an upright phone, the knock comes into view with the last parcel, and not under her finger" {
   set_time_limit(120s)
   tab = longest_street(390, 800)
+  tab.click("No. 1")
+  strip = tab.bounding_box(css(".parcels"))
   leave_parcels(tab, tab.texts(css(".tag h3")))
+  expect not tab.bounding_box("Knock on the doors").overlaps(strip)
   tab.click("No. 1")
   expect is_in_plain_view(tab, "section header button", 390, 800)
 }

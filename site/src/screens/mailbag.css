@@ -45,12 +45,13 @@ footer button:hover { background: #5c3a73 }
 /* On an upright phone, the labels are a strip that stays at the foot of the window while she peeks.
    That needs room for the picture, which is 72vw high, and for two rows of the notebook. */
 @media (width < 60rem) and (height >= calc(72vw + 23rem)) {
-  .at-slot { position: sticky; bottom: -3.2rem; z-index: 3; gap: 0; margin: 0 -0.5rem -0.5rem; background: var(--night); box-shadow: 0 -0.3rem 0.6rem #0008 }
-  .at-slot .parcels { display: flex; gap: 0.5rem; padding: 0.5rem; overflow-x: auto; scrollbar-width: thin }
+  .at-slot, .at-slot .parcels { position: sticky; bottom: 0; z-index: 3; background: var(--night) }
+  .at-slot { margin: 0 -0.5rem -0.5rem; padding: 0 0.5rem 0.5rem }
+  .at-slot .parcels { display: flex; gap: 0.5rem; margin: -0.5rem; padding: 0.5rem; overflow-x: auto; scrollbar-width: thin }
 
-  /* The heading waits under the strip, out of the way, until she can knock. */
-  .at-slot:has(header button:enabled) { bottom: 0 }
-  .at-slot header { order: 1; flex-wrap: nowrap; gap: 0.5rem; height: 3.2rem; padding-inline: 0.5rem; font-size: 0.8rem; line-height: 1.1 }
+  /* The heading scrolls with the notebook until she can knock, and then joins the strip. */
+  .at-slot:has(header button:disabled) { display: contents }
+  .at-slot header { flex-wrap: nowrap; gap: 0.5rem; padding-top: 0.3rem; font-size: 0.8rem; line-height: 1.1 }
   .at-slot header button { flex: none; font-size: inherit }
 
   /* A third label shows at the edge, so that she knows to swipe. */
