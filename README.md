@@ -68,7 +68,7 @@ No proof covers a view, a style sheet or what a sound is made of, or rules out a
 - Proved: each hallway has a clue for all five of its household's quirks, no false clue, and no two things in one spot. For every point of each clue's rectangle, there's an allowed place for the eye without leaning, and another at full lean, whose line of sight passes through the slot, meets the mirror's glass if it has to, and is blocked by no other spot's outline.
 - Proved: each rectangle is inside the walls, is clear of its neighbors at the same depth, and looks at least a fifth as wide as the slot. Each step of a visit brings the eye nearer to where it's aimed. The slot stays open if you never lean, and opens again within three seconds of a snap, by the game's clock.
 - Only tested: that the drawings stay inside those rectangles and outlines, that the picture's perspective agrees with the proof's, and that the keys, a mouse, a finger and a pen take the eye to those places, in good time and without leaning.
-- Only tested: that the clues really show, and are the right ones. test/sight.mjs moves the eye, by mouse and by finger, and pieces each thing together from the pixels in the slot. A clue has to match its own drawing in the notebook and no other, and clutter none. It tries all fifteen clues, and all thirteen spots each way round, but not every clue in every spot, and only on the first street. test/lantern.mjs does the same in The Dead End's dark hallways. slow/every_pair.mjs tries all 162 pairs by mouse, in lit hallways and again in dark ones, and every clue by pen in the dark.
+- Only tested: that the clues really show, and are the right ones. test/sight.mjs moves the eye, by mouse and by finger, and pieces each thing together from the pixels in the slot. A clue has to match its own drawing in the notebook and no other, and clutter none. It tries all fifteen clues, and all thirteen spots each way round, but not every clue in every spot, and only on the first street. test/dark.mjs pieces one whole dark hallway together by mouse, by one finger and by pen, and slow/lantern.mjs does that for all fifteen clues and every spot. slow/every_pair.mjs tries all 162 pairs by mouse, in lit hallways and again in dark ones.
 
 **In the dark, only tempting the slot shows a clue, and that needn't cost a bite.**
 - Proved: Crooked Crescent is dealt two dark houses, The Dead End three and the others none, and no house is dark after the knock.
@@ -110,7 +110,7 @@ In site/src:
 - art/ has the drawings, and the camera that puts them in perspective.
 - screens/ has the screens and the controls. game.stet has the state, and app.stet the frame of the page.
 
-The scripts in test/ are in JavaScript, and drive Chromium themselves, since a page test can't read an SVG's pixels, hear anything, hold a pen or go back to a cached page. To run just one, or the one in slow/, use `stet build --dev && SITE=site/tmp/site test/sight.mjs`.
+The scripts in test/ are in JavaScript, and drive Chromium themselves, since a page test can't read an SVG's pixels, hear anything, hold a pen or go back to a cached page. To run just one, or those in slow/, use `stet build --dev && SITE=site/tmp/site test/sight.mjs`.
 
 It uses Stet's look, icons, dialog and storage, and leaves these parts:
 - widgets/tabs, for the row of doors, since its arrow keys would fight with the eye's.

@@ -1,9 +1,9 @@
 #!/usr/bin/env node
 // What test/sight.mjs hasn't time for: every clue in every place where it can be, over all five
-// streets, and then again by the lantern. A pen then finds every clue in the dark.
+// streets, and then again by the lantern.
 import assert from "node:assert/strict";
-import { desktop, streets, tablet, withTab } from "../test/chromium.mjs";
-import { listDoors, listThings, recognize, seeEveryClue } from "../test/looking.mjs";
+import { desktop, streets, withTab } from "../test/chromium.mjs";
+import { listDoors, listThings, recognize } from "../test/looking.mjs";
 
 // Three coats on three pegs, three kinds of boots on three mats and nine more on seven shelves, each way round.
 const pairCount = 2 * (3 * 3 + 3 * 3 + 9 * 7);
@@ -25,4 +25,3 @@ async function seeEveryPair(tab, streets, isDark) {
 
 await withTab(desktop, (tab) => seeEveryPair(tab, streets, false));
 await withTab(desktop, (tab) => seeEveryPair(tab, streets.slice(-2), true));
-await withTab(tablet, (tab) => seeEveryClue(tab, "dead_end", true));

@@ -1,7 +1,8 @@
 #!/usr/bin/env node
-// A dark hallway gives nothing away until she tempts the slot, going by the pixels on the screen.
+// A dark hallway gives nothing away until she tempts the slot, and then shows every clue without a
+// bite, going by the pixels on the screen.
 import assert from "node:assert/strict";
-import { desktop, tablet, withTab } from "./chromium.mjs";
+import { desktop, phone, tablet, withTab } from "./chromium.mjs";
 import { listThings, lookAt, onScreen, recognize, takeHold } from "./looking.mjs";
 
 // Every third pixel of the slot, each way.
@@ -76,6 +77,6 @@ async function seeAWholeHallway(tab) {
 // Each gets to close its browser, even if another fails.
 const outcomes = await Promise.allSettled([
   withTab(desktop, (tab) => seeNoDifferenceInTheDark(tab).then(() => seeAGlintAtEverySpot(tab))),
-  withTab(tablet, seeAWholeHallway),
+  ...[desktop, phone, tablet].map((device) => withTab(device, seeAWholeHallway)),
 ]);
 for (const { status, reason } of outcomes) if (status === "rejected") throw reason;
