@@ -41,8 +41,18 @@ Two of Crooked Crescent's houses are dark, and three of The Dead End's. Crooked 
 
 - Which houses are dark tells nothing of who lives there. Their windows are unlit, and their buttons say so to a screen reader. After the knock, every house is lit.
 - Standing back, you see dim walls and furniture, and the same glint wherever something is kept. Aim at one, and lean in to raise your lantern.
+- Until the knock, a dark house's candles have no flames and its pumpkin doesn't glow, even by your lantern.
 - The lantern shines only while you're near enough to annoy an open slot, and is brightest at full lean. The slot's temper is the same as at any other door.
 - Your eye stays where a finger or a pen left it, so you can aim and then hold "Hold to lean in". To allow that, a pen that only hovers over a dark door doesn't move your eye.
+
+### The broken mirror
+
+No. 7's mirror is broken, on each of the four streets that have a No. 7. The sheet doesn't mention it.
+
+- The left half of the glass is gone, as you face the house, whichever way round the hallway is. The break is a jagged edge from top to bottom, within the middle tenth of the glass's width.
+- The frame is whole, and holds the bare boards of its back, which reflect nothing. In the dark they're as dim as the walls and have no glint, and the lantern lights them as it does the walls.
+- It's the same mirror through the slot, by lantern and at the open door.
+- What's kept to the left of the front door showed only in the missing half, so No. 7 keeps no clue there. A clue that's dealt there changes places with some clutter further in: a coat goes to a peg or the stand, and anything else to a shelf or the side table. Nothing else in any room moves.
 
 ### Each slot remembers you
 
