@@ -129,6 +129,7 @@ fn fingerprint(level: Level) -> u32 {
     for parcel in round.street.parcels {
       words.push("{parcel.wrapping.name} {parcel.door}")
       words.extend(parcel.label.hints.map(hint => hint.words()))
+      if parcel.label.gossip is some(gossip) { words.push(gossip.words()) }
     }
 
     for room in round.rooms {
@@ -142,6 +143,21 @@ fn fingerprint(level: Level) -> u32 {
     }
   }
 
+  hash_of(words)
+}
+
+// A hash of which houses are dark on this street, in towns 1 to 200.
+fn dark_fingerprint(level: Level) -> u32 {
+  var words = List<Text>()
+  for town in 1..=200 {
+    round = Round(level, town)
+    for door in 0..level.doors { words.push("{round.is_dark(door)}") }
+  }
+
+  hash_of(words)
+}
+
+fn hash_of(words: [Text]) -> u32 {
   var hash: u32 = 0
   for byte in words.join(",").bytes { hash = hash *% 31 +% u32(byte) }
   hash
@@ -151,6 +167,14 @@ test "the streets that have no gossip deal just what they always have" {
   expect fingerprint(:mildew_mews) == 2949913230
   expect fingerprint(:gristle_lane) == 1659090567
   expect fingerprint(:crooked_crescent) == 1999599567
+}
+
+// A saved street is dealt again from its seed, so it relies on these too.
+test "the streets that have gossip, and the dark houses, are dealt as in the second edition" {
+  set_time_limit(120s)
+  expect [fingerprint(:howling_row), fingerprint(:dead_end)] == [2500795338, 2770824871]
+  expect [dark_fingerprint(:crooked_crescent), dark_fingerprint(:dead_end)]
+    == [1921920418, 3231764954]
 }
 
 test "in towns 1 to 200, the last two streets have dark houses, and any of their doors may be one" {
