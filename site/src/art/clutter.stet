@@ -2,15 +2,15 @@
 import ../rules/room { Clutter }
 import ./shapes { Pair, Tube, blood, bone, brass, flame, glass, ink, slime, wood }
 
-pub view Oddment(item: Clutter) {
+pub view Oddment(item: Clutter, is_lit: Bool) {
   match item {
     :broom => <Broom/>
     :umbrella => <Umbrella/>
     :skull => <Skull/>
-    :candles => <Candles/>
+    :candles => <Candles is_lit={is_lit}/>
     :potions => <Potions/>
     :clock => <MantelClock/>
-    :pumpkin => <Pumpkin/>
+    :pumpkin => <Pumpkin is_lit={is_lit}/>
     :flytrap => <Flytrap/>
   }
 }
@@ -38,13 +38,19 @@ view Skull() {
   </Pair>
 }
 
-view Candles() {
-  <circle cy="-62" r="37" fill={flame} opacity="0.18" stroke="none"/>
+view Candles(is_lit: Bool) {
+  if is_lit {
+    <circle class="halo" cy="-62" r="37" fill={flame} opacity="0.18" stroke="none"/>
+  }
   <Tube d="M-16 -5 H16 M0 -5 V-44 M-30 -36 Q-30 -20 0 -20 Q30 -20 30 -36" width={4} color={brass}/>
   for i in -1..=1 {
     <g transform="translate({i * 30} {i.abs() * 9 - 44})">
       <rect x="-6" y="-28" width="12" height="28" rx="2" fill={bone}/>
-      <path d="M0 -30 Q-10 -36 0 -51 Q10 -36 0 -30Z" fill={flame} stroke="#f28a3c"/>
+      if is_lit {
+        <path class="flame" d="M0 -30 Q-10 -36 0 -51 Q10 -36 0 -30Z" fill={flame} stroke="#f28a3c"/>
+      } else {
+        <path class="wick" d="M0 -28 q0 -5 3 -7" fill="none"/>
+      }
     </g>
   }
 }
@@ -64,13 +70,14 @@ view MantelClock() {
   <path d="M0 -60 V-45 L11 -38" fill="none" stroke-width="3"/>
 }
 
-view Pumpkin() {
+view Pumpkin(is_lit: Bool) {
   <Tube d="M0 -64 Q-2 -78 9 -81" width={6} color="#3f7f6b"/>
   <ellipse cy="-35" rx="46" ry="33" fill="#e8772e"/>
   <ellipse cy="-35" rx="24" ry="33" fill="#f28a3c" stroke="#b5511c"/>
   <path
+    class="carved-face"
     d="M-26 -40 l10 -14 l9 14Z M26 -40 l-10 -14 l-9 14Z M-28 -29 l12 4 l6 -4 l10 6 l10 -6 l6 4 l12 -4 Q0 6 -28 -29Z"
-    fill={flame}
+    fill={if is_lit { flame } else { "#3a1a12" }}
   />
 }
 

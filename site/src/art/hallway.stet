@@ -105,7 +105,7 @@ view Belonging(placed: Placed, frame: Flat, camera: Camera, lighting: Lighting) 
         if lighting != :lamps { <Shadow spot={placed.spot}/> }
         match placed.thing {
           :clue(quirk) => <g data-clue={quirk.name}><Clue quirk={quirk}/></g>
-          :clutter(item) => <Oddment item={item}/>
+          :clutter(item) => <Oddment item={item} is_lit={lighting == :lamps}/>
         }
       }
     </g>
