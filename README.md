@@ -52,7 +52,7 @@ No. 7's mirror is broken, on each of the four streets that have a No. 7. The she
 - The left half of the glass is gone, as you face the house, whichever way round the hallway is. The break is a jagged edge from top to bottom, within the middle tenth of the glass's width.
 - The frame is whole, and holds the bare boards of its back, which reflect nothing. In the dark they're as dim as the walls and have no glint, and the lantern lights them as it does the walls.
 - It's the same mirror through the slot, by lantern and at the open door.
-- What's kept to the left of the front door showed only in the missing half, so No. 7 keeps no clue there. A clue that's dealt there changes places with some clutter further in: a coat goes to a peg or the stand, and anything else to a shelf or the side table. Nothing else in any room moves.
+- What's kept to the left of the front door showed only in the missing half, so No. 7 keeps no clue there. A clue that's dealt there changes places with some clutter further in: a coat goes to the far wall's peg, and anything else to a shelf on that wall. Nothing else in any room moves.
 
 ### Each slot remembers you
 

@@ -5,6 +5,14 @@ import ./sight { Flat }
 pub const far_wall = Flat { left: -2200, right: 2200, bottom: -1000, top: 1600, z: 3000 }
 pub const mirror = Flat { left: -920, right: 920, bottom: -220, top: 780, z: 3000 }
 
+// A broken mirror has lost its left half, whichever way round the hallway is.
+pub type Glass = whole | broken
+
+// The largest rectangle that's glass all over, wherever in the middle tenth the break runs.
+pub spec fn Glass.pane(self) -> Flat {
+  if self == :whole { mirror } else { Flat { ..mirror, left: mirror.right / 10 } }
+}
+
 pub type Furniture = peg | coat_stand | shelf | side_table | swing | mat
 
 // x is the middle of whatever is kept at the spot. The spots by the door are on the same wall as
@@ -26,6 +34,11 @@ pub table Spot    | furniture: Furniture | x: Int | bottom: Int | z: Int | width
 }
 
 pub fn Spot.is_by_door(self) -> Bool { self is :door_peg | :low_door_shelf | :high_door_shelf }
+
+// Whether this spot would show only in glass that has fallen out.
+pub fn Spot.is_lost(self, is_flipped: Bool, glass: Glass) -> Bool {
+  glass == :broken and @is_by_door() and @frame(is_flipped).right < 0
+}
 
 // The rectangle in which the thing at this spot is drawn.
 pub fn Spot.frame(self, is_flipped: Bool) -> Flat {

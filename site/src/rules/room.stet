@@ -1,6 +1,6 @@
 // Furnishing a hallway: the household's five clues, and clutter in the spots that are left.
 import random { Rng }
-import ./floor_plan { Spot }
+import ./floor_plan { Glass, Spot }
 import ./household { Household, Quirk }
 import ./visibility {
   every_spot_is_in_lamplight, every_spot_is_in_sight, is_in_lamplight, is_in_sight,
@@ -10,35 +10,72 @@ pub type Clutter = broom | umbrella | skull | candles | potions | clock | pumpki
 pub type Thing = clue(Quirk) | clutter(Clutter)
 pub data Placed { key spot: Spot, thing: Thing }
 
-pub type Room { pub readonly things: List<Placed>, pub readonly is_flipped: Bool }
-  claim every placed in @things { is_in_sight(placed.spot, @is_flipped) }
-  claim every placed in @things { is_in_lamplight(placed.spot, @is_flipped) }
+pub type Room {
+  pub readonly things: List<Placed>,
+  pub readonly is_flipped: Bool,
+  pub readonly glass: Glass,
+}
+  // Everything can be seen, but for clutter by the door of a house whose mirror is broken.
+  claim every placed in @things {
+    is_in_sight(placed.spot, @is_flipped, @glass) or may_be_missed(placed, @glass)
+  }
+  claim every placed in @things {
+    is_in_lamplight(placed.spot, @is_flipped, @glass) or may_be_missed(placed, @glass)
+  }
   // No two things share a spot, so neither can cover the other.
   claim every i, placed in @things {
     every j in 0..i { @things[j].spot != placed.spot }
   }
 
-pub fn Room.new(household: Household, edit rng: Rng) -> Room {
+spec fn may_be_missed(placed: Placed, glass: Glass) -> Bool {
+  placed.thing is :clutter(_) and glass == :broken and placed.spot.is_by_door()
+}
+
+pub fn Room.new(household: Household, glass: Glass, edit rng: Rng) -> Room {
+  claim result.glass == glass
+
   // Each of the household's quirks has its clue, and no clue is false.
   claim every quirk: Quirk {
     result.things.any(placed => placed.thing == :clue(quirk)) == household.has(quirk)
   }
 
-  things = deal_things(household, edit rng)
+  var things = deal_things(household, edit rng)
   is_flipped = rng.below(2) == 0
-  prove every spot: Spot { is_in_sight(spot, is_flipped) } by {
-    every_spot_is_in_sight(spot, is_flipped)
+  bring_clues_into_sight(edit things, is_flipped, glass)
+  prove every spot: Spot {
+    spot.is_lost(is_flipped, glass) or is_in_sight(spot, is_flipped, glass)
+  } by {
+    if not spot.is_lost(is_flipped, glass) { every_spot_is_in_sight(spot, is_flipped, glass) }
   }
 
-  prove every spot: Spot { is_in_lamplight(spot, is_flipped) } by {
-    every_spot_is_in_lamplight(spot, is_flipped)
+  prove every spot: Spot {
+    spot.is_lost(is_flipped, glass) or is_in_lamplight(spot, is_flipped, glass)
+  } by {
+    if not spot.is_lost(is_flipped, glass) { every_spot_is_in_lamplight(spot, is_flipped, glass) }
   }
 
   Room {
     things: List.filled_by(things.size, i => Placed { spot: Spot.all[i], thing: things[i] }),
     is_flipped,
+    glass,
   }
 }
+
+// A clue in a lost spot changes places with the first clutter on the same sort of furniture. This
+// draws no random number, so the rooms further down the street are dealt as they would have been.
+fn bring_clues_into_sight(edit things: List<Thing>, is_flipped: Bool, glass: Glass) {
+  for spot in Spot.all {
+    if not spot.is_lost(is_flipped, glass) or things[Int(spot)] is :clutter(_) { continue }
+    refuges = if spot.furniture == :peg { far_pegs } else { far_shelves }
+    refuge = refuges.first_where(other => things[Int(other)] is :clutter(_))
+      else panic("there's more room than there are clues")
+    things.swap(Int(spot), Int(refuge))
+  }
+}
+
+// A household has one coat and three clues for its shelves, so these always have room.
+const far_pegs: List<Spot> = [:far_peg]
+const far_shelves: List<Spot> = [:low_shelf, :high_shelf, :over_mirror]
 
 // One thing for each spot, in the floor plan's order: pegs, then shelves, then mats.
 fn deal_things(household: Household, edit rng: Rng) -> List<Thing> {

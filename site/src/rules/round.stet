@@ -33,6 +33,8 @@ pub type Round {
       room.things.any(placed => placed.thing == :clue(quirk)) == @street.households[door].has(quirk)
     }
   }
+  // No. 7's mirror is broken, and no other.
+  claim every door, room in @rooms { (room.glass == :broken) == (house_number(door) == 7) }
   // A parcel is never on two doorsteps.
   claim every door, left in @doorsteps {
     every other in 0..door { left is none or @doorsteps[other] != left }
@@ -74,7 +76,9 @@ fn deal(level: Level, seed: Int) -> (Street, List<Room>) {
   var rng = random.stream(seed, Int(level))
   street = Street(level, edit rng)
   var rooms = List<Room>()
-  for household in street.households { rooms.push(Room(household, edit rng)) }
+  for door, household in street.households {
+    rooms.push(Room(household, if house_number(door) == 7 { :broken } else { :whole }, edit rng))
+  }
 
   (street, rooms)
 }

@@ -1,3 +1,4 @@
+import ./floor_plan { Glass }
 import ./gossip { Who }
 
 fn solved(level: Level = :mildew_mews) -> Round {
@@ -117,7 +118,16 @@ test "a logbook that breaks a rule gives no round" {
   expect Round.resume(damaged) is none
 }
 
-// A hash of the households, rooms and labels that towns 1 to 200 have on this street.
+// No. 7's room, as it's dealt with this glass in its mirror.
+fn room_at_number_7(round: Round, glass: Glass) -> Room {
+  var rng = random.stream(round.seed, Int(round.level))
+  households = Street(round.level, edit rng).households
+  for household in households[..3] { _ = Room(household, :whole, edit rng) }
+  Room(households[3], glass, edit rng)
+}
+
+// A hash of the households, rooms and labels that towns 1 to 200 have on this street. No. 7's room
+// is taken from before its mirror broke, and room.tests says what that changes.
 fn fingerprint(level: Level) -> u32 {
   var words = List<Text>()
   for town in 1..=200 {
@@ -132,7 +142,14 @@ fn fingerprint(level: Level) -> u32 {
       if parcel.label.gossip is some(gossip) { words.push(gossip.words()) }
     }
 
-    for room in round.rooms {
+    var rooms = copy round.rooms
+    if rooms.size > 3 {
+      expect rooms[3] == room_at_number_7(round, :broken)
+      rooms[3] = room_at_number_7(round, :whole)
+    }
+
+    for room in rooms {
+      expect room.glass == :whole
       words.push("{room.is_flipped}")
       for placed in room.things {
         match placed.thing {
@@ -164,6 +181,7 @@ fn hash_of(words: [Text]) -> u32 {
 }
 
 test "the streets that have no gossip deal just what they always have" {
+  set_time_limit(120s)
   expect fingerprint(:mildew_mews) == 2949913230
   expect fingerprint(:gristle_lane) == 1659090567
   expect fingerprint(:crooked_crescent) == 1999599567

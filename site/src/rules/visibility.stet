@@ -1,12 +1,12 @@
-// The proof that nothing in the floor plan is out of sight.
-import ./floor_plan { Spot, far_wall, mirror, reflected }
+// The proof that nothing in the floor plan is out of sight, but for what a broken mirror has lost.
+import ./floor_plan { Glass, Spot, far_wall, mirror, reflected }
 import ./sight { Eye, Flat, Point, crosses, leaning_from, slot_opening, standing_back, vantage }
 
 // The line of sight goes through the slot, and through the mirror's glass if the point is a
 // reflection. Nothing is in its way on either leg, even if every outline were solid.
-spec fn can_see(eye: Eye, x: Int, y: Int, z: Int, is_flipped: Bool) -> Bool {
+spec fn can_see(eye: Eye, x: Int, y: Int, z: Int, is_flipped: Bool, glass: Glass) -> Bool {
   crosses(eye, x, y, z, slot_opening)
-    and (z < mirror.z or crosses(eye, x, y, z, mirror))
+    and (z < mirror.z or crosses(eye, x, y, z, glass.pane()))
     and every other: Spot {
       not crosses(eye, x, y, z, other.outline(is_flipped))
         and not crosses(eye, x, y, z, reflected(other.outline(is_flipped)))
@@ -14,71 +14,85 @@ spec fn can_see(eye: Eye, x: Int, y: Int, z: Int, is_flipped: Bool) -> Bool {
 }
 
 // Every point of the spot can be seen from somewhere, without the risk of leaning in.
-pub spec fn is_in_sight(spot: Spot, is_flipped: Bool) -> Bool {
+pub spec fn is_in_sight(spot: Spot, is_flipped: Bool, glass: Glass) -> Bool {
   target = spot.target(is_flipped)
   every x in target.left..=target.right {
     every y in target.bottom..=target.top {
       any eye: Eye {
-        eye.distance == standing_back and can_see(eye, x, y, target.z, is_flipped)
+        eye.distance == standing_back and can_see(eye, x, y, target.z, is_flipped, glass)
       }
     }
   }
 }
 
-proof fn is_seen_from_vantage(spot: Spot, is_flipped: Bool, x: Int, y: Int) {
+proof fn is_seen_from_vantage(spot: Spot, is_flipped: Bool, glass: Glass, x: Int, y: Int) {
+  require not spot.is_lost(is_flipped, glass)
   require spot.target(is_flipped).left <= x <= spot.target(is_flipped).right
   require spot.target(is_flipped).bottom <= y <= spot.target(is_flipped).top
 
   spec z = spot.target(is_flipped).z
-  claim can_see(vantage(Point { x, y, z }), x, y, z, is_flipped)
+  claim can_see(vantage(Point { x, y, z }), x, y, z, is_flipped, glass)
 }
 
-pub proof fn every_spot_is_in_sight(spot: Spot, is_flipped: Bool) {
-  claim is_in_sight(spot, is_flipped)
+pub proof fn every_spot_is_in_sight(spot: Spot, is_flipped: Bool, glass: Glass) {
+  require not spot.is_lost(is_flipped, glass)
+  claim is_in_sight(spot, is_flipped, glass)
 
   target = spot.target(is_flipped)
   prove every x in target.left..=target.right {
     every y in target.bottom..=target.top {
-      can_see(vantage(Point { x, y, z: target.z }), x, y, target.z, is_flipped)
+      can_see(vantage(Point { x, y, z: target.z }), x, y, target.z, is_flipped, glass)
     }
   } by {
-    is_seen_from_vantage(spot, is_flipped, x, y)
+    is_seen_from_vantage(spot, is_flipped, glass, x, y)
   }
 }
 
 // In the dark she has to lean right in, and every point of the spot can be seen that way too.
-pub spec fn is_in_lamplight(spot: Spot, is_flipped: Bool) -> Bool {
+pub spec fn is_in_lamplight(spot: Spot, is_flipped: Bool, glass: Glass) -> Bool {
   target = spot.target(is_flipped)
   every x in target.left..=target.right {
-    every y in target.bottom..=target.top { can_lean_to_see(x, y, target.z, is_flipped) }
+    every y in target.bottom..=target.top { can_lean_to_see(x, y, target.z, is_flipped, glass) }
   }
 }
 
-spec fn can_lean_to_see(x: Int, y: Int, z: Int, is_flipped: Bool) -> Bool {
+spec fn can_lean_to_see(x: Int, y: Int, z: Int, is_flipped: Bool, glass: Glass) -> Bool {
   any eye: Eye {
-    eye.distance == standing_back and can_see(leaning_from(eye), x, y, z, is_flipped)
+    eye.distance == standing_back and can_see(leaning_from(eye), x, y, z, is_flipped, glass)
   }
 }
 
-proof fn is_seen_leaning_from_vantage(spot: Spot, is_flipped: Bool, x: Int, y: Int) {
+proof fn is_seen_leaning_from_vantage(spot: Spot, is_flipped: Bool, glass: Glass, x: Int, y: Int) {
+  require not spot.is_lost(is_flipped, glass)
   require spot.target(is_flipped).left <= x <= spot.target(is_flipped).right
   require spot.target(is_flipped).bottom <= y <= spot.target(is_flipped).top
 
   spec z = spot.target(is_flipped).z
-  claim can_lean_to_see(x, y, z, is_flipped)
+  claim can_lean_to_see(x, y, z, is_flipped, glass)
 
   eye = vantage(Point { x, y, z })
-  prove eye.distance == standing_back and can_see(leaning_from(eye), x, y, z, is_flipped)
+  prove eye.distance == standing_back and can_see(leaning_from(eye), x, y, z, is_flipped, glass)
 }
 
-pub proof fn every_spot_is_in_lamplight(spot: Spot, is_flipped: Bool) {
-  claim is_in_lamplight(spot, is_flipped)
+pub proof fn every_spot_is_in_lamplight(spot: Spot, is_flipped: Bool, glass: Glass) {
+  require not spot.is_lost(is_flipped, glass)
+  claim is_in_lamplight(spot, is_flipped, glass)
 
   target = spot.target(is_flipped)
   prove every x in target.left..=target.right {
-    every y in target.bottom..=target.top { can_lean_to_see(x, y, target.z, is_flipped) }
+    every y in target.bottom..=target.top { can_lean_to_see(x, y, target.z, is_flipped, glass) }
   } by {
-    is_seen_leaning_from_vantage(spot, is_flipped, x, y)
+    is_seen_leaning_from_vantage(spot, is_flipped, glass, x, y)
+  }
+}
+
+// No clue is moved for nothing. From anywhere, a lost spot could show only to the left of the break.
+pub proof fn lost_spots_never_show(spot: Spot, is_flipped: Bool, eye: Eye, x: Int, y: Int) {
+  spec target = spot.target(is_flipped)
+  claim if spot.is_lost(is_flipped, :broken)
+      and x <= target.right
+      and crosses(eye, x, y, target.z, slot_opening) {
+    not crosses(eye, x, y, target.z, Flat { ..mirror, left: mirror.left / 10 })
   }
 }
 
