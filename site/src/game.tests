@@ -1,8 +1,8 @@
 // A street that's half done survives a reload.
 import test_tabs { BrowserTab, becomes_true, css, open_tab, role, wait }
 import ./playing {
-  is_in_lamplight, is_in_the_dark, leave_parcels, open_street, right_parcels, swapped_parcels,
-  wordy_town,
+  has_broken_mirror, is_in_lamplight, is_in_the_dark, leave_parcels, open_street, right_parcels,
+  swapped_parcels, wordy_town,
 }
 
 with test_tabs
@@ -246,6 +246,40 @@ test "a street that was saved before there was gossip is dropped whole, and she 
   )
   tab.reload()
   expect tab.is_visible("3 parcels to leave")
+}
+
+test "a street that was saved before No. 7's mirror broke comes back, with the mirror broken" {
+  tab = open_street(:howling_row, town: 4)
+  slots = [2658, 4278, 3108, 4443].map(patience => {
+    `{"mood":"calm","growled_ms":0,"temper_ms":0,"patience_ms":` + "{patience}" + `,"shut_ms":0}`
+  })
+
+  old_save = `{"edition":2,"town":4,"logbook":{"level":"howling_row","seed":4,`
+    + `"doorsteps":[null,null,null,0],"notebook":[[],[],[],["one_eye"]],"peeking_ms":3300,`
+    + `"bites":0},"slots":[`
+    + "{slots.join(",")}]}"
+
+  tab.store(:session, "street", old_save)
+  tab.reload()
+  expect tab.texts(css("#time, .street-sign")) == ["0:03 / 2:10", "Howling Row"]
+  expect labels(tab) == [
+    "Ticking box",
+    "has no webbed feet",
+    "Dripping crate",
+    "has a tail",
+    "has webbed feet",
+    "lives next to nobody who has just one eye",
+    "Humming tube",
+    "isn't three-eyed",
+    "Staring jar",
+    "has three eyes",
+    "has webbed feet",
+    "lives next to someone who has webbed feet",
+  ]
+  expect tab.attribute(css(".house:nth-child(4) .noted"), "title") == "One eye"
+  expect tab.count(css(".house:nth-child(4) [data-parcel=box]")) == 1
+  tab.click("No. 7")
+  expect has_broken_mirror(tab)
 }
 
 test "if her street can't be saved, she's told so on the street, and plays on undisturbed" {

@@ -44,3 +44,7 @@ pub fn is_in_lamplight(tab: BrowserTab) -> Bool {
     and tab.count(css(".lamplight")) == 2
     and tab.count(css(".gloom")) == 0
 }
+
+pub fn has_broken_mirror(tab: BrowserTab) -> Bool {
+  [".boards", ".jagged-edge", "#glass > path"].all(part => tab.count(css(part)) == 1)
+}

@@ -7,7 +7,7 @@ import ./clues { Clue }
 import ./clutter { Oddment }
 import ./furniture { Furniture, drawing_width }
 import ./lighting { Gloom, Lamplight, LamplightColors, Lighting, Shadow }
-import ./shapes { Pair, brass }
+import ./looking_glass { GlassOutline, MirrorFrame, Sheen }
 import ./walls { DoorFromInside, EndWall, Sides }
 
 pub view Hallway(
@@ -22,7 +22,7 @@ pub view Hallway(
   // Clothes take the opposite color to the wallpaper, so that they stand out.
   <g style.color="oklch(0.74 0.15 {hue + 180})">
     <Sides camera={camera} near={0} hue={hue}/>
-    <EndWall camera={camera} z={far_wall.z} hue={hue}><MirrorFrame/></EndWall>
+    <EndWall camera={camera} z={far_wall.z} hue={hue}><MirrorFrame glass={room.glass}/></EndWall>
     <Lamplight lighting={lighting}/>
     <Reflection
       room={room}
@@ -51,11 +51,8 @@ pub view Hallway(
 // The hallway's twin behind the glass, which ends at the wall that the front door is in.
 view Reflection(room: Room, camera: Camera, hue: Int, is_door_open: Bool, lighting: Lighting) {
   live far_to_near = room.things.sorted_by(placed => placed.spot.z)
-  live glass = camera.rect(mirror)
 
-  <clipPath id="glass">
-    <rect x={@glass.x} y={@glass.y} width={@glass.width} height={@glass.height}/>
-  </clipPath>
+  <GlassOutline glass={room.glass} camera={camera}/>
   <g class="reflection" clip-path="url(#glass)">
     <Sides camera={camera} near={mirror.z} hue={hue}/>
     <EndWall camera={camera} z={2 * mirror.z} hue={hue}>
@@ -70,24 +67,7 @@ view Reflection(room: Room, camera: Camera, hue: Int, is_door_open: Bool, lighti
         lighting={lighting}
       />
     }
-    <g transform={camera.plane(mirror.z)} fill="#d5f3ff" stroke="none">
-      <rect x="-100" y="-100" width="200" height="200" opacity="0.13"/>
-      <path
-        d="M-40 -80 h22 l-56 110 h-22Z M-10 -80 h6 l-56 110 h-6Z M80 -80 h10 l-56 110 h-10Z"
-        opacity="0.12"
-      />
-    </g>
-  </g>
-}
-
-view MirrorFrame() {
-  (side, top, bottom) = (mirror.right / 10 + 4, -mirror.top / 10 - 4, -mirror.bottom / 10 + 4)
-
-  <g fill={brass}>
-    <path d="M{-side} {top} H{side} V{bottom} H24 Q8 {bottom} 0 {bottom + 11} Q-8 {bottom} -24 {bottom} H{-side}Z"/>
-    <Pair>
-      for y in [top, bottom] { <circle cx={side - 1} cy={y} r="6"/> }
-    </Pair>
+    <Sheen glass={room.glass} camera={camera}/>
   </g>
 }
 

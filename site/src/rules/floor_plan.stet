@@ -8,7 +8,20 @@ pub const mirror = Flat { left: -920, right: 920, bottom: -220, top: 780, z: 300
 // A broken mirror has lost its left half, whichever way round the hallway is.
 pub type Glass = whole | broken
 
-// The largest rectangle that's glass all over, wherever in the middle tenth the break runs.
+// The corners of the break, as (x, y).
+pub const break_line: List<(Int, Int)> = [
+  (30, 780), (-60, 660), (50, 600), (-20, 500), (60, 370), (-70, 290), (20, 220), (-40, 120),
+  (60, 50), (-60, -70), (30, -120), (-20, -220),
+]
+
+// It runs from the top of the glass to the bottom, within the middle tenth of its width.
+pub proof fn the_break_is_down_the_middle() {
+  claim break_line.first()?.1 == mirror.top and break_line.last()?.1 == mirror.bottom
+  claim every i in 1..break_line.size { break_line[i].1 < break_line[i - 1].1 }
+  claim every corner in break_line { mirror.left <= 10 * corner.0 <= mirror.right }
+}
+
+// A rectangle that's glass all over, wherever in the middle tenth the break runs.
 pub spec fn Glass.pane(self) -> Flat {
   if self == :whole { mirror } else { Flat { ..mirror, left: mirror.right / 10 } }
 }

@@ -86,7 +86,8 @@ pub proof fn every_spot_is_in_lamplight(spot: Spot, is_flipped: Bool, glass: Gla
   }
 }
 
-// No clue is moved for nothing. From anywhere, a lost spot could show only to the left of the break.
+// No clue is moved for nothing. From anywhere, a lost spot could show only to the left of the
+// break.
 pub proof fn lost_spots_never_show(spot: Spot, is_flipped: Bool, eye: Eye, x: Int, y: Int) {
   spec target = spot.target(is_flipped)
   claim if spot.is_lost(is_flipped, :broken)
