@@ -42,6 +42,7 @@ pub fn Room.new(household: Household, glass: Glass, edit rng: Rng) -> Room {
   var things = deal_things(household, edit rng)
   is_flipped = rng.below(2) == 0
   bring_clues_into_sight(edit things, is_flipped, glass)
+  prove every quirk: Quirk { things.has(:clue(quirk)) == household.has(quirk) }
   prove every spot: Spot {
     spot.is_lost(is_flipped, glass) or is_in_sight(spot, is_flipped, glass)
   } by {
@@ -64,7 +65,25 @@ pub fn Room.new(household: Household, glass: Glass, edit rng: Rng) -> Room {
 // A clue in a lost spot changes places with the first clutter on the same sort of furniture. This
 // draws no random number, so the rooms further down the street are dealt as they would have been.
 fn bring_clues_into_sight(edit things: List<Thing>, is_flipped: Bool, glass: Glass) {
-  for spot in Spot.all {
+  proved require has_room_to_spare(things)
+  claim never panics
+  claim things.size == Spot.all.size
+  claim every thing: Thing { things.has(thing) == (old things).has(thing) }
+  claim every spot: Spot {
+    if spot.is_lost(is_flipped, glass) { things[Int(spot)] is :clutter(_) }
+  }
+
+  claim if glass == :whole { things == old things }
+
+  for done, spot in Spot.all {
+    invariant has_room_to_spare(things)
+    invariant every thing: Thing { things.has(thing) == (old things).has(thing) }
+    invariant every i in 0..done {
+      if Spot.all[i].is_lost(is_flipped, glass) { things[i] is :clutter(_) }
+    }
+
+    invariant if glass == :whole { things == old things }
+
     if not spot.is_lost(is_flipped, glass) or things[Int(spot)] is :clutter(_) { continue }
     refuges = if spot.furniture == :peg { far_pegs } else { far_shelves }
     refuge = refuges.first_where(other => things[Int(other)] is :clutter(_))
@@ -77,9 +96,16 @@ fn bring_clues_into_sight(edit things: List<Thing>, is_flipped: Bool, glass: Gla
 const far_pegs: List<Spot> = [:far_peg]
 const far_shelves: List<Spot> = [:low_shelf, :high_shelf, :over_mirror]
 
+spec fn clue_count(things: [Thing]) -> Int { things.count(thing => thing is :clue(_)) }
+
+// The three pegs have one clue between them, and the seven shelves have three.
+spec fn has_room_to_spare(things: [Thing]) -> Bool {
+  things.size == Spot.all.size and clue_count(things[..3]) == 1 and clue_count(things[3..10]) == 3
+}
+
 // One thing for each spot, in the floor plan's order: pegs, then shelves, then mats.
 fn deal_things(household: Household, edit rng: Rng) -> List<Thing> {
-  claim result.size == Spot.all.size
+  claim result.size == Spot.all.size and has_room_to_spare(result)
   claim every quirk: Quirk { result.has(:clue(quirk)) == household.has(quirk) }
 
   mixed([household.body], [:broom, :umbrella], edit rng)
@@ -92,7 +118,7 @@ fn deal_things(household: Household, edit rng: Rng) -> List<Thing> {
 }
 
 fn mixed(quirks: [Quirk], clutter: [Clutter], edit rng: Rng) -> List<Thing> {
-  claim result.size == quirks.size + clutter.size
+  claim result.size == quirks.size + clutter.size and clue_count(result) == quirks.size
   claim every quirk: Quirk { result.has(:clue(quirk)) == quirks.has(quirk) }
 
   var things = quirks.map(quirk => Thing.clue(quirk)) + clutter.map(item => Thing.clutter(item))
