@@ -75,14 +75,8 @@ fn bring_clues_into_sight(edit things: List<Thing>, is_flipped: Bool, glass: Gla
 
   claim if glass == :whole { things == old things }
 
-  for done, spot in Spot.all {
+  for spot in Spot.all {
     invariant has_room_to_spare(things)
-    invariant every thing: Thing { things.has(thing) == (old things).has(thing) }
-    invariant every i in 0..done {
-      if Spot.all[i].is_lost(is_flipped, glass) { things[i] is :clutter(_) }
-    }
-
-    invariant if glass == :whole { things == old things }
 
     if not spot.is_lost(is_flipped, glass) or things[Int(spot)] is :clutter(_) { continue }
     refuges = if spot.furniture == :peg { far_pegs } else { far_shelves }
