@@ -67,7 +67,7 @@ No. 7's mirror is broken, on each of the four streets that have a No. 7. The she
 - Until you knock, each tab keeps its own street, with your notes, parcels and bites, the clock and each slot's temper. The clock and the tempers may be up to a second stale. A reload counts as walking away, and leaves you on the street.
 - A new tab, an address with another town, choosing a street in the Route, and a reload after the knock all start afresh. The households are then new, except that an address with a number, such as `/?town=7`, always opens on the same ones.
 - A saved street that can't be read, or that breaks a rule of the game, is dropped whole. You start afresh, and keep your stamps. The same goes for a count of over 10^15, which no game reaches.
-- A half-done street that was saved before there was gossip is dropped whole too, whichever street it is.
+- A half-done street that was saved before there was gossip is dropped whole too, whichever street it is. One that was saved since then comes back, with No. 7's mirror broken.
 - A tab that the browser duplicates starts with a copy of the street, and then keeps its own. If the street can't be saved, the sheet beside it says so.
 
 ## The rules, and what's proved
@@ -75,16 +75,21 @@ No. 7's mirror is broken, on each of the four streets that have a No. 7. The she
 No proof covers a view, a style sheet or what a sound is made of, or rules out a panic. The page tests and the scripts in test/ cover those, so use `--scripts` after changing a drawing, a style or a sound.
 
 **Every clue can be seen, directly or in the mirror.**
-- Proved: each hallway has a clue for all five of its household's quirks, no false clue, and no two things in one spot. For every point of each clue's rectangle, there's an allowed place for the eye without leaning, and another at full lean, whose line of sight passes through the slot, meets the mirror's glass if it has to, and is blocked by no other spot's outline.
+- Proved: each hallway has a clue for all five of its household's quirks, no false clue, and no two things in one spot. For every point of each clue's rectangle, there's an allowed place for the eye without leaning, and another at full lean, whose line of sight passes through the slot, meets the mirror's glass if it has to, and is blocked by no other spot's outline. At No. 7, only the glass to the right of the middle tenth counts.
 - Proved: each rectangle is inside the walls, is clear of its neighbors at the same depth, and looks at least a fifth as wide as the slot. Each step of a visit brings the eye nearer to where it's aimed. The slot stays open if you never lean, and opens again within three seconds of a snap, by the game's clock.
 - Only tested: that the drawings stay inside those rectangles and outlines, that the picture's perspective agrees with the proof's, and that the keys, a mouse, a finger and a pen take the eye to those places, in good time and without leaning.
 - Only tested: that the clues really show, and are the right ones. test/sight.mjs moves the eye, by mouse and by finger, and pieces each thing together from the pixels in the slot. A clue has to match its own drawing in the notebook and no other, and clutter none. It tries all fifteen clues, and all thirteen spots each way round, but not every clue in every spot, and only on the first street. test/dark.mjs pieces one whole dark hallway together by mouse, by one finger and by pen, and slow/lantern.mjs does that for all fifteen clues and every spot. slow/every_pair.mjs tries all 162 pairs by mouse, in lit hallways and again in dark ones.
+
+**No. 7's mirror is broken, and hides no clue.**
+- Proved: every No. 7 is dealt a broken mirror, and no other house is. The break's corners run from the top of the glass to the bottom, within its middle tenth. A spot that's given up can't be seen in what's left of the glass, from any place at the slot. Moving the clues out of those spots always finds room, loses nothing, and moves nothing if the mirror is whole.
+- Only tested: that nothing is reflected on the boards, and that they and the edge keep their place in the frame. test/mirror.mjs checks the pixels from nine places, standing back and at full lean, in a lit hallway and in a dark one that's the other way round, and then swaying at an open door. It also compares the boards' brightness with the wall's, and pieces together the clues of four hallways in which some had to move.
+- Only tested: that towns 1 to 200 have the households, labels, dark houses and other rooms that they had before the break, that a street saved before it comes back, and that only those clues and their clutter change places. That the boards look like the back of a mirror was checked by eye.
 
 **In the dark, only tempting the slot shows a clue, and that needn't cost a bite.**
 - Proved: Crooked Crescent is dealt two dark houses, The Dead End three and the others none, and no house is dark after the knock.
 - Proved: the lantern is out when you stand back, when you arrive and while the slot is shut. Every frame that ends with it shining has brought the snap nearer, apart from one in which the slot opens or begins to growl.
 - Proved: however cross a calm slot is, leaning right in gives full light with at least 0.6 seconds still to let go. As above, every point of each clue is in sight from some place at full lean.
-- Only tested: that the picture follows the lantern. test/dark.mjs finds the same pixels in two hallways that differ in every spot, standing back and during a tap, and a glint at each spot. It's also only tested that a mouse, one finger or a pen can piece the clues together with no bite, that the keys can aim and lean at once, and that any door and any quirk may be dark or lit. The code that picks the dark houses is never given the households. That the light looks like a lamp's was checked by eye.
+- Only tested: that the picture follows the lantern. test/dark.mjs finds the same pixels in two hallways that differ in every spot, standing back and during a tap, and a glint at each spot. It's also only tested that a mouse, one finger or a pen can piece the clues together with no bite, that the keys can aim and lean at once, that the candles and the pumpkin are unlit until the knock, and that any door and any quirk may be dark or lit. The code that picks the dark houses is never given the households. That the light looks like a lamp's was checked by eye.
 
 **You never see the room whole, and leaning has its price.**
 - Proved: from any one place, however far you lean, the slot shows less than a third of the far wall's height. Leaning brings the eye nearer, by a third or more at full lean, and every frame at full lean brings the next growl or snap nearer.
@@ -116,7 +121,7 @@ The screens, the resident's stepping aside, adding up the seconds, bites and sta
 ## The code
 
 In site/src:
-- rules/ has the rules and their claims, with no vars or views. Start with street.stet, visibility.stet, slot.stet and save.stet. If you change how streets are dealt, raise `current_edition` in save.stet.
+- rules/ has the rules and their claims, with no vars or views. Start with street.stet, visibility.stet, slot.stet and save.stet. If you change which households, labels or dark houses a seed gives, raise `current_edition` in save.stet.
 - art/ has the drawings, and the camera that puts them in perspective.
 - screens/ has the screens and the controls. game.stet has the state, and app.stet the frame of the page.
 

@@ -5,7 +5,8 @@ import ./progress { Progress }
 import ./round { Logbook, Round }
 import ./slot { Slot }
 
-// A save holds only its street's seed, so this has to go up whenever streets are dealt differently.
+// A save holds only its street's seed, so this has to go up whenever a seed gives other households,
+// labels or dark houses. Moving things within a room spoils no note, and needs no new edition.
 const current_edition = 2
 
 // `town` is the one in the address, if any. The first edition's saves didn't give their number.
