@@ -72,51 +72,57 @@ No. 7's mirror is broken, on each of the four streets that have a No. 7. The she
 
 ## The rules, and what's proved
 
-No proof covers a view, a style sheet or what a sound is made of, or rules out a panic. The page tests and the scripts in test/ cover those, so use `--scripts` after changing a drawing, a style or a sound.
+The proofs are about the game's rules, and their seconds are those of the game's clock. They don't cover what's drawn, how it sounds or how the page reads your keys and pointer, and they don't rule out a panic. The page tests and the scripts in test/ cover those, so use `--scripts` after changing a drawing, a style or a sound. REVIEWS.md lists the bugs that reviews have found.
+
+A hallway has thirteen *spots* where things are kept, such as pegs and shelves. The proofs treat each thing as a rectangle, and treat it and its furniture together as a larger one, its *outline*, which blocks the view.
 
 **Every clue can be seen, directly or in the mirror.**
-- Proved: each hallway has a clue for all five of its household's quirks, no false clue, and no two things in one spot. For every point of each clue's rectangle, there's an allowed place for the eye without leaning, and another at full lean, whose line of sight passes through the slot, meets the mirror's glass if it has to, and is blocked by no other spot's outline. At No. 7, only the glass to the right of the middle tenth counts.
-- Proved: each rectangle is inside the walls, is clear of its neighbors at the same depth, and looks at least a fifth as wide as the slot. Each step of a visit brings the eye nearer to where it's aimed. The slot stays open if you never lean, and opens again within three seconds of a snap, by the game's clock.
+- Proved: each hallway has a clue for all five of its household's quirks, no false clue, and no two things in one spot. Every point of each clue can be seen through the slot from some place standing back, and from some place at full lean, with no outline in the way. At No. 7, that uses only the glass to the right of the break.
+- Proved: each rectangle is inside the walls, is clear of its neighbors at the same depth, and looks at least a fifth as wide as the slot. Each frame brings your eye nearer to where you aim it. The slot stays open if you never lean, and opens again within three seconds of a snap.
 - Only tested: that the drawings stay inside those rectangles and outlines, that the picture's perspective agrees with the proof's, and that the keys, a mouse, a finger and a pen take the eye to those places, in good time and without leaning.
 - Only tested: that the clues really show, and are the right ones. test/sight.mjs moves the eye, by mouse and by finger, and pieces each thing together from the pixels in the slot. A clue has to match its own drawing in the notebook and no other, and clutter none. It tries all fifteen clues, and all thirteen spots each way round, but not every clue in every spot, and only on the first street. test/dark.mjs pieces one whole dark hallway together by mouse, by one finger and by pen, and slow/lantern.mjs does that for all fifteen clues and every spot. slow/every_pair.mjs tries all 162 pairs by mouse, in lit hallways and again in dark ones.
 
 **No. 7's mirror is broken, and hides no clue.**
-- Proved: every No. 7 is dealt a broken mirror, and no other house is. The break's corners run from the top of the glass to the bottom, within its middle tenth. A spot that's given up can't be seen in what's left of the glass, from any place at the slot. Moving the clues out of those spots always finds room, loses nothing, and moves nothing if the mirror is whole.
+- Proved: every No. 7 is dealt a broken mirror, and no other house is. The break's corners run from the top of the glass to the bottom, within its middle tenth. The spots to the left of the front door can't be seen in the remaining glass, from any place at the slot. A clue that's dealt to one of them always has somewhere else to go, and nothing is lost in the move. Nothing moves if the mirror is whole.
 - Only tested: that nothing is reflected on the boards, and that they and the edge keep their place in the frame. test/mirror.mjs checks the pixels from nine places, standing back and at full lean, in a lit hallway and in a dark one that's the other way round, and then swaying at an open door. It also compares the boards' brightness with the wall's, and pieces together the clues of four hallways in which some had to move.
 - Only tested: that towns 1 to 200 have the households, labels, dark houses and other rooms that they had before the break, that a street saved before it comes back, and that only those clues and their clutter change places. That the boards look like the back of a mirror was checked by eye.
 
 **In the dark, only tempting the slot shows a clue, and that needn't cost a bite.**
 - Proved: Crooked Crescent is dealt two dark houses, The Dead End three and the others none, and no house is dark after the knock.
-- Proved: the lantern is out when you stand back, when you arrive and while the slot is shut. Every frame that ends with it shining has brought the snap nearer, apart from one in which the slot opens or begins to growl.
-- Proved: however cross a calm slot is, leaning right in gives full light with at least 0.6 seconds still to let go. As above, every point of each clue is in sight from some place at full lean.
-- Only tested: that the picture follows the lantern. test/dark.mjs finds the same pixels in two hallways that differ in every spot, standing back and during a tap, and a glint at each spot. It's also only tested that a mouse, one finger or a pen can piece the clues together with no bite, that the keys can aim and lean at once, that the candles and the pumpkin are unlit until the knock, and that any door and any quirk may be dark or lit. The code that picks the dark houses is never given the households. That the light looks like a lamp's was checked by eye.
+- Proved: the lantern is out when you stand back, when you arrive and while the slot is shut. While it shines, every frame brings the snap nearer, apart from the one in which the slot opens or begins to growl.
+- Proved: if a slot is open and not yet growling, leaning right in gives full light with at least 0.6 seconds left to let go, however annoyed it was. As above, every point of each clue is in sight from some place at full lean.
+- Only tested: that a house that's dealt dark stays dark until the knock, and that the picture follows the lantern. test/dark.mjs finds the same pixels in two hallways that differ in every spot, standing back and during a tap, and a glint at each spot. It's also only tested that a mouse, one finger or a pen can piece the clues together with no bite, that the keys can aim and lean at once, that the candles and the pumpkin are unlit until the knock, and that any door and any quirk may be dark or lit. The code that picks the dark houses is never given the households. That the light looks like a lamp's was checked by eye.
 
 **You never see the room whole, and leaning has its price.**
-- Proved: from any one place, however far you lean, the slot shows less than a third of the far wall's height. Leaning brings the eye nearer, by a third or more at full lean, and every frame at full lean brings the next growl or snap nearer.
-- Only tested: that the picture widens to match.
+- Proved: from any one place, however far you lean, the slot shows less than a third of the far wall's height. Leaning brings the eye nearer, by a third or more at full lean, and every frame at full lean brings an open slot nearer to snapping.
+- Only tested: that the picture widens to match, that leaning through a whole growl gets you bitten, and that letting go before a growl draws you back and lets the slot cool.
 
 **Each parcel fits exactly one household on the street.**
 - Proved: every label fits its own household and no other, and every household has one parcel. A label fits exactly when the words of each of its lines are true of the household and its neighbors. A delivery is marked right exactly when the label fits.
-- Proved: on Howling Row and The Dead End at least half of the labels have gossip, and elsewhere none does. Each of those has one to three ordinary lines, by which it could change places with another parcel. So the ordinary lines alone never settle the mailbag.
-- Proved: gossip is ticked and struck out by the rule above, and notes that are right never tick false gossip or strike out true gossip. A resident has a complaint exactly when the label doesn't fit. Its wording is only tested.
+- Proved: on Howling Row and The Dead End at least half of the labels have gossip, and elsewhere none does. Each of those has one to three ordinary lines, and with the gossip covered, its parcel could change places with another. So the ordinary lines alone never settle the mailbag.
+- Proved: gossip is ticked and struck out as "Gossip" above says, and notes that are right never tick false gossip or strike out true gossip. A resident has a complaint exactly when the label doesn't fit. Its wording is only tested.
 - Taken on trust: what the thirty phrases and "lives next to" mean, which rules/reading.stet spells out apart from the game's code. A new phrase needs a line there.
 - Only tested: that the mailbag shows every line, that a street can be solved from the page alone, and that making a street always finishes. test/notebook.mjs holds the notebook's titles and drawings to test/clues.png, which was checked by eye.
 
 **The slot always growls before it snaps.**
-- Proved: every snap has a full second of growling of its own before it, and no frame counts for more than a tenth of that, however long it stalls. A calm slot stays calm unless it's crowded. If you let go within the first 0.9 seconds of a growl and stay back, you aren't bitten.
-- Proved: only the slot where you stand can growl or snap. Each frame brings no other slot nearer to snapping, and counts toward its time shut. Walking away, or to another door, ends your lean and any growl, leaves that slot on the brink with a whole growl to come, and changes no other slot.
+- Proved: every snap has a full second of growling of its own before it, and no frame counts for more than a tenth of that, however long it stalls. A slot never begins to growl while you stand back. If you let go within the first 0.9 seconds of a growl and stay back, you aren't bitten.
+- Proved: only the slot where you stand can growl or snap. Meanwhile the others get no nearer to snapping, and any that's shut serves its time. Walking away ends your lean. If the slot was growling, it's left on the brink, with a whole growl still to come. Walking away changes no other slot's temper.
 - Proved: the game asks for the growl's sound exactly when a growl begins, and for the snap's exactly when one runs its course. The compiler checks that nothing else on the page plays them, or moves the slot's temper on.
 - Only tested: that the page gives the rules each frame's real length, that it knows when you've let go, that each way of leaving a door counts as walking away, that a slot cools at the same rate wherever you're peeking, and that switching tabs in mid-growl costs no bite. So is what you see: a warning that's on the screen and that no button covers, and teeth that shut only at the snap. test/growl.mjs records the sound, to check that it can be heard through the growl, and checks that the warning shows with sound and motion off, at a lit door and at a dark one.
+- Known bug: if you leave the page by Back while leaning, and come back, the page misses that you've let go, and you're bitten. See REVIEWS.md.
 - Not tried in a real Safari: that a strict browser lets the growl be heard. Each press starts or resumes the sound, and test/growl.mjs only imitates such a browser. If one suspends the sound, and your very next touch holds the lean button, that growl may be seen and not heard.
 
 **A reload loses nothing, and no save can spoil a street.**
-- Proved: a save reads back as it was written, and gives the same households, rooms, labels, dark houses, notes, parcels, bites and time, with the slots as if you had walked away. That's for a street that you've reached, with a slot for each door, a bite counted for each slot that's chewing, and its seed and counts from 0 to 10^15.
+- Proved: a save reads back as it was written, and gives the same households, rooms, labels, dark houses, notes, parcels, bites and time, with the slots as if you had walked away. That's within one version of the game, and for a street that your saved stamps have opened. So if the browser couldn't save those stamps, a reload loses the street too.
 - Proved: whatever is in a save, it's taken whole or not at all. A street that comes from one has every clue in sight and one household for each parcel, as above. It's for the same town, you've reached it, and its save has today's edition number. No parcel is on two doorsteps, no row has two notes, no count is negative and no slot is growling.
-- Only tested: that play meets the first proof's conditions, that the page saves at each note, parcel, growl, snap and step away and once a second, that it takes the save up again, that tabs are kept apart, and that stepping away leaves your notes, parcels and bites alone.
+- Only tested: that play keeps to what the first proof assumes, which is a slot for each door, a bite counted for each slot that's chewing, and a seed and counts from 0 to 10^15. It's also only tested that the page saves at each note, parcel, growl, snap and step away and once a second, that it takes the save up again, that tabs are kept apart, and that stepping away leaves your notes, parcels and bites alone.
 
-It's also proved that a round starts with bare doorsteps, no bites and no time on the clock, that a parcel goes where you leave it and is never on two doorsteps, that a knock counts exactly when every doorstep has a parcel, and that parcels can't be moved after it. So is that circling a clue changes only its own row at its own door, that notes which are right never tick a false hint or strike out a true one, that each stamp is won exactly when its terms are met, that recording a round keeps your best, that a street has from 0 to 3 stamps, and that a street is reached exactly when all before it have a stamp.
+**Parcels, notes and stamps follow their rules.**
+- Proved: a street starts with bare doorsteps, no bites and no time on the clock. A parcel goes where you leave it, and is never on two doorsteps. You can knock exactly when every doorstep has a parcel, and can't move one afterward.
+- Proved: circling a clue changes only its own row at its own door. Notes that are right never tick a false line of a label, or strike out a true one.
+- Proved: each stamp is won exactly when its terms are met, going by the bites and the time that were counted. A street keeps your best result, from 0 to 3 stamps, and is open exactly when every street before it has a stamp.
 
-The screens, the resident's stepping aside, adding up the seconds, bites and stamps, the Route's locks and saving the stamps are only tested. So is turning the sound off: test/mute.mjs records each sound being cut off, from this tab and from another. That a household has one quirk for each feature, and that the eye is within its reach, are part of their types, and are checked at run time wherever the compiler can't prove them. Whether the monsters look like their quirks was checked by eye. Nobody has listened to the sounds, so nothing says that the growl sounds like one.
+The screens, the resident's stepping aside, adding up the seconds, bites and stamps, each street's Express time, the Route's locks and saving the stamps are only tested. So is turning the sound off: test/mute.mjs records each sound being cut off, from this tab and from another. That a household has one quirk for each feature, and that the eye is within its reach, are part of their types, and are checked at run time wherever the compiler can't prove them. Whether the monsters look like their quirks was checked by eye. Nobody has listened to the sounds, so nothing says that the growl sounds like one.
 
 ## The code
 
