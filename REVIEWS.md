@@ -1,5 +1,38 @@
 # Reviews
 
+## 2027-01-08, second review, of f2d157c
+
+One new bug, seen in the pages that `stet build` and `stet release` make, in headless Chromium. The code hasn't changed since the review below, so its two bugs are still open.
+
+### Bug
+
+**Back, to an earlier visit to the game, throws away the work on her street.**
+- Input: in one tab, open `/?town=1`, go to another page, and open `/?town=1` again, as by a bookmark. At No. 3, circle "Wings", leave the Ticking box and get bitten. Press Back twice, and reload.
+- Right answer: the note, the parcel, "1 bite" and 0:07 on the clock. README.md says that until you knock, each tab keeps its own street, with your notes, parcels, bites and clock, and Back isn't among the ways to start afresh. With the browser's back-forward cache turned off, the same steps do keep her note and parcel.
+- What it did: it showed the street as she had left it on the first visit, with no note, every parcel in the bag, "0 bites" and 0:00, and said nothing. That replaced the save, so neither the reload nor opening the address again brought her work back. Only Forward does, while the later page is still in the cache.
+- It's the same at `/`, with no town. There it also takes back a knock. I knocked with two parcels wrong, read each "Try No. …", and went Back to the first visit. The same households were waiting with their doors shut, and the answers won all three stamps.
+
+### For the owner to decide
+
+- **A growl that's interrupted by another tab goes on in silence, and can still bite.** Let go 0.3 seconds into a growl, and switch tabs for five seconds. Come back, and lean a quarter of a second later. She's bitten about 0.3 seconds after that, having heard nothing since she came back, though the red warning shows. Walking away or reloading would have given her a whole new growl.
+- **In a numbered town, "new neighbors" can be ones that she has already met.** On Gristle Lane at `/?town=3`, get it wrong, press "Try again with new neighbors", and knock again. Reload, get it wrong, and press that button again. It's the same street as the last time she pressed it, whose doors she has seen open.
+- **"Gristle Lane in town 3" depends on how she got there.** Opening `/?town=3` with Mildew Mews already won gives the ticket's street. Opening it on Mildew Mews and then choosing Gristle Lane in the Route gives town 4's. So two people who share a link get different puzzles if one is further along.
+- **A look at another town can cost her a half-done street.** Leave a parcel at `/`, open `/?town=2` in that tab, and press Back. The street is gone, with no warning, unless the browser had cached the page. README.md does say that another town starts afresh.
+- **A pen can't keep its aim at a lit door.** As it hovers across to "Hold to lean in", it takes her eye to the bottom right corner, so that's where she leans. At a dark door her aim stays.
+- **On a small screen, "GRRRR! Pull back!" covers part of the slot.** It's over a fifth of the slot's height at 390 by 664, nearly half at 320 by 568, and four fifths at 320 by 256, which is a desktop at 400% zoom. At a cross, dark slot, that's when her 0.6 seconds of light come.
+- **Slots cool faster on some screens.** From the brink of a growl to "asleep" took 7.0 seconds at 60 and 120 frames a second, 6.0 at 144 and 5.3 at 240.
+
+### Tried, with nothing wrong
+
+- The sound, by its level against the caption: a growl, a snap and a bite, walking away or muting in mid-growl, and a growl after Back.
+- A pen at dark doors, two fingers at once, a finger or a pen that slides off the lean button, and twelve mixes of the mouse's buttons. No lean stuck.
+- 16 streets in random towns, with random notes, random deliveries and a reload, against a separate reading of the labels. All 1,778 ticks and 71 verdicts were right, and so were the residents' complaints, 14 of which were about gossip. In 120 streets, the order of the mailbag gave nothing away.
+- Nine frame rates from 5 to 360 a second. The growl never lasted under a second, and letting go at 0.9 seconds was never bitten.
+- Stamps won in two tabs, stamps and muting changed while the page was in the cache, and the street after town 4294967295.
+- Enter held down on the knock, high-contrast colors, text at 150%, and 1,430 random taps, drags, keys and reloads at a phone's size, with no panic.
+
+Not tried: listening to the sound, a screen reader, a real phone or pen, or any browser but Chromium.
+
 ## 2027-01-08, of 5c4b267
 
 Two bugs, both seen in the page that `stet build` makes, in headless Chromium 156.
