@@ -1,31 +1,114 @@
 #!/usr/bin/env node
-// A street that Back brings out of the browser's cache, which a page test lacks, survives a reload.
+// Back and Forward keep her street, with and without the browser's cache of pages, which a page test lacks.
 import assert from "node:assert/strict";
-import { setTimeout as sleep } from "node:timers/promises";
-import { desktop, withTab } from "./chromium.mjs";
+import { desktop, elsewhere, withTab } from "./chromium.mjs";
+import { lean, playUntil } from "./listening.mjs";
 
-// Runs `leave` in the page, and returns what the mailbag says on the page that takes its place.
-async function mailbagAfter(tab, leave) {
-  const oldPage = await tab.run(() => performance.timeOrigin);
-  await tab.run(`() => void setTimeout(${leave})`);
-  for (let tries = 0; tries < 300; tries++) {
-    await sleep(100);
-
-    // A call fails if its page goes meanwhile.
-    const words = await tab.run((oldPage) => {
-      return performance.timeOrigin !== oldPage && document.querySelector("[aria-label=Mailbag] p")?.textContent;
-    }, oldPage).catch(() => null);
-    if (words) return words;
-  }
-
-  assert.fail(`no page came after ${leave}`);
+// What shows of her work from the street.
+async function readStreet(tab) {
+  const [street] = await tab.texts(".street-sign");
+  const [time, bites, mailbag] = await tab.texts("#time, #bites, [aria-label=Mailbag] header p");
+  const notes = await tab.run(() => [...document.querySelectorAll(".house")].map((house) => house.querySelector(".noted")?.title ?? ""));
+  return { street, time, bites, mailbag, notes };
 }
 
-await withTab(desktop, async (tab) => {
-  await tab.visit("/?town=1");
-  await tab.press("No. 1");
-  await tab.press("Leave here: Ticking box");
-  assert.equal(await mailbagAfter(tab, () => location.assign("/?town=2")), "3 parcels to leave");
-  assert.equal(await mailbagAfter(tab, () => history.back()), "2 parcels to leave", "the cache has her street");
-  assert.equal(await mailbagAfter(tab, () => location.reload()), "2 parcels to leave", "so has the save");
-});
+async function pressEach(tab, ...labels) {
+  for (const label of labels) await tab.press(label);
+}
+
+async function openTwice(tab, address) {
+  for (const page of [address, elsewhere, address]) await tab.open(page);
+}
+
+async function goTwice(tab, way) {
+  await tab.go(way);
+  await tab.go(way);
+}
+
+async function deliver(tab, parcels) {
+  for (const [door, parcel] of parcels.entries()) await pressEach(tab, `No. ${2 * door + 1}`, `Leave here: ${parcel}`);
+  await tab.press("Knock on the doors");
+}
+
+async function keepHerWork(tab) {
+  await openTwice(tab, "/?town=1");
+  await pressEach(tab, "No. 3", "Wings", "Leave here: Ticking box");
+  await lean(tab, "down");
+  await playUntil(tab, "GRRRR");
+  await playUntil(tab, "CHOMP");
+  await lean(tab, "up");
+  await tab.press("Street");
+  const { time } = await readStreet(tab);
+  assert.notEqual(time, "0:00 / 1:15");
+
+  const work = { street: "Mildew Mews", time, bites: "1 bite", mailbag: "2 parcels to leave", notes: ["", "Wings", ""] };
+  await goTwice(tab, -1);
+  assert.deepEqual(await readStreet(tab), work, "Back keeps her work");
+  await tab.reload();
+  assert.deepEqual(await readStreet(tab), work, "so does a reload");
+}
+
+async function keepAKnockThatWon(tab) {
+  await openTwice(tab, "/?town=1");
+  await deliver(tab, ["Wriggling sack", "Staring jar", "Ticking box"]);
+  await goTwice(tab, -1);
+  const { street, mailbag } = await readStreet(tab);
+  assert.deepEqual([street, mailbag], ["Gristle Lane", "4 parcels to leave"]);
+  await tab.press("Route");
+  assert.deepEqual(await tab.texts(".street:enabled small"), ["3 of 3 stamps", "0 of 3 stamps"]);
+}
+
+// Which clue is at which spot, behind each door.
+async function readHallways(tab) {
+  const hallways = [];
+  for (const door of ["No. 1", "No. 3", "No. 5"]) {
+    await tab.press(door);
+    hallways.push(await tab.run(() => {
+      return [...document.querySelectorAll(".reflection [data-clue]")].map((clue) => [clue.dataset.clue, clue.closest("[data-spot]").dataset.spot]);
+    }));
+  }
+
+  return hallways;
+}
+
+async function keepAKnockThatLost(tab) {
+  // With no town in the address, this gives the first visit town 1's households all the same.
+  await tab.open("/?town=1");
+  await tab.open(elsewhere);
+  await tab.run(() => sessionStorage.setItem("street", JSON.stringify({ ...JSON.parse(sessionStorage.street), town: null })));
+
+  await openTwice(tab, "/");
+  const answered = await readHallways(tab);
+  await deliver(tab, ["Wriggling sack", "Ticking box", "Staring jar"]);
+  await goTwice(tab, -1);
+  const { street, mailbag } = await readStreet(tab);
+  assert.deepEqual([street, mailbag], ["Mildew Mews", "3 parcels to leave"]);
+  assert.notDeepEqual(await readHallways(tab), answered, "the households are new");
+}
+
+async function keepNotesFromBothVisits(tab) {
+  await openTwice(tab, "/?town=1");
+  await pressEach(tab, "No. 3", "Wings");
+  await goTwice(tab, -1);
+  await pressEach(tab, "No. 1", "Horns");
+  await goTwice(tab, 1);
+  assert.deepEqual((await readStreet(tab)).notes, ["Horns", "Wings", ""]);
+}
+
+async function comeBackFromAnotherTown(tab) {
+  await tab.open("/?town=1");
+  await pressEach(tab, "No. 1", "Leave here: Ticking box");
+  await tab.open("/?town=2");
+  assert.equal((await readStreet(tab)).mailbag, "3 parcels to leave");
+  await tab.go(-1);
+  assert.equal((await readStreet(tab)).mailbag, "2 parcels to leave", "the cache has her street");
+  await tab.reload();
+  assert.equal((await readStreet(tab)).mailbag, "2 parcels to leave", "so has the save");
+}
+
+await withTab(desktop, comeBackFromAnotherTown);
+for (const cachesPages of [false, true]) {
+  for (const play of [keepHerWork, keepAKnockThatWon, keepAKnockThatLost, keepNotesFromBothVisits]) {
+    await withTab(desktop, play, { cachesPages });
+  }
+}

@@ -1,4 +1,5 @@
 // Opens the built site in Chromium, for what a page test can't get at: its pixels and its sound.
+import assert from "node:assert/strict";
 import { spawn } from "node:child_process";
 import { once } from "node:events";
 import { existsSync, mkdirSync, mkdtempSync, readFileSync, writeFileSync } from "node:fs";
@@ -6,6 +7,7 @@ import { rm } from "node:fs/promises";
 import { createServer } from "node:http";
 import { tmpdir } from "node:os";
 import { delimiter, extname, join } from "node:path";
+import { setTimeout as sleep } from "node:timers/promises";
 
 export const desktop = { width: 1280, height: 800, deviceScaleFactor: 1, mobile: false };
 export const phone = { width: 360, height: 640, deviceScaleFactor: 2, mobile: true };
@@ -13,22 +15,27 @@ export const tablet = { width: 1024, height: 768, deviceScaleFactor: 1, mobile: 
 
 export const streets = ["mildew_mews", "gristle_lane", "howling_row", "crooked_crescent", "dead_end"];
 
-// Calls `play` with a Tab, and leaves nothing running afterward.
-export async function withTab(device, play) {
+// The address of a page that isn't the game.
+export const elsewhere = "/elsewhere";
+
+// Calls `play` with a Tab, and leaves nothing running afterward. `cachesPages` is whether Back and
+// Forward bring a page to life again, or load it anew.
+export async function withTab(device, play, { cachesPages = true } = {}) {
   const server = await serve(process.env.SITE);
   const profile = mkdtempSync(join(tmpdir(), "mail-slot-"));
-  const chromium = launch(profile);
+  const chromium = launch(profile, cachesPages);
   const exited = once(chromium, "exit");
   const send = connect(chromium);
   try {
     const { targetId } = await send("Target.createTarget", { url: "about:blank" });
     const { sessionId } = await send("Target.attachToTarget", { targetId, flatten: true });
     const origin = `http://127.0.0.1:${server.address().port}`;
-    const tab = new Tab((method, params) => send(method, params, sessionId), origin, device);
+    const tab = new Tab((method, params) => send(method, params, sessionId), origin, device, cachesPages);
     await tab.send("Page.enable");
     await tab.send("Emulation.setDeviceMetricsOverride", device);
     await tab.send("Emulation.setTouchEmulationEnabled", { enabled: device.mobile });
     await tab.beforeEachPage(holdFrames);
+    await tab.beforeEachPage(noteArrivals);
     await play(tab);
   } finally {
     send("Browser.close").catch(() => {});  // It may be gone before it can answer.
@@ -39,8 +46,8 @@ export async function withTab(device, play) {
 }
 
 class Tab {
-  constructor(send, origin, device) {
-    Object.assign(this, { send, origin, device });
+  constructor(send, origin, device, cachesPages) {
+    Object.assign(this, { send, origin, device, cachesPages });
   }
 
   beforeEachPage(work) {
@@ -64,6 +71,36 @@ class Tab {
     });
   }
 
+  // Opens an address, as by a bookmark, and leaves what the tab has saved alone.
+  open(address) {
+    return this.#leave(`location.assign(${JSON.stringify(this.origin + address)})`, false);
+  }
+
+  // Goes Forward by some pages, or Back if that's negative.
+  go(pages) {
+    return this.#leave(`history.go(${pages})`, this.cachesPages);
+  }
+
+  reload() {
+    return this.#leave("location.reload()", false);
+  }
+
+  async #leave(code, isFromCache) {
+    const oldPage = await this.run(() => performance.timeOrigin);
+    await this.run(`() => void setTimeout(() => ${code})`);
+    for (let tries = 0; tries < 1500; tries++) {
+      await sleep(20);
+
+      // A call fails if its page goes meanwhile.
+      const arrival = await this.run((oldPage) => {
+        return performance.timeOrigin !== oldPage && document.querySelector("main") && window.arrival;
+      }, oldPage).catch(() => null);
+      if (arrival) return assert.equal(arrival.isFromCache, isFromCache, `whether ${code} used the cache`);
+    }
+
+    assert.fail(`no page came after ${code}`);
+  }
+
   // The page opens on the first street that has no stamp.
   async openStreet(street, town) {
     const best = Object.fromEntries(streets.slice(0, streets.indexOf(street)).map((earlier) => [earlier, 1]));
@@ -79,6 +116,10 @@ class Tab {
 
   box(selector) {
     return this.run((selector) => document.querySelector(selector).getBoundingClientRect().toJSON(), selector);
+  }
+
+  texts(selector) {
+    return this.run((selector) => [...document.querySelectorAll(selector)].map((part) => part.textContent), selector);
   }
 
   // Presses, moves or lifts the mouse, a phone's finger or a tablet's pen.
@@ -174,10 +215,16 @@ function holdFrames() {
   };
 }
 
+// Runs in the page.
+function noteArrivals() {
+  addEventListener("pageshow", (event) => (window.arrival = { isFromCache: event.persisted }));
+}
+
 async function serve(folder) {
   const types = { ".html": "text/html", ".js": "text/javascript", ".css": "text/css", ".svg": "image/svg+xml" };
   const server = createServer((request, response) => {
     const { pathname } = new URL(request.url, "http://127.0.0.1");
+    if (pathname === elsewhere) return response.writeHead(200, { "content-type": "text/html" }).end("<main>Elsewhere</main>");
     const file = join(folder, pathname === "/" ? "index.html" : pathname);
     if (!existsSync(file)) return response.writeHead(404).end();
     response.writeHead(200, { "content-type": types[extname(file)] ?? "text/plain" }).end(readFileSync(file));
@@ -186,7 +233,7 @@ async function serve(folder) {
   return server;
 }
 
-function launch(profile) {
+function launch(profile, cachesPages) {
   const onPath = ["chrome-headless-shell", "chromium", "chromium-browser", "google-chrome"]
     .flatMap((name) => process.env.PATH.split(delimiter).map((folder) => join(folder, name)));
   const program = process.env.CHROME_PATH ?? onPath.find(existsSync);
@@ -195,6 +242,7 @@ function launch(profile) {
   // Root can't have Chromium's own sandbox. It's only ever shown this site.
   const flags = ["--headless", "--disable-gpu", "--remote-debugging-pipe", `--user-data-dir=${profile}`];
   if (process.getuid?.() === 0) flags.push("--no-sandbox");
+  if (!cachesPages) flags.push("--disable-back-forward-cache");
   return spawn(program, flags, { stdio: ["ignore", "ignore", "ignore", "pipe", "pipe"], timeout: 540_000 });
 }
 
