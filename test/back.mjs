@@ -2,19 +2,7 @@
 // Back and Forward keep her street, with and without the browser's cache of pages, which a page test lacks.
 import assert from "node:assert/strict";
 import { desktop, elsewhere, withTab } from "./chromium.mjs";
-import { lean, playUntil } from "./listening.mjs";
-
-// What shows of her work from the street.
-async function readStreet(tab) {
-  const [street] = await tab.texts(".street-sign");
-  const [time, bites, mailbag] = await tab.texts("#time, #bites, [aria-label=Mailbag] header p");
-  const notes = await tab.run(() => [...document.querySelectorAll(".house")].map((house) => house.querySelector(".noted")?.title ?? ""));
-  return { street, time, bites, mailbag, notes };
-}
-
-async function pressEach(tab, ...labels) {
-  for (const label of labels) await tab.press(label);
-}
+import { deliver, getBitten, pressEach, readStreet } from "./playing.mjs";
 
 async function openTwice(tab, address) {
   for (const page of [address, elsewhere, address]) await tab.open(page);
@@ -25,18 +13,10 @@ async function goTwice(tab, way) {
   await tab.go(way);
 }
 
-async function deliver(tab, parcels) {
-  for (const [door, parcel] of parcels.entries()) await pressEach(tab, `No. ${2 * door + 1}`, `Leave here: ${parcel}`);
-  await tab.press("Knock on the doors");
-}
-
 async function keepHerWork(tab) {
   await openTwice(tab, "/?town=1");
   await pressEach(tab, "No. 3", "Wings", "Leave here: Ticking box");
-  await lean(tab, "down");
-  await playUntil(tab, "GRRRR");
-  await playUntil(tab, "CHOMP");
-  await lean(tab, "up");
+  await getBitten(tab);
   await tab.press("Street");
   const { time } = await readStreet(tab);
   assert.notEqual(time, "0:00 / 1:15");
