@@ -7,7 +7,7 @@ import ./rules/peek { Peek, Stance }
 import ./rules/progress { Progress }
 import ./rules/round { Logbook, Round }
 import ./rules/route { Level }
-import ./rules/save { Save }
+import ./rules/save { Resumed, Save, Visit }
 import ./rules/slot { Step, gives_fair_warning }
 import ./sound
 
@@ -28,16 +28,22 @@ var town = town_in_address()
 
 // Each tab keeps its own street, and takes it up again when the page opens.
 live saved_street = storage.slot<Save?>("street", none, area: :session, shows_notice: false)
-var resumed = @saved_street.value?.resume(@town, @progress)
+
+// The browser may keep several pages of one town for Back and Forward, and only the one that she
+// was on last has her street right. Each town has its own record, since she may pass through
+// another.
+live latest_visit =
+  storage.slot("visit/{@town?.text() else "none"}", Visit {}, area: :session, shows_notice: false)
+
+pub var visit_number = @latest_visit.value.next_number()
 
 // The street shows this. The usual notice would come each second, and could cover a growl.
 pub live is_street_unsaved = @saved_street.has_failed
 
-pub var round =
-  @resumed?.round else Round(@progress.furthest(), @town else Random.below(1_000_000_000))
-
+var opening = resume_or_deal(@saved_street.value)
+pub var round = @opening.round
 pub var place = Place.outside
-pub var peek = @resumed?.peek else first_peek(@round)
+pub var peek = @opening.peek
 
 // This gives a slot new patience after a snap. It has its own stream, so as not to repeat the old.
 var rng = random.stream(@round.seed, 1)
@@ -54,12 +60,48 @@ task keep_street {
     @peek.slot().mood,
     @place
 
-  loop {
-    @saved_street.set(Save.of_street(@town, @round, @peek))
+  save_street()
+}
 
-    // Back can bring this page to life again, after another town has taken its place in the save.
+// Back or Forward can bring this page to life again, just as she left it.
+task come_back {
+  loop {
     await Window.wait_for(["pageshow"])
+    if is_outdated() { catch_up() }
+
+    // Another town may have taken this one's place in the save.
+    save_street()
   }
+}
+
+// Whether she has had this town on another page of this tab since she was last on this one.
+fn is_outdated() -> Bool {
+  @latest_visit.read_again()
+  @latest_visit.value.number > @visit_number
+}
+
+fn save_street() {
+  if is_outdated() { return }
+  save = Save.of_street(@town, @round, @peek)
+  @saved_street.set(save)
+  @latest_visit.set(Visit { number: @visit_number, save })
+}
+
+// Begins a new visit where the latest left off, as a reload would.
+fn catch_up() {
+  sound.cut_off()
+  @saved.read_again()
+  @visit_number = @latest_visit.value.next_number()
+  latest = resume_or_deal(@latest_visit.value.save)
+  @place = :outside
+  @round = latest.round
+  @peek = latest.peek
+}
+
+fn resume_or_deal(save: Save?) -> Resumed {
+  if save?.resume(@town, @progress) is some(resumed) { return resumed }
+  fresh = Round(@progress.furthest(), @town else Random.below(1_000_000_000))
+  Resumed { round: fresh, peek: first_peek(fresh) }
 }
 
 fn town_in_address() -> Int? { Int(try u32.of(try router.query("town")?.to_int())) }

@@ -223,6 +223,16 @@ test "a damaged street is dropped whole, and she keeps her stamps" {
   expect tab.texts(css(".street:enabled small")) == ["1 of 3 stamps", "0 of 3 stamps"]
 }
 
+test "a damaged record of her visits doesn't stop her street from being saved" {
+  tab = at_first_slot()
+  expect tab.stored_keys(:session) == ["street", "visit/1"]
+  tab.store(:session, "visit/1", each("oops", `{"number":-1}`, `{"number":4294967295}`))
+  tab.reload()
+  for button in ["No. 1", "Leave here: Staring jar"] { tab.click(button) }
+  tab.reload()
+  expect tab.is_visible("2 parcels to leave")
+}
+
 test "a street that was saved before there was gossip is dropped whole, and she keeps her stamps" {
   tab = open_street(:howling_row, town: 1)
   slot = `{"mood":"calm","growled_ms":0,"temper_ms":0,"patience_ms":3757,"shut_ms":0}`
