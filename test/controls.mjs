@@ -2,23 +2,13 @@
 // Her eye and her lean follow her hands, with input that a page test can't send.
 import assert from "node:assert/strict";
 import { desktop, middleOf, phone, tablet, withTab } from "./chromium.mjs";
+import { findEye, isLeaning, picker } from "./playing.mjs";
 
 const modifier = { Alt: 1, Control: 2, Meta: 4, Shift: 8 };
 
 async function goToSlot(tab) {
   await tab.visit("/?town=1");
   await tab.press("No. 1");
-}
-
-function isLeaning(tab) {
-  return tab.run(() => document.querySelector(".lean").ariaPressed === "true");
-}
-
-// Where the gauge shows her eye, from -1 to 1 each way, with y running down.
-async function findEye(tab) {
-  const transform = await tab.run(() => document.querySelector(".gauge > g").getAttribute("transform"));
-  const [x, y] = transform.match(/-?\d+/g).map(Number);
-  return { x: x / 40, y: y / 27 };
 }
 
 function placeIn(box, across, down) {
@@ -139,8 +129,7 @@ async function fumble(tab, keys) {
 }
 
 async function obeyJustTheKeysThatAreDown(tab) {
-  let seed = 1;
-  const pick = (choices) => choices[(seed = seed * 48271 % 2147483647) % choices.length];
+  const pick = picker(1);
   await goToSlot(tab);
   for (let round = 0; round < 120; round++) {
     await tab.press(round % 2 ? "No. 1" : "No. 3");

@@ -1,4 +1,4 @@
-// Steps that the scripts about coming and going share.
+// Steps that several scripts share.
 import { lean } from "./listening.mjs";
 
 // What shows of her work from the street.
@@ -7,6 +7,17 @@ export async function readStreet(tab) {
   const [time, bites, mailbag] = await tab.texts("#time, #bites, [aria-label=Mailbag] header p");
   const notes = await tab.run(() => [...document.querySelectorAll(".house")].map((house) => house.querySelector(".noted")?.title ?? ""));
   return { street, time, bites, mailbag, notes };
+}
+
+export function isLeaning(tab) {
+  return tab.run(() => document.querySelector(".lean").ariaPressed === "true");
+}
+
+// Where the gauge shows her eye, from -1 to 1 each way, with y running down.
+export async function findEye(tab) {
+  const transform = await tab.run(() => document.querySelector(".gauge > g").getAttribute("transform"));
+  const [x, y] = transform.match(/-?\d+/g).map(Number);
+  return { x: x / 40, y: y / 27 };
 }
 
 export async function pressEach(tab, ...labels) {
