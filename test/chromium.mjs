@@ -101,6 +101,22 @@ class Tab {
     assert.fail(`no page came after ${code}`);
   }
 
+  // Spends some of the game's time in another tab. A hidden tab gets no frames.
+  async hideFor(ms) {
+    const { targetId } = await this.send("Target.createTarget", { url: "about:blank" });
+    await this.#waitUntilHidden(true);
+    await this.run((ms) => (gameMs += ms), ms);
+    await this.send("Page.bringToFront");
+    await this.#waitUntilHidden(false);
+    await this.send("Target.closeTarget", { targetId });
+  }
+
+  #waitUntilHidden(isHidden) {
+    return this.run(async (isHidden) => {
+      while (document.hidden !== isHidden) await new Promise((done) => document.addEventListener("visibilitychange", done, { once: true }));
+    }, isHidden);
+  }
+
   // The page opens on the first street that has no stamp.
   async openStreet(street, town) {
     const best = Object.fromEntries(streets.slice(0, streets.indexOf(street)).map((earlier) => [earlier, 1]));

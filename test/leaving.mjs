@@ -1,7 +1,7 @@
 #!/usr/bin/env node
 // However she leaves the page, she comes back with nothing held.
 import assert from "node:assert/strict";
-import { desktop, elsewhere, middleOf, phone, withTab } from "./chromium.mjs";
+import { desktop, elsewhere, middleOf, phone, tablet, withTab } from "./chromium.mjs";
 import { playUntil } from "./listening.mjs";
 import { findEye, isLeaning } from "./playing.mjs";
 
@@ -54,6 +54,43 @@ async function leaveWhileLookingRight(tab) {
   assert((await findEye(tab)).x < 0.5, "her eye doesn't go on");
 }
 
+const waysOut = {
+  "Back": (tab, letGo) => tab.go(-1).then(letGo).then(() => tab.go(1)),
+  "another page": (tab, letGo) => tab.open(elsewhere).then(letGo).then(() => tab.go(-1)),
+  "another town": (tab, letGo) => tab.open("/?town=2").then(letGo).then(() => tab.go(-1)),
+  "another tab": (tab) => tab.hideFor(5000),
+};
+
+// The door is dark, since only there does it matter whether a pen is down.
+async function leaveEveryWay(tab, holds) {
+  const stuck = [];
+  for (const [holding, hold] of Object.entries(holds)) {
+    for (const [way, leave] of Object.entries(waysOut)) {
+      await tab.openStreet("crooked_crescent", 1);
+      await tab.press("No. 1");
+      await hold(tab, "down");
+      await tab.frames(2);
+      await leave(tab, () => hold(tab, "up"));
+      await tab.frames(3);
+
+      const eye = await findEye(tab);
+      const door = await tab.box(".peeking");
+      if (tab.device.hasPen) await tab.pointer("move", { x: door.x + 20, y: door.y + 20 });
+      await tab.frames(3);
+      const { x, y } = await findEye(tab);
+      if (await isLeaning(tab) || Math.hypot(x - eye.x, y - eye.y) > 0.05) stuck.push(`${holding}, by ${way}`);
+
+      // That's the only way out on which this tab's hand is still down.
+      if (way === "another tab") await hold(tab, "up");
+    }
+  }
+
+  assert.deepEqual(stuck, []);
+}
+
+await withTab(tablet, (tab) => leaveEveryWay(tab, { "a pen on the door": pointerOn(".peeking"), "a pen on the button": pointerOn(".lean") }));
+await withTab(phone, (tab) => leaveEveryWay(tab, { "a finger": pointerOn(".lean") }));
+await withTab(desktop, (tab) => leaveEveryWay(tab, { "Space": space, "an arrow": rightArrow, "the mouse": pointerOn(".peeking") }));
 for (const cachesPages of [false, true]) {
   await withTab(desktop, async (tab) => {
     await leaveWhileLeaning(tab, space, false);
