@@ -19,7 +19,7 @@ It's a web page of HTML and SVG, written in Stet. Stet's pages are experimental,
 | Sway at an open door | Move over the room | Left and right, or A and D | |
 
 - The perspective is real, so go high to see the floor. Whatever hangs beside the door shows only in the mirror.
-- Leaning in widens the view, and wakes the slot. Let go when it growls, or it bites and stays shut for three seconds. A growl scrolls the door into view, and Command lets go of every key.
+- Leaning in widens the view, and wakes the slot. Let go when it growls, or it bites and stays shut for three seconds. A growl scrolls the door into view, and Command lets go of every key. Leaving the page, its tab or its window lets go of everything.
 - Circle what you see in the notebook. The labels are ticked against your notes, even if your notes are wrong. At a slot, Space always leans, so press buttons with Enter.
 - On an upright phone, the labels stay in a strip at the foot of the window while you peek. Swipe it for the rest, and scroll the notebook between it and the slot. If the window is too short for that, as at 320 by 568, you scroll down to the labels under the pinned slot.
 - Each door opens with its resident in place. "Step aside" sends it off with its parcel, and "Come back" brings them back.
@@ -110,7 +110,7 @@ A hallway has thirteen *spots* where things are kept, such as pegs and shelves. 
 - Proved: only the slot where you stand can growl or snap. Meanwhile the others get no nearer to snapping, and any that's shut serves its time. Walking away ends your lean. If the slot was growling, it's left on the brink, with a whole growl still to come. Walking away changes no other slot's temper.
 - Proved: the game asks for the growl's sound exactly when a growl begins, and for the snap's exactly when one runs its course. The compiler checks that nothing else on the page plays them, or moves the slot's temper on.
 - Only tested: that the page gives the rules each frame's real length, that it knows when you've let go, that each way of leaving a door counts as walking away, that a slot cools at the same rate wherever you're peeking, and that switching tabs in mid-growl costs no bite. So is what you see: a warning that's on the screen and that no button covers, and teeth that shut only at the snap. test/growl.mjs records the sound, to check that it can be heard through the growl, and checks that the warning shows with sound and motion off, at a lit door and at a dark one.
-- Known bug: if you leave the page by Back while leaning, and come back, the page misses that you've let go, and you're bitten. See REVIEWS.md.
+- Only tested: that you come back to the page with nothing held. test/leaving.mjs tries keys, a mouse, a finger and a pen, and leaves by Back and for another page, town or tab.
 - Not tried in a real Safari: that a strict browser lets the growl be heard. Each press starts or resumes the sound, and test/growl.mjs only imitates such a browser. If one suspends the sound, and your very next touch holds the lean button, that growl may be seen and not heard.
 
 **A reload loses nothing, and no save can spoil a street.**

@@ -46,11 +46,12 @@ pub view Peeking(door: Int) {
     Window.scroll_into_view("picture")
   }
 
-  // A key that's let go in another window is never reported.
+  // Whatever is let go in another window, tab or page is never reported.
   task let_go_when_away {
     loop {
-      await Window.wait_for(["blur"])
+      await Window.wait_for(["blur", "visibilitychange", "pagehide"])
       controls.release_all()
+      @is_pen_down = false
     }
   }
 
