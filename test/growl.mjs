@@ -78,6 +78,29 @@ async function comeAndGoWithNoSnap(tab) {
   }
 }
 
+async function hearANewGrowlAfterAnotherTab(tab) {
+  await tab.beforeEachPage(recordSound);
+  await tab.visit("/?town=1");
+  await tab.press("No. 1");
+  await lean(tab, "down");
+  const left = await playUntil(tab, "GRRRR") + 300;
+  await tab.frames(3);
+  await lean(tab, "up");
+  await tab.hideFor(5000);
+  assert.deepEqual(await tab.texts("#bites, .caption, .notebook h2"), ["0 bites", "The slot is stirring…", "Who lives at No. 1?"]);
+
+  await tab.frames(5, 50);
+  await lean(tab, "down");
+  const growl = await playUntil(tab, "GRRRR");
+  const bite = await playUntil(tab, "CHOMP");
+  const tape = await tab.run(() => playTape());
+  assert.equal(loudness(tape, left + 10, growl), 0, "the growl that she left falls silent, with no snap");
+  assert.equal(bite - growl, 1000, "the next growl lasts a second");
+  for (let at = 0; at < 900; at += 100) {
+    assert(loudness(tape, growl + at, growl + at + 100) > 0.02, `the next growl can be heard ${at} ms in`);
+  }
+}
+
 async function hearTheGrowlHoweverSheComesToIt(tab) {
   const suspend = () => tab.run(() => suspendSound());
   const press = (label) => () => tab.press(label);
@@ -146,6 +169,7 @@ async function hearAgainAfterAnInterruption(tab) {
   assert.equal(state, "running", "the sound is back for the growl");
 }
 
+await withTab(desktop, hearANewGrowlAfterAnotherTab);
 await withTab(desktop, comeAndGoWithNoSnap);
 await withTab(desktop, hearTheGrowlHoweverSheComesToIt);
 await withTab(phone, hearTheGrowlHoweverSheComesToIt);

@@ -121,15 +121,27 @@ test "the slot misses if she heeds the growl" {
   expect tab.is_visible("The slot is asleep.")
 }
 
-test "switching tabs in the middle of a growl doesn't get her bitten" {
+test "switching tabs in the middle of a growl ends it, and leaves a whole one to come" {
+  set_time_limit(120s)
   tab = at_first_slot()
   tab.key_down("space")
   expect becomes_true(5s, () => tab.is_visible("GRRRR! Pull back!"))
+  wait(300ms)
+  if each(false, true) { tab.key_up("space") }
   tab.hide()
   wait(5s)
   tab.show()
-  expect not is_leaning(tab)
-  expect becomes_true(2s, () => tab.is_visible("SNAP! It missed you."))
+  expect not is_leaning(tab) and tab.is_visible(role(:img, "The mail slot at No. 1"))
+  always(() => tab.is_visible("The slot is stirring…"), () => wait(200ms))
+
+  tab.key_up("space")
+  tab.key_down("space")
+  for _ in 0..5 {
+    if not tab.is_visible("The slot is stirring…") { break }
+    wait(100ms)
+  }
+
+  expect tab.is_visible("0 bites") and length_of_growl(tab, 100ms) == 1s
 }
 
 fn back_after_a_growl(way_out: Str) -> BrowserTab {
