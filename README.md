@@ -58,7 +58,7 @@ No. 7's mirror is broken, on each of the four streets that have a No. 7. The she
 
 - A slot keeps its own temper until the street is started afresh. Leaning at one door never annoys another, and you always arrive without leaning, even if Space is still down.
 - A slot that you aren't at cools, or serves its time shut, only while the clock runs. Time at another slot counts. Time on the street, in the Route or in another tab doesn't.
-- A growl that you walk away from falls silent, with no snap and no bite. The slot is left open on the brink of growling, and its next growl lasts the full second.
+- A growl that you walk away from falls silent, with no snap and no bite. The slot is left open on the brink of growling, and its next growl lasts the full second. Hiding the tab or leaving the page ends a growl in the same way, though you stay at that door.
 - Coming back to a shut slot brings no second bite or snap.
 
 ### What's saved
@@ -109,7 +109,7 @@ A hallway has thirteen *spots* where things are kept, such as pegs and shelves. 
 - Proved: every snap has a full second of growling of its own before it, and no frame counts for more than a tenth of that, however long it stalls. A slot never begins to growl while you stand back. If you let go within the first 0.9 seconds of a growl and stay back, you aren't bitten.
 - Proved: only the slot where you stand can growl or snap. Meanwhile the others get no nearer to snapping, and any that's shut serves its time. Walking away ends your lean. If the slot was growling, it's left on the brink, with a whole growl still to come. Walking away changes no other slot's temper.
 - Proved: the game asks for the growl's sound exactly when a growl begins, and for the snap's exactly when one runs its course. The compiler checks that nothing else on the page plays them, or moves the slot's temper on.
-- Only tested: that the page gives the rules each frame's real length, that it knows when you've let go, that each way of leaving a door counts as walking away, that a slot cools at the same rate wherever you're peeking, and that switching tabs in mid-growl costs no bite. So is what you see: a warning that's on the screen and that no button covers, and teeth that shut only at the snap. test/growl.mjs records the sound, to check that it can be heard through the growl, and checks that the warning shows with sound and motion off, at a lit door and at a dark one.
+- Only tested: that the page gives the rules each frame's real length, that it knows when you've let go, that each way of leaving a door counts as walking away, that a slot cools at the same rate wherever you're peeking, and that hiding the tab or leaving the page ends a growl. test/bites.mjs does those at random, and checks that each bite has a full second of growling since you came back. Also only tested is what you see: a warning that's on the screen and that no button covers, and teeth that shut only at the snap. test/growl.mjs records the sound, to check that it can be heard through the growl, and checks that the warning shows with sound and motion off, at a lit door and at a dark one.
 - Only tested: that you come back to the page with nothing held. test/leaving.mjs tries keys, a mouse, a finger and a pen, and leaves by Back and for another page, town or tab.
 - Not tried in a real Safari: that a strict browser lets the growl be heard. Each press starts or resumes the sound, and test/growl.mjs only imitates such a browser. If one suspends the sound, and your very next touch holds the lean button, that growl may be seen and not heard.
 

@@ -120,9 +120,14 @@ pub fn start(level: Level) {
 // A house's color depends only on where it stands, so it's never a clue.
 pub fn hue_of(door: Int) -> Int { (190 + 137 * door + 47 * Int(@round.level)) % 360 }
 
-pub fn step_outside() {
+// Ends her lean, and silences any growl, which comes to nothing.
+pub fn leave_slot_alone() {
   if @peek.slot().mood == :growling { sound.cut_off() }
   @peek.walk_away()
+}
+
+pub fn step_outside() {
+  leave_slot_alone()
   @place = :outside
 }
 

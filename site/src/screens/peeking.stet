@@ -55,6 +55,14 @@ pub view Peeking(door: Int) {
     }
   }
 
+  // A growl is no warning while she can't see it, and its sound would run out without her.
+  task end_growl_when_hidden {
+    loop {
+      await Window.wait_for(["visibilitychange", "pagehide"])
+      game.leave_slot_alone()
+    }
+  }
+
   // In the dark, a pen has to keep her aim as it hovers across the door to the lean button.
   fn follow_hand(event: PointerEvent) {
     if event.pen and @is_dark and not @is_pen_down { return }

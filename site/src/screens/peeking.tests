@@ -127,14 +127,15 @@ test "switching tabs in the middle of a growl ends it, and leaves a whole one to
   tab.key_down("space")
   expect becomes_true(5s, () => tab.is_visible("GRRRR! Pull back!"))
   wait(300ms)
-  if each(false, true) { tab.key_up("space") }
+  lets_go_first = each(false, true)
+  if lets_go_first { tab.key_up("space") }
   tab.hide()
   wait(5s)
   tab.show()
   expect not is_leaning(tab) and tab.is_visible(role(:img, "The mail slot at No. 1"))
   always(() => tab.is_visible("The slot is stirring…"), () => wait(200ms))
 
-  tab.key_up("space")
+  if not lets_go_first { tab.key_up("space") }
   tab.key_down("space")
   for _ in 0..5 {
     if not tab.is_visible("The slot is stirring…") { break }
