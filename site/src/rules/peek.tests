@@ -39,6 +39,13 @@ test "she can pull back at the last moment" (seed: u32) {
   expect peek.slot().mood == :sulking
 }
 
+test "she isn't bitten once she has let go, even if she's still drawing back" (seed: u32) {
+  var peek = provoke(seed)
+  play(edit peek, 990, true)
+  play(edit peek, 10, false)
+  expect peek.slot().mood == :sulking and peek.lean == 190
+}
+
 test "a slot calms down when she stands back" {
   var peek = arrive(1)
   play(edit peek, 1500, true)
