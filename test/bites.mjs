@@ -4,15 +4,14 @@ import assert from "node:assert/strict";
 import { desktop, elsewhere, withTab } from "./chromium.mjs";
 import { picker } from "./playing.mjs";
 
-const frameMs = 20;
-
 const waysOut = {
   "another tab": (tab) => tab.hideFor(5000),
   "another page": (tab) => tab.open(elsewhere).then(() => tab.go(-1)),
   "another town": (tab) => tab.open("/?town=2").then(() => tab.go(-1)),
 };
 
-// Runs in the page, and returns how long the warning had been showing at each bite.
+// Runs in the page, and returns how long the warning had been showing at each bite. It stops early if
+// a growl begins, so that her next moves can be timed from there.
 async function watch(ms, frameMs) {
   const bites = [];
   const read = (selector) => document.querySelector(selector).textContent;
@@ -21,6 +20,7 @@ async function watch(ms, frameMs) {
     window.seenMs = read(".caption").includes("GRRRR") ? (window.seenMs ?? 0) + frameMs : 0;
     await playFrames(1, frameMs);
     if (read("#bites") !== before) bites.push(seenMs);
+    if (seenMs === 0 && read(".caption").includes("GRRRR")) break;
   }
 
   return bites;
@@ -44,11 +44,12 @@ async function tempt(tab, seed) {
       continue;
     }
 
-    const ms = isGrowling ? pick([60, 300, 460, 960]) : 400;
+    const [ms, frameMs] = isGrowling ? [pick([60, 460, 960]), 20] : [9000, 100];
     log.push(`${step} ${ms}`);
     await space(step === "lean" ? "down" : "up");
     for (const seenMs of await tab.run(watch, ms, frameMs)) {
       assert(seenMs >= 1000, `she saw ${seenMs} ms of growling, after ${log.slice(-6).join(", ")}`);
+      assert.equal(step, "lean", `she was bitten after ${log.slice(-6).join(", ")}`);
       biteCount++;
     }
   }

@@ -151,6 +151,12 @@ pub fn Peek.advance(edit self, ms: Step, is_leaning: Bool, edit rng: Rng) {
     other == @door or is_left_in_peace(slot, @slots[other], ms)
   }
 
+  // She's bitten only while she holds a lean, and always if she's right in when the growl ends.
+  claim if old @slot().mood == :growling and @slot().mood == :chewing { is_leaning }
+  claim if old @slot().mood == :growling and is_leaning and @lean == full_lean {
+    @slot().mood != :sulking
+  }
+
   // If she let go in time, she isn't bitten for as long as she stays back.
   claim if old @can_escape() and old @slot().mood != :chewing and not is_leaning {
     @can_escape() and @slot().mood != :chewing
