@@ -96,7 +96,7 @@ A hallway has thirteen *spots* where things are kept, such as pegs and shelves. 
 
 **You never see the room whole, and leaning has its price.**
 - Proved: from any one place, however far you lean, the slot shows less than a third of the far wall's height. Leaning brings the eye nearer, by a third or more at full lean, and every frame at full lean brings an open slot nearer to snapping.
-- Only tested: that the picture widens to match, that leaning through a whole growl gets you bitten, and that letting go before a growl draws you back and lets the slot cool.
+- Only tested: that the picture widens to match, and that letting go before a growl draws you back and lets the slot cool.
 
 **Each parcel fits exactly one household on the street.**
 - Proved: every label fits its own household and no other, and every household has one parcel. A label fits exactly when the words of each of its lines are true of the household and its neighbors. A delivery is marked right exactly when the label fits.
@@ -106,10 +106,10 @@ A hallway has thirteen *spots* where things are kept, such as pegs and shelves. 
 - Only tested: that the mailbag shows every line, that a street can be solved from the page alone, and that making a street always finishes. test/notebook.mjs holds the notebook's titles and drawings to test/clues.png, which was checked by eye.
 
 **The slot always growls before it snaps.**
-- Proved: every snap has a full second of growling of its own before it, and no frame counts for more than a tenth of that, however long it stalls. A slot never begins to growl while you stand back. If you let go within the first 0.9 seconds of a growl and stay back, you aren't bitten.
+- Proved: every snap has a full second of growling of its own before it, and no frame counts for more than a tenth of that, however long it stalls. A slot never begins to growl while you stand back. You're bitten only if you're holding a lean as the growl ends, and always if you're then holding a full one.
 - Proved: only the slot where you stand can growl or snap. Meanwhile the others get no nearer to snapping, and any that's shut serves its time. Walking away ends your lean. If the slot was growling, it's left on the brink, with a whole growl still to come. Walking away changes no other slot's temper.
 - Proved: the game asks for the growl's sound exactly when a growl begins, and for the snap's exactly when one runs its course. The compiler checks that nothing else on the page plays them, or moves the slot's temper on.
-- Only tested: that the page gives the rules each frame's real length, that it knows when you've let go, that each way of leaving a door counts as walking away, that a slot cools at the same rate wherever you're peeking, and that hiding the tab or leaving the page ends a growl. test/bites.mjs does those at random, and checks that each bite has a full second of growling since you came back. Also only tested is what you see: a warning that's on the screen and that no button covers, and teeth that shut only at the snap. test/growl.mjs records the sound, to check that it can be heard through the growl, and checks that the warning shows with sound and motion off, at a lit door and at a dark one.
+- Only tested: that the page gives the rules each frame's real length, that it knows when you've let go, that each way of leaving a door counts as walking away, that a slot cools at the same rate wherever you're peeking, and that hiding the tab or leaving the page ends a growl. test/bites.mjs does those at random, and checks that each bite comes while Space is down, after a full second of growling since you came back. Also only tested is what you see: a warning that's on the screen and that no button covers, and teeth that shut only at the snap. test/growl.mjs records the sound, to check that it can be heard through the growl, and checks that the warning shows with sound and motion off, at a lit door and at a dark one.
 - Only tested: that you come back to the page with nothing held. test/leaving.mjs tries keys, a mouse, a finger and a pen, and leaves by Back and for another page, town or tab.
 - Not tried in a real Safari: that a strict browser lets the growl be heard. Each press starts or resumes the sound, and test/growl.mjs only imitates such a browser. If one suspends the sound, and your very next touch holds the lean button, that growl may be seen and not heard.
 

@@ -185,10 +185,9 @@ fn play_frame(edit state: Peek, ms: Step, is_leaning: Bool, edit dice: Rng) -> B
   spec was = old state.slot().mood
   claim gives_fair_warning(old state.slot(), state.slot(), ms)
   claim result == (was == :growling and state.slot().mood == :chewing)
-  claim if result { is_leaning }
 
-  // Letting go in time is never counted as a bite, and never leaning never wakes the slot.
-  claim if (old state).can_escape() and not is_leaning { state.can_escape() and not result }
+  // No bite is counted once she has let go, and never leaning never wakes the slot.
+  claim if result { is_leaning }
   claim if (old state).is_at_ease() and not is_leaning { state.is_at_ease() }
 
   // She hears a growl just when one begins, and a snap or a bite just when one ends.

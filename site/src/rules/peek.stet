@@ -1,7 +1,7 @@
 // Peeking along one street: where the carrier's eye is, how far she leans, and how each slot feels.
 import random { Rng }
 import ./sight { Eye, leaning_from, leaning_in, reach_across, reach_up, standing_back }
-import ./slot { Slot, Step, gives_fair_warning, growl_ms, is_left_in_peace }
+import ./slot { Slot, Step, gives_fair_warning, is_left_in_peace }
 
 // A lean is measured by the milliseconds that it takes, in or out.
 const full_lean = 200
@@ -125,21 +125,11 @@ pub fn Peek.nudge(edit self, across: Int, up: Int) {
   @aim = Stance.nearest(@aim.x + across, @aim.y + up)
 }
 
-// For when the game is interrupted, which shouldn't cost her a bite.
+// For when the game is interrupted, which shouldn't annoy the slot.
 pub fn Peek.jump_back(edit self) {
-  claim @can_escape() and @slots == old @slots and @door == old @door
+  claim @lean == 0 and @slots == old @slots and @door == old @door
 
   @lean = 0
-}
-
-// Whether she'd be out of reach by the end of the growl, if she pulled back now.
-pub spec fn Peek.can_escape(self) -> Bool {
-  @slot().mood != :growling or @lean - (growl_ms - @slot().growled_ms) <= safe_lean
-}
-
-// The growl is a fair warning: however far she's leaning, she has 0.9 seconds to let go.
-pub proof fn has_time_to_let_go(peek: Peek) {
-  claim if peek.slot().growled_ms <= 900 { peek.can_escape() }
 }
 
 pub fn Peek.advance(edit self, ms: Step, is_leaning: Bool, edit rng: Rng) {
@@ -152,14 +142,9 @@ pub fn Peek.advance(edit self, ms: Step, is_leaning: Bool, edit rng: Rng) {
   }
 
   // She's bitten only while she holds a lean, and always if she's right in when the growl ends.
-  claim if old @slot().mood == :growling and @slot().mood == :chewing { is_leaning }
+  claim if old @slot().mood != :chewing and @slot().mood == :chewing { is_leaning }
   claim if old @slot().mood == :growling and is_leaning and @lean == full_lean {
     @slot().mood != :sulking
-  }
-
-  // If she let go in time, she isn't bitten for as long as she stays back.
-  claim if old @can_escape() and old @slot().mood != :chewing and not is_leaning {
-    @can_escape() and @slot().mood != :chewing
   }
 
   // If she never leans, the slot stays open for as long as she likes.
@@ -205,8 +190,10 @@ pub fn Peek.advance(edit self, ms: Step, is_leaning: Bool, edit rng: Rng) {
     max(0, @lean - ms)
   }
 
+  // Once she has let go, a snap misses her, even if she's still drawing back.
+  is_crowding = @lean > safe_lean and (is_leaning or @slot().mood != :growling)
   for door in 0..@slots.size {
-    @slots[door].advance(ms, door == @door and @lean > safe_lean, edit rng)
+    @slots[door].advance(ms, door == @door and is_crowding, edit rng)
   }
 }
 
