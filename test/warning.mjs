@@ -68,5 +68,20 @@ async function seeTheWarningAndTheHat(tab, sizes) {
   for (const size of sizes) assert.deepEqual(await provoke(tab, size, () => seeTheHat(tab, size)), []);
 }
 
+// These are on each side of where the layout changes.
+async function seeTheWarningInAnyWindow(tab) {
+  await tab.openStreet("dead_end", 994);
+  const faults = [];
+  for (const width of [320, 412, 540, 740, 959, 960, 1280, 1920]) {
+    for (const height of [256, 320, 420, 575, 600, 800, 1080]) {
+      // A wider window crops the picture so far that the slot leaves no room for any warning.
+      if (width <= 4 * height) faults.push(...await provoke(tab, [width, height]));
+    }
+  }
+
+  assert.deepEqual(faults, []);
+}
+
 await withTab(phone, (tab) => seeTheWarningAndTheHat(tab, [[390, 664], [360, 640], [320, 568], [800, 380]]));
 await withTab(desktop, (tab) => seeTheWarningAndTheHat(tab, [[320, 256], [1280, 800]]));
+await withTab(desktop, seeTheWarningInAnyWindow);
