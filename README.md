@@ -109,7 +109,7 @@ A hallway has thirteen *spots* where things are kept, such as pegs and shelves. 
 - Proved: every snap has a full second of growling of its own before it, and no frame counts for more than a tenth of that, however long it stalls. A slot never begins to growl while you stand back. You're bitten only if you're holding a lean as the growl ends, and always if you're then holding a full one.
 - Proved: only the slot where you stand can growl or snap. Meanwhile the others get no nearer to snapping, and any that's shut serves its time. Walking away ends your lean. If the slot was growling, it's left on the brink, with a whole growl still to come. Walking away changes no other slot's temper.
 - Proved: the game asks for the growl's sound exactly when a growl begins, and for the snap's exactly when one runs its course. The compiler checks that nothing else on the page plays them, or moves the slot's temper on.
-- Only tested: that the page gives the rules each frame's real length, that it knows when you've let go, that each way of leaving a door counts as walking away, that a slot cools at the same rate wherever you're peeking, and that hiding the tab or leaving the page ends a growl. test/bites.mjs does those at random, and checks that each bite comes while Space is down, after a full second of growling since you came back. Also only tested is what you see: a warning that's on the screen and that no button covers, and teeth that shut only at the snap. test/growl.mjs records the sound, to check that it can be heard through the growl, and checks that the warning shows with sound and motion off, at a lit door and at a dark one.
+- Only tested: that the page gives the rules each frame's real length, that it knows when you've let go, that each way of leaving a door counts as walking away, that a slot cools at the same rate wherever you're peeking, and that hiding the tab or leaving the page ends a growl. test/bites.mjs does those at random, and checks that each bite comes while Space is down, after a full second of growling since you came back. Also only tested is what you see: a warning that's on the screen, above the slot's opening and under no button, which test/warning.mjs tries in over fifty windows, and teeth that shut only at the snap. test/growl.mjs records the sound, to check that it can be heard through the growl, and checks that the warning shows with sound and motion off, at a lit door and at a dark one.
 - Only tested: that you come back to the page with nothing held. test/leaving.mjs tries keys, a mouse, a finger and a pen, and leaves by Back and for another page, town or tab.
 - Not tried in a real Safari: that a strict browser lets the growl be heard. Each press starts or resumes the sound, and test/growl.mjs only imitates such a browser. If one suspends the sound, and your very next touch holds the lean button, that growl may be seen and not heard.
 

@@ -70,7 +70,15 @@
   color: var(--ink);
   font: 700 max(1.1rem, 3.4cqw) var(--font-heading);
 }
-.peeking.mood-growling .caption { background: #b81f33; color: white }
+
+/* The slot is still open, so the warning goes above it. At full lean, its top is 73 of the picture's
+   1000 by 580 units above the middle. The 2.5em is the warning's own height, with its tilt. */
+.peeking.mood-growling .caption {
+  top: max(0.4em, 50% - max(7.3cqw, 12.6%) - 2.5em);
+  bottom: auto;
+  background: #b81f33;
+  color: white;
+}
 
 @container (width < 34rem) {
   .mood-calm .caption { left: 3.6rem; right: 10.5rem; translate: none; padding-inline: 0.2em; background: none; font-size: 0.85rem; white-space: normal }

@@ -118,7 +118,7 @@ pub view Peeking(door: Int) {
 }
 
 view Directions(is_dark: Bool) {
-  <p class="directions" class.faded={game.peek.lean > 0}>
+  <p class="directions" class.faded={game.peek.lean > 0 or game.peek.slot().mood == :growling}>
     <b class="for-mouse">
       "Move your eye with the mouse or the arrow keys. Hold a click or Space to lean in."
     </b>
