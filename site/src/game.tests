@@ -169,6 +169,31 @@ test "each tab keeps its own street, and another town starts afresh" {
   expect first.is_visible("3 parcels to leave")
 }
 
+const no_such_town = "There's no such town, so these neighbors were picked at random. "
+  + "Towns run from 0 to 4294967295."
+
+test "a town that doesn't exist is played as none, and the sheet says so" {
+  set_time_limit(120s)
+  tab = open_tab("/?town={each("5551234567", "4294967296", "-1", "1.5", "spooky")}")
+  expect tab.has_text(css(".paper"), no_such_town)
+  for button in ["No. 1", "Horns"] { tab.click(button) }
+  tab.reload()
+  expect tab.is_visible(no_such_town) and tab.attribute(css(".noted"), "title") == "Horns"
+  tab.visit("/")
+  expect not tab.is_visible(no_such_town) and tab.attribute(css(".noted"), "title") == "Horns"
+}
+
+test "a town from 0 to 4294967295 exists, however many zeros it begins with" {
+  set_time_limit(120s)
+  (written, number) = each(("0", 0), ("007", 7), ("4294967295", 4294967295))
+  tab = open_tab("/?town={written}")
+  parcels = Round(:mildew_mews, number).street.parcels
+  expect not tab.is_visible(no_such_town)
+  expect labels(tab) == parcels.flat_map(parcel => {
+    ["{parcel.wrapping.title}"] + parcel.label.hints.map(hint => "{hint.words()}")
+  })
+}
+
 test "after a reload, the Route still gives new neighbors" {
   tab = open_tab("/?town=1")
   var seen = Set.of([labels(tab)])
