@@ -65,7 +65,8 @@ No. 7's mirror is broken, on each of the four streets that have a No. 7. The she
 
 - Your stamps are saved in the browser. A saved count that's not from 0 to 3 counts as none.
 - Until you knock, each tab keeps its own street, with your notes, parcels and bites, the clock and each slot's temper. The clock and the tempers may be up to a second stale. A reload counts as walking away, and leaves you on the street.
-- A new tab, an address with another town, choosing a street in the Route, and a reload after the knock all start afresh. The households are then new, except that an address with a number, such as `/?town=7`, always opens on the same ones.
+- A new tab, an address with another town, choosing a street in the Route, and a reload after the knock all start afresh. The households are then new, except that an address with a town, such as `/?town=7`, always opens on the same ones.
+- Towns are the whole numbers from 0 to 4294967295. An address that gives anything else, even an empty `?town=`, is played as if it gave none, and until the knock the sheet beside the street says so.
 - If Back or Forward returns to a page whose town you've since had on another page of that tab, you're on the street with your latest work there, or start afresh if you've knocked. Addresses with no town count as one town. Any other page that the browser has cached comes back as you left it, even from another town, and one that it hasn't cached is reloaded.
 - A saved street that can't be read, or that breaks a rule of the game, is dropped whole. You start afresh, and keep your stamps. The same goes for a count of over 10^15, which no game reaches.
 - A half-done street that was saved before there was gossip is dropped whole too, whichever street it is. One that was saved since then comes back, with No. 7's mirror broken.

@@ -25,6 +25,7 @@ pub live progress = @saved.value
 
 // An address such as /?town=7 always starts with the same households.
 var town = town_in_address()
+pub live is_town_unknown = @town is none and router.query("town") is not none
 
 // Each tab keeps its own street, and takes it up again when the page opens.
 live saved_street = storage.slot<Save?>("street", none, area: :session, shows_notice: false)

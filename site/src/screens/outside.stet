@@ -66,6 +66,12 @@ pub view Orders() {
 
   <aside class="paper">
     <h2>"Tonight's round"</h2>
+    if game.is_town_unknown {
+      <p class="news">
+        <b>"There's no such town,"</b>
+        " so these neighbors were picked at random. Towns run from 0 to {u32.max_value()}."
+      </p>
+    }
     <Briefing level={game.round.level}/>
     <ol class="steps">
       <li>
