@@ -79,7 +79,7 @@ The proofs are about the game's rules, and their seconds are those of the game's
 A hallway has thirteen *spots* where things are kept, such as pegs and shelves. The proofs treat each thing as a rectangle, and treat it and its furniture together as a larger one, its *outline*, which blocks the view.
 
 **Every clue can be seen, directly or in the mirror.**
-- Proved: each hallway has a clue for all five of its household's quirks, no false clue, and no two things in one spot. Every point of each clue can be seen through the slot from some place standing back, and from some place at full lean, with no outline in the way. At No. 7, that uses only the glass to the right of the break.
+- Proved: each hallway has a clue for all five of its household's quirks, no false clue, and no two things in one spot. Every point of each clue can be seen through the slot from some place standing back, and from some place at full lean, with no outline in the way. At No. 7, that uses only the glass to the right of the break. The same goes for all the clutter, but for what's to the left of No. 7's front door.
 - Proved: each rectangle is inside the walls, is clear of its neighbors at the same depth, and looks at least a fifth as wide as the slot. Each frame brings your eye nearer to where you aim it. The slot stays open if you never lean, and opens again within three seconds of a snap.
 - Only tested: that the drawings stay inside those rectangles and outlines, that the picture's perspective agrees with the proof's, and that the keys, a mouse, a finger and a pen take the eye to those places, in good time and without leaning.
 - Only tested: that the clues really show, and are the right ones. test/sight.mjs moves the eye, by mouse and by finger, and pieces each thing together from the pixels in the slot. A clue has to match its own drawing in the notebook and no other, and clutter none. It tries all fifteen clues, and all thirteen spots each way round, but not every clue in every spot, and only on the first street. test/dark.mjs pieces one whole dark hallway together by mouse, by one finger and by pen, and slow/lantern.mjs does that for all fifteen clues and every spot. slow/every_pair.mjs tries all 162 pairs by mouse, in lit hallways and again in dark ones.

@@ -15,20 +15,27 @@ pub type Room {
   pub readonly is_flipped: Bool,
   pub readonly glass: Glass,
 }
-  // Everything can be seen, but for clutter by the door of a house whose mirror is broken.
+  // Everything can be seen, but for clutter to the left of the door where the mirror is broken.
   claim every placed in @things {
-    is_in_sight(placed.spot, @is_flipped, @glass) or may_be_missed(placed, @glass)
+    is_in_sight(placed.spot, @is_flipped, @glass) or may_be_missed(placed, @is_flipped, @glass)
   }
   claim every placed in @things {
-    is_in_lamplight(placed.spot, @is_flipped, @glass) or may_be_missed(placed, @glass)
+    is_in_lamplight(placed.spot, @is_flipped, @glass) or may_be_missed(placed, @is_flipped, @glass)
   }
   // No two things share a spot, so neither can cover the other.
   claim every i, placed in @things {
     every j in 0..i { @things[j].spot != placed.spot }
   }
 
-spec fn may_be_missed(placed: Placed, glass: Glass) -> Bool {
-  placed.thing is :clutter(_) and glass == :broken and placed.spot.is_by_door()
+// This names the spots on her left for itself, so that a slip in `is_lost` can't widen it.
+spec fn may_be_missed(placed: Placed, is_flipped: Bool, glass: Glass) -> Bool {
+  is_on_her_left = if is_flipped {
+    placed.spot is :low_door_shelf | :high_door_shelf
+  } else {
+    placed.spot == :door_peg
+  }
+
+  placed.thing is :clutter(_) and glass == :broken and is_on_her_left
 }
 
 pub fn Room.new(household: Household, glass: Glass, edit rng: Rng) -> Room {
