@@ -72,9 +72,18 @@ No. 7's mirror is broken, on each of the four streets that have a No. 7. The she
 - A half-done street that was saved before there was gossip is dropped whole too, whichever street it is. One that was saved since then comes back, with No. 7's mirror broken.
 - A tab that the browser duplicates starts with a copy of the street, and then keeps its own. If the street can't be saved, the sheet beside it says so.
 
+### Limits
+
+- In a numbered town, only the street that the address opens on is shared, and "new neighbors" can repeat after a reload.
+- A hovering pen moves your eye at a lit door.
+- The strip of labels can cover the lean button at 320 by 600.
+- Slots cool a little faster at some frame rates.
+- One unreadable count hides all of your stamps.
+- In a very flat window, such as 1280 by 256, the growl's warning has no room above the slot, and covers its top.
+
 ## The rules, and what's proved
 
-The proofs are about the game's rules, and their seconds are those of the game's clock. They don't cover what's drawn, how it sounds or how the page reads your keys and pointer, and they don't rule out a panic. The page tests and the scripts in test/ cover those, so use `--scripts` after changing a drawing, a style or a sound. REVIEWS.md lists the bugs that reviews have found.
+The proofs are about the game's rules, and their seconds are those of the game's clock. They don't cover what's drawn, how it sounds or how the page reads your keys and pointer, and they don't rule out a panic. The page tests and the scripts in test/ cover those, so use `--scripts` after changing a drawing, a style or a sound. REVIEWS.md lists what reviews have found, as the game was then.
 
 A hallway has thirteen *spots* where things are kept, such as pegs and shelves. The proofs treat each thing as a rectangle, and treat it and its furniture together as a larger one, its *outline*, which blocks the view.
 
