@@ -1,11 +1,11 @@
 #!/usr/bin/env node
 // Back and Forward keep her street, with and without the browser's cache of pages, which a page test lacks.
 import assert from "node:assert/strict";
-import { desktop, elsewhere, withTab } from "./chromium.mjs";
+import { anotherSite, desktop, elsewhere, withTab } from "./chromium.mjs";
 import { deliver, getBitten, pressEach, readStreet } from "./playing.mjs";
 
-async function openTwice(tab, address) {
-  for (const page of [address, elsewhere, address]) await tab.open(page);
+async function openTwice(tab, address, between) {
+  for (const page of [address, between, address]) await tab.open(page);
 }
 
 async function goTwice(tab, way) {
@@ -13,8 +13,8 @@ async function goTwice(tab, way) {
   await tab.go(way);
 }
 
-async function keepHerWork(tab) {
-  await openTwice(tab, "/?town=1");
+async function keepHerWork(tab, between) {
+  await openTwice(tab, "/?town=1", between);
   await pressEach(tab, "No. 3", "Wings", "Leave here: Ticking box");
   await getBitten(tab);
   await tab.press("Street");
@@ -28,8 +28,8 @@ async function keepHerWork(tab) {
   assert.deepEqual(await readStreet(tab), work, "so does a reload");
 }
 
-async function keepAKnockThatWon(tab) {
-  await openTwice(tab, "/?town=1");
+async function keepAKnockThatWon(tab, between) {
+  await openTwice(tab, "/?town=1", between);
   await deliver(tab, ["Wriggling sack", "Staring jar", "Ticking box"]);
   await goTwice(tab, -1);
   const { street, mailbag } = await readStreet(tab);
@@ -51,13 +51,13 @@ async function readHallways(tab) {
   return hallways;
 }
 
-async function keepAKnockThatLost(tab) {
+async function keepAKnockThatLost(tab, between) {
   // With no town in the address, this gives the first visit town 1's households all the same.
   await tab.open("/?town=1");
   await tab.open(elsewhere);
   await tab.run(() => sessionStorage.setItem("street", JSON.stringify({ ...JSON.parse(sessionStorage.street), town: null })));
 
-  await openTwice(tab, "/");
+  await openTwice(tab, "/", between);
   const answered = await readHallways(tab);
   await deliver(tab, ["Wriggling sack", "Ticking box", "Staring jar"]);
   await goTwice(tab, -1);
@@ -66,8 +66,8 @@ async function keepAKnockThatLost(tab) {
   assert.notDeepEqual(await readHallways(tab), answered, "the households are new");
 }
 
-async function keepNotesFromBothVisits(tab) {
-  await openTwice(tab, "/?town=1");
+async function keepNotesFromBothVisits(tab, between) {
+  await openTwice(tab, "/?town=1", between);
   await pressEach(tab, "No. 3", "Wings");
   await goTwice(tab, -1);
   await pressEach(tab, "No. 1", "Horns");
@@ -87,8 +87,8 @@ async function comeBackFromAnotherTown(tab) {
 }
 
 await withTab(desktop, comeBackFromAnotherTown);
-for (const cachesPages of [false, true]) {
+for (const [between, cachesPages] of [[anotherSite, false], [elsewhere, true], [anotherSite, true]]) {
   for (const play of [keepHerWork, keepAKnockThatWon, keepAKnockThatLost, keepNotesFromBothVisits]) {
-    await withTab(desktop, play, { cachesPages });
+    await withTab(desktop, (tab) => play(tab, between), { cachesPages });
   }
 }

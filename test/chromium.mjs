@@ -15,8 +15,9 @@ export const tablet = { width: 1024, height: 768, deviceScaleFactor: 1, mobile: 
 
 export const streets = ["mildew_mews", "gristle_lane", "howling_row", "crooked_crescent", "dead_end"];
 
-// The address of a page that isn't the game.
+// Pages that aren't the game. A game that's opened from the second gets a process of its own.
 export const elsewhere = "/elsewhere";
+export const anotherSite = "/another-site";
 
 // Calls `play` with a Tab, and leaves nothing running afterward. `cachesPages` is whether Back and
 // Forward bring a page to life again, or load it anew.
@@ -73,7 +74,8 @@ class Tab {
 
   // Opens an address, as by a bookmark, and leaves what the tab has saved alone.
   open(address) {
-    return this.#leave(`location.assign(${JSON.stringify(this.origin + address)})`, false);
+    const origin = address === anotherSite ? this.origin.replace("127.0.0.1", "localhost") : this.origin;
+    return this.#leave(`location.assign(${JSON.stringify(origin + address)})`, false);
   }
 
   // Goes Forward by some pages, or Back if that's negative.
@@ -240,7 +242,7 @@ async function serve(folder) {
   const types = { ".html": "text/html", ".js": "text/javascript", ".css": "text/css", ".svg": "image/svg+xml" };
   const server = createServer((request, response) => {
     const { pathname } = new URL(request.url, "http://127.0.0.1");
-    if (pathname === elsewhere) return response.writeHead(200, { "content-type": "text/html" }).end("<main>Elsewhere</main>");
+    if ([elsewhere, anotherSite].includes(pathname)) return response.writeHead(200, { "content-type": "text/html" }).end("<main>Elsewhere</main>");
     const file = join(folder, pathname === "/" ? "index.html" : pathname);
     if (!existsSync(file)) return response.writeHead(404).end();
     response.writeHead(200, { "content-type": types[extname(file)] ?? "text/plain" }).end(readFileSync(file));

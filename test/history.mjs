@@ -1,7 +1,7 @@
 #!/usr/bin/env node
 // However she wanders through a tab's history, each page shows the latest of her work in its town.
 import assert from "node:assert/strict";
-import { desktop, elsewhere, withTab } from "./chromium.mjs";
+import { anotherSite, desktop, elsewhere, withTab } from "./chromium.mjs";
 import { deliver, getBitten, picker, pressEach, readStreet } from "./playing.mjs";
 
 const towns = { "/?town=1": 1, "/?town=01": 1, "/?town=2": 2, "/": "none", "/?town=spooky": "none" };
@@ -43,7 +43,7 @@ async function work(tab, pick, log) {
   return { ...done, time: (await tab.texts("#time"))[0] };
 }
 
-async function wander(tab, seed, moves) {
+async function wander(tab, seed, moves, between) {
   const pick = picker(seed);
   const log = [`seed ${seed}`];
   const pages = [];
@@ -57,7 +57,7 @@ async function wander(tab, seed, moves) {
     const way = pages.length < mostPages && pick([true, true, false]) || pages.length < 2 ? "open" : pick(["go", "go", "go", "go", "reload"]);
     if (way === "open") {
       // To open the address that she's at would be a reload.
-      const address = pick([...Object.keys(towns), elsewhere].filter((other) => other !== pages[at]?.address));
+      const address = pick([...Object.keys(towns), between].filter((other) => other !== pages[at]?.address));
       pages.splice(++at, Infinity, { address });
       await tab.open(address);
     } else if (way === "go") {
@@ -89,5 +89,5 @@ async function wander(tab, seed, moves) {
   }
 }
 
-await withTab(desktop, (tab) => wander(tab, 1, 12), { cachesPages: false });
-for (const seed of [3, 10]) await withTab(desktop, (tab) => wander(tab, seed, 24));
+await withTab(desktop, (tab) => wander(tab, 1, 12, elsewhere), { cachesPages: false });
+for (const seed of [3, 10]) await withTab(desktop, (tab) => wander(tab, seed, 24, anotherSite));
