@@ -68,6 +68,7 @@ No. 7's mirror is broken, on each of the four streets that have a No. 7. The she
 - A new tab, an address with another town, choosing a street in the Route, and a reload after the knock all start afresh. The households are then new, except that an address with a town, such as `/?town=7`, always opens on the same ones.
 - Towns are the whole numbers from 0 to 4294967295. An address that gives anything else, even an empty `?town=`, is played as if it gave none, and until the knock the sheet beside the street says so.
 - If Back or Forward returns to a page whose town you've since had on another page of that tab, you're on the street with your latest work there, or start afresh if you've knocked. Addresses with no town count as one town. Any other page that the browser has cached comes back as you left it, even from another town, and one that it hasn't cached is reloaded.
+- For that, each tab also leaves a copy of each town's street in local storage. Opening the game clears away those that are a day old.
 - A saved street that can't be read, or that breaks a rule of the game, is dropped whole. You start afresh, and keep your stamps. The same goes for a count of over 10^15, which no game reaches.
 - A half-done street that was saved before there was gossip is dropped whole too, whichever street it is. One that was saved since then comes back, with No. 7's mirror broken.
 - A tab that the browser duplicates starts with a copy of the street, and then keeps its own. If the street can't be saved, the sheet beside it says so.
@@ -127,7 +128,7 @@ A hallway has thirteen *spots* where things are kept, such as pegs and shelves. 
 - Proved: a save reads back as it was written, and gives the same households, rooms, labels, dark houses, notes, parcels, bites and time, with the slots as if you had walked away. That's within one version of the game, and for a street that your saved stamps have opened. So if the browser couldn't save those stamps, a reload loses the street too.
 - Proved: whatever is in a save, it's taken whole or not at all. A street that comes from one has every clue in sight and one household for each parcel, as above. It's for the same town, you've reached it, and its save has today's edition number. No parcel is on two doorsteps, no row has two notes, no count is negative and no slot is growling.
 - Only tested: that play keeps to what the first proof assumes, which is a slot for each door, a bite counted for each slot that's chewing, and a seed and counts from 0 to 10^15. It's also only tested that the page saves at each note, parcel, growl, snap and step away and once a second, that it takes the save up again, that tabs are kept apart, and that stepping away leaves your notes, parcels and bites alone.
-- Only tested: that Back and Forward within a town lose no note or parcel's place, and take back no bite or knock. test/back.mjs and test/history.mjs try that with the browser's cache of pages on and off, and the second wanders through several towns at random. It needs the tab's storage, so if the street can't be saved, each cached page keeps its own.
+- Only tested: that Back and Forward within a town lose no note or parcel's place, and take back no bite or knock. test/back.mjs and test/history.mjs try that with the browser's cache of pages on and off, and the second wanders through several towns at random. It needs the browser's storage, so if that's full or blocked, each cached page keeps its own street.
 
 **Parcels, notes and stamps follow their rules.**
 - Proved: a street starts with bare doorsteps, no bites and no time on the clock. A parcel goes where you leave it, and is never on two doorsteps. You can knock exactly when every doorstep has a parcel, and can't move one afterward.
@@ -141,7 +142,7 @@ The screens, the resident's stepping aside, adding up the seconds, bites and sta
 In site/src:
 - rules/ has the rules and their claims, with no vars or views. Start with street.stet, visibility.stet, slot.stet and save.stet. If you change which households, labels or dark houses a seed gives, raise `current_edition` in save.stet.
 - art/ has the drawings, and the camera that puts them in perspective.
-- screens/ has the screens and the controls. game.stet has the state, and app.stet the frame of the page.
+- screens/ has the screens and the controls. game.stet has the state, visits.stet keeps a tab's pages in step, and app.stet has the frame of the page.
 
 The scripts in test/ are in JavaScript, and drive Chromium themselves, since a page test can't read an SVG's pixels, hear anything, hold a pen or go back to a cached page. To run just one, or those in slow/, use `stet build --dev && SITE=site/tmp/site test/sight.mjs`.
 

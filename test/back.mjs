@@ -86,7 +86,41 @@ async function comeBackFromAnotherTown(tab) {
   assert.equal((await readStreet(tab)).mailbag, "2 parcels to leave", "so has the save");
 }
 
-await withTab(desktop, comeBackFromAnotherTown);
+// A window that the page opens starts with a copy of the tab's session storage, as a duplicate does.
+async function ignoreADuplicateTab(tab) {
+  await tab.open("/?town=1");
+  await pressEach(tab, "No. 1", "Horns", "Street");
+  await tab.send("Runtime.evaluate", { expression: "void (window.twin = open(location.href))", userGesture: true });
+  await tab.run(async () => {
+    for (const selector of [".house:has(.noted)", ".tag button", ".tag.here"]) {
+      while (!twin.document.querySelector(selector)) await new Promise((done) => setTimeout(done, 10));
+      twin.document.querySelector(selector).click();
+    }
+
+    twin.close();
+    while (document.hidden) await new Promise((done) => setTimeout(done, 10));
+  });
+
+  await tab.open(anotherSite);
+  await tab.go(-1);
+  const { mailbag, notes } = await readStreet(tab);
+  assert.deepEqual([mailbag, notes], ["3 parcels to leave", ["Horns", "", ""]]);
+}
+
+// She can't save on the second page, which mustn't then go back to the first one's street.
+async function keepHerWorkWhenStorageFills(tab) {
+  for (const page of ["/?town=1", elsewhere]) await tab.open(page);
+  await tab.beforeEachPage(() => {
+    Storage.prototype.setItem = () => { throw new DOMException("full", "QuotaExceededError"); };
+  });
+  await tab.open("/?town=1");
+  await pressEach(tab, "No. 1", "Horns", "Street");
+  await tab.go(-1);
+  await tab.go(1);
+  assert.deepEqual((await readStreet(tab)).notes, ["Horns", "", ""]);
+}
+
+for (const play of [comeBackFromAnotherTown, ignoreADuplicateTab, keepHerWorkWhenStorageFills]) await withTab(desktop, play);
 for (const [between, cachesPages] of [[anotherSite, false], [elsewhere, true], [anotherSite, true]]) {
   for (const play of [keepHerWork, keepAKnockThatWon, keepAKnockThatLost, keepNotesFromBothVisits]) {
     await withTab(desktop, (tab) => play(tab, between), { cachesPages });

@@ -46,7 +46,7 @@ view Page() {
       <h1>"Through the Mail Slot"</h1>
       <Signpost/>
       <Score/>
-      <div class="tools"><RouteButton key={game.visit_number}/><SoundButton/></div>
+      <div class="tools"><RouteButton key={game.catch_ups}/><SoundButton/></div>
     </header>
     <main>
       match game.place {

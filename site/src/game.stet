@@ -7,9 +7,10 @@ import ./rules/peek { Peek, Stance }
 import ./rules/progress { Progress }
 import ./rules/round { Logbook, Round }
 import ./rules/route { Level }
-import ./rules/save { Resumed, Save, Visit }
+import ./rules/save { Resumed, Save }
 import ./rules/slot { Step, gives_fair_warning }
 import ./sound
+import ./visits
 
 pub type Place = outside | at_slot(door: Int) | at_open_door(door: Int)
 
@@ -30,14 +31,6 @@ pub live is_town_unknown = @town is none and router.query("town") is not none
 // Each tab keeps its own street, and takes it up again when the page opens.
 live saved_street = storage.slot<Save?>("street", none, area: :session, shows_notice: false)
 
-// The browser may keep several pages of one town for Back and Forward, and only the one that she
-// was on last has her street right. Each town has its own record, since she may pass through
-// another.
-live latest_visit =
-  storage.slot("visit/{@town?.text() else "none"}", Visit {}, area: :session, shows_notice: false)
-
-pub var visit_number = @latest_visit.value.next_number()
-
 // The street shows this. The usual notice would come each second, and could cover a growl.
 pub live is_street_unsaved = @saved_street.has_failed
 
@@ -45,6 +38,9 @@ var opening = resume_or_deal(@saved_street.value)
 pub var round = @opening.round
 pub var place = Place.outside
 pub var peek = @opening.peek
+
+// A view that a reload would reset, such as the Route, takes this as its key.
+pub var catch_ups = 0
 
 // This gives a slot new patience after a snap. It has its own stream, so as not to repeat the old.
 var rng = random.stream(@round.seed, 1)
@@ -68,35 +64,28 @@ task keep_street {
 task come_back {
   loop {
     await Window.wait_for(["pageshow"])
-    if is_outdated() { catch_up() }
+    if visits.later_visit(@town) is some(later) { catch_up(later.save) }
 
     // Another town may have taken this one's place in the save.
     save_street()
   }
 }
 
-// Whether she has had this town on another page of this tab since she was last on this one.
-fn is_outdated() -> Bool {
-  @latest_visit.read_again()
-  @latest_visit.value.number > @visit_number
-}
-
 fn save_street() {
-  if is_outdated() { return }
   save = Save.of_street(@town, @round, @peek)
   @saved_street.set(save)
-  @latest_visit.set(Visit { number: @visit_number, save })
+  visits.record(@town, save)
 }
 
-// Begins a new visit where the latest left off, as a reload would.
-fn catch_up() {
+// Takes the street up where another page left it, as a reload would.
+fn catch_up(save: Save?) {
   sound.cut_off()
   @saved.read_again()
-  @visit_number = @latest_visit.value.next_number()
-  latest = resume_or_deal(@latest_visit.value.save)
+  latest = resume_or_deal(save)
   @place = :outside
   @round = latest.round
   @peek = latest.peek
+  @catch_ups += 1
 }
 
 fn resume_or_deal(save: Save?) -> Resumed {

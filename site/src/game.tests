@@ -248,14 +248,23 @@ test "a damaged street is dropped whole, and she keeps her stamps" {
   expect tab.texts(css(".street:enabled small")) == ["1 of 3 stamps", "0 of 3 stamps"]
 }
 
-test "a damaged record of her visits doesn't stop her street from being saved" {
+fn visit_keys(tab: BrowserTab) -> List<Text> {
+  tab.stored_keys(:local).filter(key => key.starts_with("visit/"))
+}
+
+test "a record of a visit is cleared away if it's damaged or a day old, and her street is kept" {
+  set_time_limit(120s)
   tab = at_first_slot()
-  expect tab.stored_keys(:session) == ["street", "visit/1"]
-  tab.store(:session, "visit/1", each("oops", `{"number":-1}`, `{"number":4294967295}`))
+  for button in ["Leave here: Staring jar", "Street"] { tab.click(button) }
+  own_keys = visit_keys(tab)
+  tab.store(:local, "visit/closed/1", tab.stored(:local, own_keys[0]))
+  for key in [own_keys[0], "visit/damaged/1"] { tab.store(:local, key, "oops") }
+  wait(23h)
   tab.reload()
-  for button in ["No. 1", "Leave here: Staring jar"] { tab.click(button) }
+  expect visit_keys(tab) == (own_keys + ["visit/closed/1"]).sorted()
+  wait(2h)
   tab.reload()
-  expect tab.is_visible("2 parcels to leave")
+  expect visit_keys(tab) == own_keys and tab.is_visible("2 parcels to leave")
 }
 
 test "a street that was saved before there was gossip is dropped whole, and she keeps her stamps" {

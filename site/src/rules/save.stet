@@ -13,14 +13,6 @@ const current_edition = 2
 pub data Save { edition: Int = 1, town: Int?, logbook: Logbook, slots: List<Slot> }
 pub Save is Json
 
-// A stay on one page of a town, and the street as she left it there. A tab counts each town's
-// visits from 1.
-pub data Visit { number: u32 = 0, save: Save? = none }
-pub Visit is Json
-
-// Only damage could bring the count to its end, and that mustn't stop the page from opening.
-pub fn Visit.next_number(self) -> u32 { @number.checked_add(1) else @number }
-
 pub data Resumed { round: Round, peek: Peek }
 
 // There's nothing to keep after the knock.
