@@ -120,7 +120,22 @@ async function keepHerWorkWhenStorageFills(tab) {
   assert.deepEqual((await readStreet(tab)).notes, ["Horns", "", ""]);
 }
 
-for (const play of [comeBackFromAnotherTown, ignoreADuplicateTab, keepHerWorkWhenStorageFills]) await withTab(desktop, play);
+// A cached page is dropped if it gets a message. The page after it stays in the cache, and so keeps
+// their process alive, with its old copy of the session storage.
+async function comeBackToAPageThatWasDropped(tab) {
+  await tab.open("/?town=1");
+  await tab.run(() => void (new BroadcastChannel("drop").onmessage = () => {}));
+  for (const page of [elsewhere, anotherSite, "/?town=1"]) await tab.open(page);
+  await tab.run(() => new BroadcastChannel("drop").postMessage(""));
+  await pressEach(tab, "No. 3", "Wings");
+  await tab.go(-3, false);
+  assert.deepEqual((await readStreet(tab)).notes, ["", "Wings", ""]);
+}
+
+for (const play of [comeBackToAPageThatWasDropped, comeBackFromAnotherTown, ignoreADuplicateTab, keepHerWorkWhenStorageFills]) {
+  await withTab(desktop, play);
+}
+
 for (const [between, cachesPages] of [[anotherSite, false], [elsewhere, true], [anotherSite, true]]) {
   for (const play of [keepHerWork, keepAKnockThatWon, keepAKnockThatLost, keepNotesFromBothVisits]) {
     await withTab(desktop, (tab) => play(tab, between), { cachesPages });

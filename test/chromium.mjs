@@ -79,8 +79,8 @@ class Tab {
   }
 
   // Goes Forward by some pages, or Back if that's negative.
-  go(pages) {
-    return this.#leave(`history.go(${pages})`, this.cachesPages);
+  go(pages, isFromCache = this.cachesPages) {
+    return this.#leave(`history.go(${pages})`, isFromCache);
   }
 
   reload() {
