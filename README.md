@@ -71,7 +71,7 @@ No. 7's mirror is broken, on each of the four streets that have a No. 7. The she
 - For that, each tab also leaves a copy of each town's street in local storage. Opening the game clears away those that are a day old.
 - A saved street that can't be read, or that breaks a rule of the game, is dropped whole. You start afresh, and keep your stamps. The same goes for a count of over 10^15, which no game reaches.
 - A half-done street that was saved before there was gossip is dropped whole too, whichever street it is. One that was saved since then comes back, with No. 7's mirror broken.
-- A tab that the browser duplicates starts with a copy of the street, and then keeps its own. If the street can't be saved, the sheet beside it says so.
+- A tab that the browser duplicates starts with a copy of the street, and then keeps its own. But if it was duplicated while away from the game, coming back may bring up the other tab's work in that town. If the street can't be saved, the sheet beside it says so.
 
 ### Limits
 

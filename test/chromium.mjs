@@ -65,7 +65,12 @@ class Tab {
 
   // Starts a street afresh, where the tab would otherwise take up its last.
   async visit(address) {
-    await this.run(() => location.protocol === "http:" && sessionStorage.clear());
+    await this.run(() => {
+      if (location.protocol === "http:") sessionStorage.clear();
+
+      // The old page may save again as it goes.
+      Storage.prototype.setItem = () => {};
+    });
     await this.send("Page.navigate", { url: this.origin + address });
     await this.run(async () => {
       while (!document.querySelector("main")) await new Promise((done) => setTimeout(done, 10));

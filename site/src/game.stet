@@ -34,7 +34,10 @@ live saved_street = storage.slot<Save?>("street", none, area: :session, shows_no
 // The street shows this. The usual notice would come each second, and could cover a growl.
 pub live is_street_unsaved = @saved_street.has_failed
 
-var opening = resume_or_deal(@saved_street.value)
+var opening = resume_or_deal(
+  if visits.missed_visit(@town) is some(missed) { missed.save } else { @saved_street.value }
+)
+
 pub var round = @opening.round
 pub var place = Place.outside
 pub var peek = @opening.peek
