@@ -84,7 +84,7 @@ No. 7's mirror is broken, on each of the four streets that have a No. 7. The she
 
 ## The rules, and what's proved
 
-The proofs are about the game's rules, and their seconds are those of the game's clock. They don't cover what's drawn, how it sounds or how the page reads your keys and pointer, and they don't rule out a panic. The page tests and the scripts in test/ cover those, so use `--scripts` after changing a drawing, a style or a sound. REVIEWS.md lists what reviews have found, as the game was then.
+The proofs are about the game's rules, and their seconds are those of the game's clock. They don't cover what's drawn, how it sounds or how the page reads your keys and pointer, and they don't rule out a panic. The page tests and the scripts in test/ cover those, so use `--scripts` after changing a drawing, a style or a sound. REVIEWS.md lists what reviews have found.
 
 A hallway has thirteen *spots* where things are kept, such as pegs and shelves. The proofs treat each thing as a rectangle, and treat it and its furniture together as a larger one, its *outline*, which blocks the view.
 
@@ -135,7 +135,7 @@ A hallway has thirteen *spots* where things are kept, such as pegs and shelves. 
 - Proved: circling a clue changes only its own row at its own door. Notes that are right never tick a false line of a label, or strike out a true one.
 - Proved: each stamp is won exactly when its terms are met, going by the bites and the time that were counted. A street keeps your best result, from 0 to 3 stamps, and is open exactly when every street before it has a stamp.
 
-The screens, the resident's stepping aside, adding up the seconds, bites and stamps, each street's Express time, the Route's locks and saving the stamps are only tested. So is turning the sound off: test/mute.mjs records each sound being cut off, from this tab and from another. That a household has one quirk for each feature, and that the eye is within its reach, are part of their types, and are checked at run time wherever the compiler can't prove them. Whether the monsters look like their quirks was checked by eye. Nobody has listened to the sounds, so nothing says that the growl sounds like one.
+The screens, reading the town from the address, the resident's stepping aside, adding up the seconds, bites and stamps, each street's Express time, the Route's locks and saving the stamps are only tested. So is turning the sound off: test/mute.mjs records each sound being cut off, from this tab and from another. That a household has one quirk for each feature, and that the eye is within its reach, are part of their types, and are checked at run time wherever the compiler can't prove them. Whether the monsters look like their quirks was checked by eye. Nobody has listened to the sounds, so nothing says that the growl sounds like one.
 
 ## The code
 

@@ -1,5 +1,7 @@
 # Reviews
 
+The three bugs below have since been fixed, and so have the silent growl and the warning that covered the slot. The other findings still stand.
+
 ## 2027-01-08, second review, of f2d157c
 
 One new bug, seen in the pages that `stet build` and `stet release` make, in headless Chromium. The code hasn't changed since the review below, so its two bugs are still open.
