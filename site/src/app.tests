@@ -1,5 +1,5 @@
-import test_tabs { becomes_true, css, open_tab, role, wait }
-import ./playing { leave_parcels }
+import test_tabs { css, open_tab, role, wait }
+import ./playing { lean_until_bite, leave_parcels }
 import ./rules/round { Round }
 import ./rules/route { Level }
 
@@ -24,8 +24,7 @@ test "a bite counts once, and the next slot knows nothing of it" {
   tab = open_tab("/?town=1")
   tab.set_frame_rate(10)
   tab.click("Creep up to No. 1")
-  tab.key_down("space")
-  expect becomes_true(6s, () => tab.is_visible("CHOMP! It got your cap."))
+  lean_until_bite(tab)
   wait(1s)
   tab.click("No. 1")
   expect tab.is_visible("CHOMP! It got your cap.")

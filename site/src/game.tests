@@ -1,8 +1,8 @@
 // A street that's half done survives a reload.
 import test_tabs { BrowserTab, becomes_true, css, open_tab, role, wait }
 import ./playing {
-  has_broken_mirror, is_in_lamplight, is_in_the_dark, leave_parcels, open_street, right_parcels,
-  swapped_parcels, wordy_town,
+  at_first_slot, has_broken_mirror, is_growling, is_in_lamplight, is_in_the_dark, lean_until_bite,
+  lean_until_growl, leave_parcels, open_street, right_parcels, swapped_parcels, wordy_town,
 }
 
 with test_tabs
@@ -24,23 +24,11 @@ fn rooms(tab: BrowserTab) -> List<Text?> {
   clues
 }
 
-fn at_first_slot() -> BrowserTab {
-  tab = open_tab("/?town=1")
-  tab.set_frame_rate(10)
-  tab.click("No. 1")
-  tab
-}
-
-fn lean_until(tab: BrowserTab, caption: Str) {
-  tab.key_down("space")
-  expect becomes_true(6s, () => tab.is_visible(caption))
-}
-
 test "a reload keeps her street, her note, her parcel, her bite and her time" {
   set_time_limit(120s)
   tab = at_first_slot()
   for button in ["Horns", "Leave here: Wriggling sack"] { tab.click(button) }
-  lean_until(tab, "CHOMP! It got your cap.")
+  lean_until_bite(tab)
   tab.key_up("space")
   (mailbag, time) = (labels(tab), tab.texts(css("#time")))
   tab.reload()
@@ -109,16 +97,15 @@ test "frames in which nothing happens are saved only once a second" {
 test "a reload in mid-growl leaves the slot stirring, with a whole growl still to come" {
   set_time_limit(120s)
   tab = at_first_slot()
-  lean_until(tab, "GRRRR! Pull back!")
+  lean_until_growl(tab)
   wait(700ms)
   tab.reload()
   tab.key_up("space")
   tab.click("No. 1")
   expect tab.is_visible("The slot is stirring…") and tab.is_visible("0 bites")
-  tab.key_down("space")
-  expect becomes_true(500ms, () => tab.is_visible("GRRRR! Pull back!"))
+  lean_until_growl(tab, within: 500ms)
   wait(900ms)
-  expect tab.is_visible("GRRRR! Pull back!") and tab.is_visible("0 bites")
+  expect is_growling(tab) and tab.is_visible("0 bites")
   wait(100ms)
   expect tab.is_visible("1 bite")
 }

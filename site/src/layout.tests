@@ -1,6 +1,6 @@
 // What she needs to see is on the screen, whatever the window's shape.
-import test_tabs { BrowserTab, becomes_true, css }
-import ./playing { leave_parcels, open_street, wordy_town }
+import test_tabs { BrowserTab, css }
+import ./playing { lean_until_growl, leave_parcels, open_street, wordy_town }
 
 with test_tabs
 
@@ -26,8 +26,7 @@ test "on a phone that's held sideways, the growl's warning is on the screen" {
   set_time_limit(120s)
   tab = longest_street(740, 280)
   tab.click("No. 1")
-  tab.key_down("space")
-  expect becomes_true(5s, () => tab.is_visible("GRRRR! Pull back!"))
+  lean_until_growl(tab)
   expect is_in_window(tab, ".caption", 280)
 }
 
@@ -36,8 +35,7 @@ test "she sees the growl's warning even if she leans from down in the mailbag" {
   tab = longest_street(900, 600)
   tab.click("No. 1")
   tab.click("Leave here: Ticking box")
-  tab.key_down("space")
-  expect becomes_true(5s, () => tab.is_visible("GRRRR! Pull back!"))
+  lean_until_growl(tab)
   expect is_in_window(tab, ".caption", 600)
 }
 
@@ -49,8 +47,7 @@ test "in any window, the whole picture shows at a new door, at a growl and when 
   expect is_in_window(tab, ".stage", height)
 
   leave_parcels(tab, tab.texts(css(".tag h3")))
-  tab.key_down("space")
-  expect becomes_true(5s, () => tab.is_visible("GRRRR! Pull back!"))
+  lean_until_growl(tab)
   expect is_in_window(tab, ".stage", height)
 
   tab.key_up("space")

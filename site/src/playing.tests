@@ -1,6 +1,6 @@
 // Steps that the page tests share.
 import json
-import test_tabs { BrowserTab, css, open_blank_tab }
+import test_tabs { BrowserTab, becomes_true, css, open_blank_tab, open_tab }
 import ./rules/progress { Progress }
 import ./rules/route { Level }
 
@@ -31,6 +31,26 @@ pub fn open_street(level: Level, town: Int) -> BrowserTab {
   tab.visit("/?town={town}")
   expect tab.texts(css(".street-sign")) == [level.title]
   tab
+}
+
+pub fn at_first_slot() -> BrowserTab {
+  tab = open_tab("/?town=1")
+  tab.set_frame_rate(10)
+  tab.click("Peek into No. 1")
+  tab
+}
+
+pub fn is_growling(tab: BrowserTab) -> Bool { tab.is_visible("GRRRR! Pull back!") }
+
+// Both of these leave Space down.
+pub fn lean_until_growl(tab: BrowserTab, within: Duration = 5s) {
+  tab.key_down("space")
+  expect becomes_true(within, () => is_growling(tab))
+}
+
+pub fn lean_until_bite(tab: BrowserTab) {
+  tab.key_down("space")
+  expect becomes_true(6s, () => tab.is_visible("CHOMP! It got your cap."))
 }
 
 // There's a glint for each of the ten things in the hallway and the thirteen in the mirror, and no

@@ -1,8 +1,7 @@
 import ./label { Hint, Label }
 import ./manners { remark }
+import ./samples { imp }
 import ./street { Parcel }
-
-const imp = Household { head: :horns, eyes: :one_eye, body: :wings, feet: :one_foot, pet: :bat }
 
 const row = [
   imp,

@@ -1,6 +1,6 @@
 import random
+import ./samples { imp }
 
-const imp = Household { head: :horns, eyes: :one_eye, body: :wings, feet: :one_foot, pet: :bat }
 const neighbors = [imp, Household { ..imp, body: :tail }, Household { ..imp, pet: :spider }]
 
 test "a label fits only if every one of its hints does" {

@@ -1,6 +1,5 @@
 import random
-
-const imp = Household { head: :horns, eyes: :one_eye, body: :wings, feet: :one_foot, pet: :bat }
+import ./samples { imp }
 
 fn spot_of(room: Room, quirk: Quirk) -> Spot {
   room.things.first_where(placed => placed.thing == :clue(quirk))?.spot else panic("no such clue")

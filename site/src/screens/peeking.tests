@@ -1,16 +1,12 @@
 import test_tabs {
   BoundingBox, BrowserTab, becomes_true, css, open_blank_tab, open_tab, role, wait,
 }
-import ../playing { is_in_the_dark, is_in_lamplight, leave_parcels, open_street }
+import ../playing {
+  at_first_slot, is_growling, is_in_lamplight, is_in_the_dark, lean_until_bite, lean_until_growl,
+  leave_parcels, open_street,
+}
 
 with test_tabs
-
-fn at_first_slot() -> BrowserTab {
-  tab = open_tab("/?town=1")
-  tab.set_frame_rate(10)
-  tab.click("Peek into No. 1")
-  tab
-}
 
 // Where the gauge shows her eye.
 fn eye(tab: BrowserTab) -> Text? { tab.attribute(css(".gauge > g"), "transform") }
@@ -38,10 +34,9 @@ test "the keys move her eye to each end of its reach" {
 
 test "the slot growls, and then bites if she keeps leaning" {
   tab = at_first_slot()
-  tab.key_down("space")
-  expect becomes_true(5s, () => tab.is_visible("GRRRR! Pull back!"))
+  lean_until_growl(tab)
   wait(800ms)
-  expect tab.is_visible("GRRRR! Pull back!") and tab.count(css(".door-growling .jaw")) == 2
+  expect is_growling(tab) and tab.count(css(".door-growling .jaw")) == 2
   wait(300ms)
   expect tab.is_visible("CHOMP! It got your cap.") and tab.count(css(".door-chewing .jaw")) == 2
 }
@@ -66,18 +61,25 @@ fn jaws_showing(tab: BrowserTab) -> Int {
 test "the teeth are hidden until the growl, and don't shut until the snap" {
   tab = at_first_slot()
   expect jaws_showing(tab) == 0
-  tab.key_down("space")
-  expect becomes_true(5s, () => tab.is_visible("GRRRR! Pull back!"))
+  lean_until_growl(tab)
   expect jaws_showing(tab) == 2 and not are_teeth_shut(tab)
   if each(false, true) { tab.key_up("space") }
   wait(1.1s)
   expect are_teeth_shut(tab)
 }
 
+// Waits a frame at a time, so as to stop at the very start of the growl.
+fn wait_out_stirring(tab: BrowserTab, frame: Duration, most_frames: Int) {
+  for _ in 0..most_frames {
+    if not tab.is_visible("The slot is stirring…") { break }
+    wait(frame)
+  }
+}
+
 // Waits until she's bitten, and returns how long the growl showed, to the nearest `tick`.
 fn length_of_growl(tab: BrowserTab, tick: Duration) -> Duration {
   var length = 0s
-  while tab.is_visible("GRRRR! Pull back!") and length < 20s {
+  while is_growling(tab) and length < 20s {
     wait(tick)
     length += tick
   }
@@ -92,11 +94,7 @@ test "the growl shows for a whole second" {
   tab.set_frame_rate(20)
   tab.key_down("space")
   wait(2s)
-  for _ in 0..60 {
-    if not tab.is_visible("The slot is stirring…") { break }
-    wait(50ms)
-  }
-
+  wait_out_stirring(tab, 50ms, 60)
   expect length_of_growl(tab, 50ms) == 1s
 }
 
@@ -104,15 +102,13 @@ test "if each frame stalls for a second, the growl still shows for ten of them" 
   set_time_limit(120s)
   tab = at_first_slot()
   tab.set_frame_rate(1)
-  tab.key_down("space")
-  expect becomes_true(60s, () => tab.is_visible("GRRRR! Pull back!"))
+  lean_until_growl(tab, within: 60s)
   expect length_of_growl(tab, 1s) == 10s
 }
 
 test "the slot misses if she heeds the growl" {
   tab = at_first_slot()
-  tab.key_down("space")
-  expect becomes_true(5s, () => tab.is_visible("GRRRR! Pull back!"))
+  lean_until_growl(tab)
   wait(700ms)
   tab.key_up("space")
   wait(400ms)
@@ -124,8 +120,7 @@ test "the slot misses if she heeds the growl" {
 test "switching tabs in the middle of a growl ends it, and leaves a whole one to come" {
   set_time_limit(120s)
   tab = at_first_slot()
-  tab.key_down("space")
-  expect becomes_true(5s, () => tab.is_visible("GRRRR! Pull back!"))
+  lean_until_growl(tab)
   wait(300ms)
   lets_go_first = each(false, true)
   if lets_go_first { tab.key_up("space") }
@@ -137,18 +132,13 @@ test "switching tabs in the middle of a growl ends it, and leaves a whole one to
 
   if not lets_go_first { tab.key_up("space") }
   tab.key_down("space")
-  for _ in 0..5 {
-    if not tab.is_visible("The slot is stirring…") { break }
-    wait(100ms)
-  }
-
+  wait_out_stirring(tab, 100ms, 5)
   expect tab.is_visible("0 bites") and length_of_growl(tab, 100ms) == 1s
 }
 
 fn back_after_a_growl(way_out: Str) -> BrowserTab {
   tab = at_first_slot()
-  tab.key_down("space")
-  expect becomes_true(5s, () => tab.is_visible("GRRRR! Pull back!"))
+  lean_until_growl(tab)
   wait(700ms)
   tab.click(way_out)
   tab.key_up("space")
@@ -161,11 +151,7 @@ test "a slot that she left in mid-growl soon growls again if she leans, for a wh
   set_time_limit(120s)
   tab = back_after_a_growl(each("Street", "No. 3"))
   tab.key_down("space")
-  for _ in 0..5 {
-    if not tab.is_visible("The slot is stirring…") { break }
-    wait(100ms)
-  }
-
+  wait_out_stirring(tab, 100ms, 5)
   expect tab.is_visible("0 bites") and length_of_growl(tab, 100ms) == 1s
 }
 
@@ -182,7 +168,7 @@ test "stepping to the street doesn't soothe a slot, and leaning at it doesn't wa
   var leans = 1
   loop {
     tab.key_down("space")
-    if becomes_true(1.5s, () => tab.is_visible("GRRRR! Pull back!")) { break }
+    if becomes_true(1.5s, () => is_growling(tab)) { break }
     tab.key_up("space")
     for button in ["Street", "No. 1"] { tab.click(button) }
     leans += 1
@@ -195,8 +181,7 @@ test "stepping to the street doesn't soothe a slot, and leaning at it doesn't wa
 
 fn just_bitten() -> BrowserTab {
   tab = at_first_slot()
-  tab.key_down("space")
-  expect becomes_true(6s, () => tab.is_visible("CHOMP! It got your cap."))
+  lean_until_bite(tab)
   tab.key_up("space")
   tab
 }
@@ -306,7 +291,7 @@ test "on a touch screen, the button that she's holding doesn't cover the growl's
   tab.set_frame_rate(10)
   was_covered_asleep = is_caption_covered(tab)
   tab.finger_down("Hold to lean in", 10.0, 10.0)
-  expect becomes_true(5s, () => tab.is_visible("GRRRR! Pull back!"))
+  expect becomes_true(5s, () => is_growling(tab))
   expect not is_caption_covered(tab)
   expect not was_covered_asleep
 }
@@ -336,7 +321,7 @@ test "the lantern goes out when she heeds a growl or goes to another door, and s
   tab = at_dark_slot()
   tab.key_down("space")
   for _ in 0..50 {
-    if tab.is_visible("GRRRR! Pull back!") { break }
+    if is_growling(tab) { break }
     wait(100ms)
   }
 
@@ -344,7 +329,7 @@ test "the lantern goes out when she heeds a growl or goes to another door, and s
   expect is_in_lamplight(tab)
   tab.key_up("space")
   wait(400ms)
-  expect is_in_the_dark(tab) and tab.is_visible("GRRRR! Pull back!")
+  expect is_in_the_dark(tab) and is_growling(tab)
   wait(100ms)
   expect tab.is_visible("SNAP! It missed you.") and tab.is_visible("0 bites")
 

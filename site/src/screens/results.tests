@@ -1,5 +1,7 @@
-import test_tabs { BrowserTab, becomes_true, css, open_tab, wait }
-import ../playing { leave_parcels, open_street, right_parcels, swapped_parcels }
+import test_tabs { BrowserTab, css, open_tab, wait }
+import ../playing {
+  at_first_slot, lean_until_bite, leave_parcels, open_street, right_parcels, swapped_parcels,
+}
 import ../rules/round { Round }
 
 with test_tabs
@@ -24,11 +26,9 @@ test "a clean round wins three stamps, and the next street is still open after a
 }
 
 test "a bite costs the second stamp" {
-  tab = open_tab("/?town=1")
-  tab.set_frame_rate(10)
-  tab.click("No. 1")
-  tab.key_down("space")
-  expect becomes_true(6s, () => tab.is_visible("1 bite"))
+  tab = at_first_slot()
+  lean_until_bite(tab)
+  expect tab.is_visible("1 bite")
   tab.key_up("space")
   finish(tab, right_parcels)
   expect tab.texts(css(".won h3")) == ["Signed for", "Express"]
@@ -36,9 +36,7 @@ test "a bite costs the second stamp" {
 
 test "dawdling costs the express stamp" {
   set_time_limit(120s)
-  tab = open_tab("/?town=1")
-  tab.set_frame_rate(10)
-  tab.click("No. 1")
+  tab = at_first_slot()
   wait(76.5s)
   finish(tab, right_parcels)
   expect tab.texts(css(".won h3")) == ["Signed for", "Not a scratch"]
