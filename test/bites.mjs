@@ -1,14 +1,8 @@
 #!/usr/bin/env node
 // However she leans, lets go, leaves and comes back, each bite is fair.
 import assert from "node:assert/strict";
-import { desktop, elsewhere, withTab } from "./chromium.mjs";
-import { picker } from "./playing.mjs";
-
-const waysOut = {
-  "another tab": (tab) => tab.hideFor(5000),
-  "another page": (tab) => tab.open(elsewhere).then(() => tab.go(-1)),
-  "another town": (tab) => tab.open("/?town=2").then(() => tab.go(-1)),
-};
+import { desktop, withTab } from "./chromium.mjs";
+import { picker, space, waysOut } from "./playing.mjs";
 
 // Runs in the page, and returns how long the warning had been showing at each bite. It stops early if
 // a growl begins, so that her next moves can be timed from there.
@@ -28,7 +22,6 @@ async function watch(ms, frameMs) {
 
 async function tempt(tab, seed) {
   const pick = picker(seed);
-  const space = (action) => tab.key(action, " ", "Space");
   const log = [];
   let biteCount = 0;
   await tab.open("/?town=1");
@@ -37,7 +30,7 @@ async function tempt(tab, seed) {
     const isGrowling = (await tab.texts(".mood-growling")).length > 0;
     const step = isGrowling ? pick(["lean", "lean", "let go", "leave"]) : "lean";
     if (step === "leave") {
-      const way = pick(Object.keys(waysOut));
+      const way = pick(["another tab", "another page", "another town"]);
       log.push(way);
       await waysOut[way](tab);
       await tab.run(() => (window.seenMs = 0));
@@ -46,7 +39,7 @@ async function tempt(tab, seed) {
 
     const [ms, frameMs] = isGrowling ? [pick([60, 460, 960]), 20] : [9000, 100];
     log.push(`${step} ${ms}`);
-    await space(step === "lean" ? "down" : "up");
+    await space(tab, step === "lean" ? "down" : "up");
     for (const seenMs of await tab.run(watch, ms, frameMs)) {
       assert(seenMs >= 1000, `she saw ${seenMs} ms of growling, after ${log.slice(-6).join(", ")}`);
       assert.equal(step, "lean", `she was bitten after ${log.slice(-6).join(", ")}`);

@@ -46,6 +46,11 @@ export async function withTab(device, play, { cachesPages = true } = {}) {
   }
 }
 
+// Waits for several calls of `withTab`. Each gets to close its browser, even if another fails.
+export async function allFinish(runs) {
+  for (const { status, reason } of await Promise.allSettled(runs)) if (status === "rejected") throw reason;
+}
+
 class Tab {
   constructor(send, origin, device, cachesPages) {
     Object.assign(this, { send, origin, device, cachesPages });

@@ -2,14 +2,9 @@
 // Her eye and her lean follow her hands, with input that a page test can't send.
 import assert from "node:assert/strict";
 import { desktop, middleOf, phone, tablet, withTab } from "./chromium.mjs";
-import { findEye, isLeaning, picker } from "./playing.mjs";
+import { findEye, goToSlot, isLeaning, leanButton, picker, space } from "./playing.mjs";
 
 const modifier = { Alt: 1, Control: 2, Meta: 4, Shift: 8 };
-
-async function goToSlot(tab) {
-  await tab.visit("/?town=1");
-  await tab.press("No. 1");
-}
 
 function placeIn(box, across, down) {
   return { x: box.x + box.width * across, y: box.y + box.height * down };
@@ -39,7 +34,7 @@ async function reachEveryCornerAndLeanOnlyByChoice(tab) {
 
   if (tab.device.mobile) await tab.pointer("up", middleOf(picture));
   for (const action of ["down", "up"]) {
-    await tab.pointer(action, middleOf(await tab.box(".lean")));
+    await leanButton(tab, action);
     assert.equal(await isLeaning(tab), action === "down", "she leans while she holds the button");
   }
 }
@@ -72,7 +67,7 @@ async function letGoInAwkwardWays(tab) {
 
   // And a key that's let go under Command is never reported.
   await goToSlot(tab);
-  await tab.key("down", " ", "Space");
+  await space(tab, "down");
   await tab.key("down", "Meta", "MetaLeft", modifier.Meta);
   await tab.key("up", "Meta", "MetaLeft");
   if (await isLeaning(tab)) stuck.push("Space, let go under Command");

@@ -2,8 +2,9 @@
 // A dark hallway gives nothing away until she tempts the slot, and then shows every clue without a
 // bite, going by the pixels on the screen.
 import assert from "node:assert/strict";
-import { desktop, phone, tablet, withTab } from "./chromium.mjs";
-import { listThings, lookAt, onScreen, recognize, takeHold } from "./looking.mjs";
+import { allFinish, desktop, phone, tablet, withTab } from "./chromium.mjs";
+import { brightness, listThings, lookAt, onScreen, recognize, takeHold } from "./looking.mjs";
+import { space } from "./playing.mjs";
 
 // Every third pixel of the slot, each way.
 async function slotColors(tab) {
@@ -26,19 +27,16 @@ async function survey(tab, town) {
     await tab.pointer("move", { x: picture.x + picture.width * across, y: picture.y + picture.height * down });
     await tab.frames(12);
     const back = await slotColors(tab);
-    await tab.key("down", " ", "Space");
+    await space(tab, "down");
     await tab.frames(1);
     const tap = await slotColors(tab);
     await tab.frames(1);
     views.push({ back, tap, lean: await slotColors(tab) });
-    await tab.key("up", " ", "Space");
+    await space(tab, "up");
   }
 
   return views;
 }
-
-const mean = (colors, measure) => colors.reduce((sum, color) => sum + measure(color), 0) / colors.length;
-const brightness = (colors) => mean(colors, (color) => Math.max(...color));
 
 // These two towns' hallways have a different thing in every spot, and are otherwise the same.
 async function seeNoDifferenceInTheDark(tab) {
@@ -48,7 +46,7 @@ async function seeNoDifferenceInTheDark(tab) {
     assert(tap.join() === others[i].tap.join(), `view ${i} is the same during a tap`);
     assert(lean.join() !== others[i].lean.join(), `view ${i} differs by the lantern`);
     assert(brightness(back) > 20 && brightness(back) < brightness(lean) / 2, `view ${i} is dim, and not black`);
-    assert(mean(lean, ([red, , blue]) => red > blue) > 0.6, `view ${i} is warm by the lantern`);
+    assert(lean.filter(([red, , blue]) => red > blue).length / lean.length > 0.6, `view ${i} is warm by the lantern`);
   }
 }
 
@@ -74,9 +72,7 @@ async function seeAWholeHallway(tab) {
   assert.equal(await tab.run(() => document.querySelector("#bites").textContent), "0 bites");
 }
 
-// Each gets to close its browser, even if another fails.
-const outcomes = await Promise.allSettled([
+await allFinish([
   withTab(desktop, (tab) => seeNoDifferenceInTheDark(tab).then(() => seeAGlintAtEverySpot(tab))),
   ...[desktop, phone, tablet].map((device) => withTab(device, seeAWholeHallway)),
 ]);
-for (const { status, reason } of outcomes) if (status === "rejected") throw reason;

@@ -2,7 +2,8 @@
 // The slot always growls before it snaps, going by what comes out of the speakers and the screen.
 import assert from "node:assert/strict";
 import { desktop, middleOf, phone, withTab } from "./chromium.mjs";
-import { lean, loudness, playUntil, recordSound } from "./listening.mjs";
+import { loudness, recordSound } from "./listening.mjs";
+import { goToSlot, leanButton, playUntil, space } from "./playing.mjs";
 
 // How much of an element's box is of a color that passes `test`, from 0 to 1.
 async function share(tab, selector, test) {
@@ -23,12 +24,12 @@ async function hearEachGrowl(tab, street) {
   await tab.press("No. 1");
 
   // She heeds the first growl, and not the second.
-  await lean(tab, "down");
+  await leanButton(tab, "down");
   const firstGrowl = await playUntil(tab, "GRRRR");
-  await lean(tab, "up");
+  await leanButton(tab, "up");
   const miss = await playUntil(tab, "SNAP");
   await playUntil(tab, "asleep");
-  await lean(tab, "down");
+  await leanButton(tab, "down");
   const secondGrowl = await playUntil(tab, "GRRRR");
   const bite = await playUntil(tab, "CHOMP");
 
@@ -52,18 +53,17 @@ function isJolting(tab) {
 async function comeAndGoWithNoSnap(tab) {
   await tab.beforeEachPage(recordSound);
   for (const wayOut of ["Street", "No. 3"]) {
-    await tab.visit("/?town=1");
-    await tab.press("No. 1");
-    await lean(tab, "down");
+    await goToSlot(tab);
+    await leanButton(tab, "down");
     const left = await playUntil(tab, "GRRRR");
-    await lean(tab, "up");
+    await leanButton(tab, "up");
     for (const button of [wayOut, "No. 1"]) await tab.press(button);
     await tab.frames(10);
 
-    await lean(tab, "down");
+    await leanButton(tab, "down");
     const growl = await playUntil(tab, "GRRRR");
     const bite = await playUntil(tab, "CHOMP");
-    await lean(tab, "up");
+    await leanButton(tab, "up");
     assert(await isJolting(tab), "she sees the snap");
     for (const button of [wayOut, "No. 1"]) await tab.press(button);
     assert(!await isJolting(tab), "she sees no second snap");
@@ -80,17 +80,16 @@ async function comeAndGoWithNoSnap(tab) {
 
 async function hearANewGrowlAfterAnotherTab(tab) {
   await tab.beforeEachPage(recordSound);
-  await tab.visit("/?town=1");
-  await tab.press("No. 1");
-  await lean(tab, "down");
+  await goToSlot(tab);
+  await leanButton(tab, "down");
   const left = await playUntil(tab, "GRRRR") + 300;
   await tab.frames(3);
-  await lean(tab, "up");
+  await leanButton(tab, "up");
   await tab.hideFor(5000);
   assert.deepEqual(await tab.texts("#bites, .caption, .notebook h2"), ["0 bites", "The slot is stirring…", "Who lives at No. 1?"]);
 
   await tab.frames(5, 50);
-  await lean(tab, "down");
+  await leanButton(tab, "down");
   const growl = await playUntil(tab, "GRRRR");
   const bite = await playUntil(tab, "CHOMP");
   const tape = await tab.run(() => playTape());
@@ -104,8 +103,8 @@ async function hearANewGrowlAfterAnotherTab(tab) {
 async function hearTheGrowlHoweverSheComesToIt(tab) {
   const suspend = () => tab.run(() => suspendSound());
   const press = (label) => () => tab.press(label);
-  const holdButton = () => lean(tab, "down");
-  const holdSpace = () => tab.key("down", " ", "Space");
+  const holdButton = () => leanButton(tab, "down");
+  const holdSpace = () => space(tab, "down");
   const touchDoor = async () => {
     for (const action of ["down", "up"]) await tab.pointer(action, middleOf(await tab.box(".peeking")));
   };
@@ -124,7 +123,7 @@ async function hearTheGrowlHoweverSheComesToIt(tab) {
     for (const step of steps) await step();
     const growl = await playUntil(tab, "GRRRR");
     assert(loudness(await tab.run(() => playTape()), growl, growl + 900) > 0.02, `she hears the growl ${way}`);
-    if (steps.includes(holdButton)) await lean(tab, "up");
+    if (steps.includes(holdButton)) await leanButton(tab, "up");
   }
 }
 
@@ -134,7 +133,7 @@ async function seeTheGrowlWithNoSoundOrMotion(tab, street) {
   await tab.openStreet(street, 1);
   await tab.press("Turn sound off");
   await tab.press("No. 1");
-  await lean(tab, "down");
+  await leanButton(tab, "down");
   await playUntil(tab, "stirring");
   const redBefore = await share(tab, ".peeking", isRed);
 
@@ -154,13 +153,12 @@ async function hearAgainAfterAnInterruption(tab) {
       constructor() { window.speaker = super(); }
     };
   });
-  await tab.visit("/?town=1");
-  await tab.press("No. 1");
+  await goToSlot(tab);
   await tab.press("Leave here: Ticking box");
   await tab.run(() => speaker.suspend());
 
   await tab.press("No. 3");
-  await lean(tab, "down");
+  await leanButton(tab, "down");
   await playUntil(tab, "GRRRR");
   const state = await tab.run(async () => {
     for (let tries = 0; tries < 1000 && speaker.state !== "running"; tries++) await realFrame();

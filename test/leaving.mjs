@@ -2,10 +2,8 @@
 // However she leaves the page, she comes back with nothing held.
 import assert from "node:assert/strict";
 import { desktop, elsewhere, middleOf, phone, tablet, withTab } from "./chromium.mjs";
-import { playUntil } from "./listening.mjs";
-import { findEye, isLeaning } from "./playing.mjs";
+import { findEye, goToSlot, isLeaning, playUntil, space, waysOut } from "./playing.mjs";
 
-const space = (tab, action) => tab.key(action, " ", "Space");
 const rightArrow = (tab, action) => tab.key(action, "ArrowRight", "ArrowRight");
 
 // The page that she lets go on has no door or button to find, so this remembers where it was.
@@ -17,13 +15,6 @@ function pointerOn(selector) {
   };
 }
 
-async function goToSlot(tab) {
-  await tab.open(elsewhere);
-  await tab.run(() => sessionStorage.clear());
-  await tab.open("/?town=1");
-  await tab.press("No. 1");
-}
-
 async function letGoOnThePageBefore(tab, hold) {
   await tab.go(-1);
   await hold(tab, "up");
@@ -33,6 +24,7 @@ async function letGoOnThePageBefore(tab, hold) {
 }
 
 async function leaveWhileLeaning(tab, hold, isGrowling) {
+  await tab.open(elsewhere);
   await goToSlot(tab);
   await hold(tab, "down");
   await (isGrowling ? playUntil(tab, "GRRRR") : tab.frames(5));
@@ -46,6 +38,7 @@ async function leaveWhileLeaning(tab, hold, isGrowling) {
 }
 
 async function leaveWhileLookingRight(tab) {
+  await tab.open(elsewhere);
   await goToSlot(tab);
   await rightArrow(tab, "down");
   await tab.frames(5);
@@ -53,13 +46,6 @@ async function leaveWhileLookingRight(tab) {
   await tab.frames(20);
   assert((await findEye(tab)).x < 0.5, "her eye doesn't go on");
 }
-
-const waysOut = {
-  "Back": (tab, letGo) => tab.go(-1).then(letGo).then(() => tab.go(1)),
-  "another page": (tab, letGo) => tab.open(elsewhere).then(letGo).then(() => tab.go(-1)),
-  "another town": (tab, letGo) => tab.open("/?town=2").then(letGo).then(() => tab.go(-1)),
-  "another tab": (tab) => tab.hideFor(5000),
-};
 
 // The door is dark, since only there does it matter whether a pen is down.
 async function leaveEveryWay(tab, holds) {

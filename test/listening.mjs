@@ -1,7 +1,4 @@
-// Records what comes out of the speakers, and provokes the slot.
-import { middleOf } from "./chromium.mjs";
-
-const frameMs = 8;
+// Records what comes out of the speakers.
 
 // Runs in the page, and sends its sound to a tape that keeps the game's time. Like a strict browser,
 // it starts the sound only while the page is handling a press, and may suspend it again.
@@ -42,21 +39,4 @@ export function recordSound() {
 // From 0 for silence to 1 for the loudest that can be played.
 export function loudness(tape, from, to) {
   return Math.sqrt(tape.slice(from, to).reduce((sum, power) => sum + power) / (to - from));
-}
-
-// Plays until the caption has these words, and returns the time.
-export function playUntil(tab, words) {
-  return tab.run(async (words, frameMs) => {
-    const deadline = gameMs + 5000;
-    while (!document.querySelector(".caption").textContent.includes(words)) {
-      if (gameMs > deadline) throw new Error(`the caption never said ${words}`);
-      await playFrames(1, frameMs);
-    }
-
-    return gameMs;
-  }, words, frameMs);
-}
-
-export async function lean(tab, action) {
-  await tab.pointer(action, middleOf(await tab.box(".lean")));
 }

@@ -2,6 +2,12 @@
 import assert from "node:assert/strict";
 import { middleOf, savePicture } from "./chromium.mjs";
 import { drawSheet, grid, likeness, readSheet, readTitles } from "./drawings.mjs";
+import { whileLeaning } from "./playing.mjs";
+
+// From 0 for black to 255.
+export function brightness(colors) {
+  return colors.reduce((sum, color) => sum + Math.max(...color), 0) / colors.length;
+}
 
 // The numbers of the street's dark houses, or else of its lit ones.
 export function listDoors(tab, isDark) {
@@ -13,16 +19,6 @@ export function listDoors(tab, isDark) {
 
 function isAtDarkDoor(tab) {
   return tab.run(() => document.querySelector(".directions").textContent.includes("lean in for light"));
-}
-
-// Leans right in by `hold` while she does some work, and then stands back until the slot has cooled.
-async function byLantern(tab, hold, work) {
-  await hold("down");
-  await tab.frames(2);
-  const result = await work();
-  await hold("up");
-  await tab.frames(4);
-  return result;
 }
 
 // The mouse leans where it is. Her one finger, or her pen, has to leave the door for the button.
@@ -48,7 +44,7 @@ async function startAnotherDrag(tab, view, from) {
 // What the page means to show at each spot. The page tests hold these marks to the household.
 export async function listThings(tab) {
   if (!await isAtDarkDoor(tab)) return readMarks(tab);
-  return byLantern(tab, (action) => tab.key(action, " ", "Space"), () => readMarks(tab));
+  return whileLeaning(tab, () => readMarks(tab));
 }
 
 function readMarks(tab) {
@@ -114,7 +110,7 @@ async function pieceTogether(tab, view, { spot, top }) {
   const slices = Math.ceil((foot.y - head.y) / (0.75 * view.slot.height));
   for (let slice = 0; slice < slices; slice++) {
     await lookAt(tab, view, spot, { x: 0, y: -height * (slice + 0.5) / slices });
-    await (view.isDark ? byLantern(tab, (action) => holdPointer(tab, view, action), look) : look());
+    await (view.isDark ? whileLeaning(tab, look, { hold: (tab, action) => holdPointer(tab, view, action) }) : look());
   }
 
   return sketch;

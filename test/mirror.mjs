@@ -2,8 +2,9 @@
 // No. 7's mirror reflects nothing on the left and as usual on the right, and every clue can still be
 // made out, going by the pixels on the screen.
 import assert from "node:assert/strict";
-import { desktop, middleOf, withTab } from "./chromium.mjs";
-import { listThings, lookAt, onScreen, recognize, takeHold } from "./looking.mjs";
+import { allFinish, desktop, middleOf, withTab } from "./chromium.mjs";
+import { brightness, listThings, lookAt, onScreen, recognize, takeHold } from "./looking.mjs";
+import { deliver, pressEach, whileLeaning } from "./playing.mjs";
 
 // Points of the far wall, in centimeters. The glass was from -92 to 92 across, and -78 to 22 down.
 function patch(left, right, top = -76, bottom = 21) {
@@ -63,15 +64,6 @@ async function checkMirror(tab, where) {
   return inView;
 }
 
-async function leaning(tab, frames, work) {
-  await tab.key("down", " ", "Space");
-  await tab.frames(...frames);
-  const result = await work();
-  await tab.key("up", " ", "Space");
-  await tab.frames(4);
-  return result;
-}
-
 // She goes to each corner of her reach, and stops on the way back while the mirror is half in view.
 async function lookFromAllOver(tab, street, town) {
   await tab.openStreet(street, town);
@@ -83,7 +75,7 @@ async function lookFromAllOver(tab, street, town) {
     const where = `${street}, with her eye at ${across * share}, ${down * share}`;
     await tab.pointer("move", { x: middle.x + across * share * picture.width, y: middle.y + down * share * picture.height });
     await tab.frames(12);
-    const inView = [await checkMirror(tab, where), await leaning(tab, [2], () => checkMirror(tab, `${where}, leaning`))];
+    const inView = [await checkMirror(tab, where), await whileLeaning(tab, () => checkMirror(tab, `${where}, leaning`))];
     assert(share > 0.1 || Math.min(...inView) > 20, `${where}: the boards are in view`);
   }
 }
@@ -97,12 +89,8 @@ async function seeClues(tab, spots) {
 async function seeALitMirror(tab) {
   await lookFromAllOver(tab, "gristle_lane", 3);
   await seeClues(tab, { low_door_shelf: "three_eyes", high_door_shelf: "spider" });
-  for (const [door, parcel] of ["Humming tube", "Ticking box", "Tiny coffin", "Staring jar"].entries()) {
-    await tab.press(`No. ${2 * door + 1}`);
-    await tab.press(`Leave here: ${parcel}`);
-  }
-
-  for (const button of ["Knock on the doors", "No. 7", "Step aside"]) await tab.press(button);
+  await deliver(tab, ["Humming tube", "Ticking box", "Tiny coffin", "Staring jar"]);
+  await pressEach(tab, "No. 7", "Step aside");
   assert.equal(await tab.run(() => document.querySelector(".postmark").textContent), "Delivered");
   assert(await countChanges(tab, glass, noReflection) > glass.length / 2, "the reflection shows on the right");
   for (const clue of ["spider", "three_eyes"]) {
@@ -118,8 +106,6 @@ async function seeALitMirror(tab) {
   }
 }
 
-const brightness = (colors) => colors.reduce((sum, color) => sum + Math.max(...color), 0) / colors.length;
-
 async function checkBoardsAreLitLikeWalls(tab, when) {
   const [wood, wall] = [brightness(await colorsOf(tab, boards)), brightness(await colorsOf(tab, wallpaper))];
   assert(Math.abs(wood - wall) < wall / 5, `${when}, the boards' brightness is ${wood} and the wall's is ${wall}`);
@@ -131,8 +117,8 @@ async function seeADarkMirror(tab) {
   await tab.press("Street");
   await tab.press("No. 7");
   await checkBoardsAreLitLikeWalls(tab, "standing back");
-  await leaning(tab, [2], () => checkBoardsAreLitLikeWalls(tab, "by the lantern"));
-  await leaning(tab, [3, 50], () => checkMirror(tab, "with the lantern half raised"));
+  await whileLeaning(tab, () => checkBoardsAreLitLikeWalls(tab, "by the lantern"));
+  await whileLeaning(tab, () => checkMirror(tab, "with the lantern half raised"), { ms: 150 });
 
   await seeClues(tab, { door_peg: "four_arms" });
   const middleOfCoat = { x: 0, y: -72 };
@@ -157,8 +143,4 @@ async function seeTheCluesThatMoved(tab) {
   }
 }
 
-// Each gets to close its browser, even if another fails.
-const outcomes = await Promise.allSettled(
-  [seeALitMirror, seeADarkMirror, seeTheCluesThatMoved].map((play) => withTab(desktop, play)),
-);
-for (const { status, reason } of outcomes) if (status === "rejected") throw reason;
+await allFinish([seeALitMirror, seeADarkMirror, seeTheCluesThatMoved].map((play) => withTab(desktop, play)));

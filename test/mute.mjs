@@ -2,7 +2,8 @@
 // Turning the sound off silences the game at once, going by what comes out of the speakers.
 import assert from "node:assert/strict";
 import { desktop, withTab } from "./chromium.mjs";
-import { lean, loudness, playUntil, recordSound } from "./listening.mjs";
+import { loudness, recordSound } from "./listening.mjs";
+import { goToSlot, leanButton, leaveParcels, playUntil } from "./playing.mjs";
 
 // Presses a button, which takes 200 ms, and returns when it was pressed.
 async function press(tab, label) {
@@ -12,11 +13,7 @@ async function press(tab, label) {
 }
 
 async function knock(tab, parcels = ["Wriggling sack", "Staring jar", "Ticking box"]) {
-  for (const [door, parcel] of parcels.entries()) {
-    await tab.press(`No. ${2 * door + 1}`);
-    await tab.press(`Leave here: ${parcel}`);
-  }
-
+  await leaveParcels(tab, parcels);
   return press(tab, "Knock on the doors");
 }
 
@@ -36,9 +33,9 @@ async function cutOffTheCreakAndTheTune(tab) {
 
 // Leans until the caption has these words, and returns the time.
 async function leanUntil(tab, words) {
-  await lean(tab, "down");
+  await leanButton(tab, "down");
   const time = await playUntil(tab, words);
-  await lean(tab, "up");
+  await leanButton(tab, "up");
   return time;
 }
 
@@ -67,8 +64,7 @@ async function cutOffEverySoundForGood(tab) {
   for (const [name, makeSound] of Object.entries(sounds)) {
     for (const [where, setMuted] of Object.entries(switches)) {
       for (const delay of [30, 700]) {
-        await tab.visit("/?town=1");
-        await tab.press("No. 1");
+        await goToSlot(tab);
         const began = await makeSound(tab);
         await tab.frames(1, delay);
         const muted = await tab.run(() => gameMs);

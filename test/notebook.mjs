@@ -6,6 +6,7 @@ import assert from "node:assert/strict";
 import { readFileSync } from "node:fs";
 import { desktop, savePicture, withTab } from "./chromium.mjs";
 import { drawSheet, likeness, readSheet, readTitles } from "./drawings.mjs";
+import { goToSlot } from "./playing.mjs";
 
 const titles = [
   "Horns", "Antlers", "Long ears",
@@ -16,8 +17,7 @@ const titles = [
 ];
 
 await withTab(desktop, async (tab) => {
-  await tab.visit("/?town=1");
-  await tab.press("No. 1");
+  await goToSlot(tab);
   assert.deepEqual(await readTitles(tab), titles);
 
   const sheet = await drawSheet(tab, "mediumseagreen");

@@ -2,7 +2,7 @@
 // The growl's warning shows whole, and hides nothing that's in the slot.
 import assert from "node:assert/strict";
 import { desktop, phone, savePicture, withTab } from "./chromium.mjs";
-import { playUntil } from "./listening.mjs";
+import { playUntil, space } from "./playing.mjs";
 
 // Runs in the page.
 function listFaults() {
@@ -33,11 +33,11 @@ function listFaults() {
 async function provoke(tab, [width, height], work = () => {}) {
   await tab.send("Emulation.setDeviceMetricsOverride", { ...tab.device, width, height });
   await tab.press("No. 7");
-  await tab.key("down", " ", "Space");
+  await space(tab, "down");
   await playUntil(tab, "GRRRR");
   await tab.frames(2);
   await work();
-  await tab.key("up", " ", "Space");
+  await space(tab, "up");
   const faults = new Set();
   for (let frame = 0; frame < 6; frame++) {
     for (const fault of await tab.run(listFaults)) faults.add(`at ${width} by ${height}, it ${fault}`);
