@@ -86,6 +86,20 @@ async function comeBackFromAnotherTown(tab) {
   assert.equal((await readStreet(tab)).mailbag, "2 parcels to leave", "so has the save");
 }
 
+async function goBackThroughAnotherTown(tab) {
+  await tab.open("/?town=1");
+  await pressEach(tab, "No. 1", "Horns");
+  await tab.open("/?town=2");
+  await pressEach(tab, "No. 3", "Wings");
+  await tab.open("/?town=1");
+  assert.deepEqual((await readStreet(tab)).notes, ["", "", ""]);
+  await tab.go(-1);
+  assert.deepEqual(await tab.texts(".notebook h2, .notebook [aria-pressed=true]"), ["Who lives at No. 3?", "Wings"]);
+  await tab.go(-1);
+  const { mailbag, notes } = await readStreet(tab);
+  assert.deepEqual([mailbag, notes], ["3 parcels to leave", ["", "", ""]], "town 1 has its latest street");
+}
+
 // A window that the page opens starts with a copy of the tab's session storage, as a duplicate does.
 async function ignoreADuplicateTab(tab) {
   await tab.open("/?town=1");
@@ -132,7 +146,7 @@ async function comeBackToAPageThatWasDropped(tab) {
   assert.deepEqual((await readStreet(tab)).notes, ["", "Wings", ""]);
 }
 
-for (const play of [comeBackToAPageThatWasDropped, comeBackFromAnotherTown, ignoreADuplicateTab, keepHerWorkWhenStorageFills]) {
+for (const play of [comeBackToAPageThatWasDropped, comeBackFromAnotherTown, goBackThroughAnotherTown, ignoreADuplicateTab, keepHerWorkWhenStorageFills]) {
   await withTab(desktop, play);
 }
 

@@ -20,6 +20,25 @@ async function lookAboutWithAPen(tab) {
   assert.equal(await tab.run(() => document.querySelector("#bites").textContent), "0 bites");
 }
 
+// No. 3 is lit, and No. 1 is dark.
+async function keepAPensAimInTheDark(tab) {
+  async function expectEye(action, [across, down], eye, why) {
+    await tab.pointer(action, placeIn(await tab.box(".peeking"), across, down));
+    await tab.frames(12);
+    assert.deepEqual([await findEye(tab), await isLeaning(tab)], [eye, false], why);
+  }
+
+  const [topLeft, topRight] = [[0.03, 0.02], [0.97, 0.02]];
+  await tab.openStreet("crooked_crescent", 1);
+  await tab.press("No. 3");
+  await expectEye("move", topLeft, { x: -1, y: -1 }, "a hover aims at a lit door");
+  await tab.press("No. 1");
+  await expectEye("move", topLeft, { x: 0, y: 0 }, "a hover doesn't at a dark one");
+  await expectEye("down", topLeft, { x: -1, y: -1 }, "a touch does");
+  await expectEye("up", topLeft, { x: -1, y: -1 }, "her aim stays when she lifts the pen");
+  await expectEye("move", topRight, { x: -1, y: -1 }, "and when it hovers again");
+}
+
 // The proof of visibility counts on her getting her eye anywhere without leaning.
 async function reachEveryCornerAndLeanOnlyByChoice(tab) {
   await goToSlot(tab);
@@ -143,6 +162,7 @@ async function obeyJustTheKeysThatAreDown(tab) {
 
 for (const device of [desktop, phone, tablet]) await withTab(device, reachEveryCornerAndLeanOnlyByChoice);
 await withTab(tablet, lookAboutWithAPen);
+await withTab(tablet, keepAPensAimInTheDark);
 await withTab(desktop, followTheMouseAllOverTheDoor);
 await withTab(desktop, obeyJustTheKeysThatAreDown);
 await withTab(desktop, letGoInAwkwardWays);

@@ -47,6 +47,19 @@ async function leaveWhileLookingRight(tab) {
   assert((await findEye(tab)).x < 0.5, "her eye doesn't go on");
 }
 
+// She can still see and hear the slot, so its growl goes on.
+async function loseTheFocusInMidGrowl(tab) {
+  await goToSlot(tab);
+  await space(tab, "down");
+  const growl = await playUntil(tab, "GRRRR");
+  await tab.frames(38, 8);
+  await tab.run(() => void dispatchEvent(new Event("blur")));
+  await tab.frames(1, 8);
+  assert.deepEqual([await tab.texts(".caption"), await isLeaning(tab)], [["GRRRR! Pull back!"], false]);
+  assert.equal(await playUntil(tab, "SNAP! It missed you.") - growl, 1000, "the growl has the rest of its second");
+  assert.deepEqual(await tab.texts("#bites"), ["0 bites"]);
+}
+
 // The door is dark, since only there does it matter whether a pen is down.
 async function leaveEveryWay(tab, holds) {
   const stuck = [];
@@ -74,6 +87,7 @@ async function leaveEveryWay(tab, holds) {
   assert.deepEqual(stuck, []);
 }
 
+await withTab(desktop, loseTheFocusInMidGrowl);
 await withTab(tablet, (tab) => leaveEveryWay(tab, { "a pen on the door": pointerOn(".peeking"), "a pen on the button": pointerOn(".lean") }));
 await withTab(phone, (tab) => leaveEveryWay(tab, { "a finger": pointerOn(".lean") }));
 await withTab(desktop, (tab) => leaveEveryWay(tab, { "Space": space, "an arrow": rightArrow, "the mouse": pointerOn(".peeking") }));

@@ -181,6 +181,32 @@ test "a town from 0 to 4294967295 exists, however many zeros it begins with" {
   })
 }
 
+test "the last town has a next street, which a reload keeps" {
+  set_time_limit(120s)
+  tab = open_tab("/?town=4294967295")
+  for button in ["Route", "Start Mildew Mews"] { tab.click(button) }
+  mailbag = labels(tab)
+  expect mailbag == [
+    "Ticking box", "has a tail", "Staring jar", "has six legs", "Wriggling sack", "has four arms",
+  ]
+
+  for button in ["No. 1", "Horns"] { tab.click(button) }
+  tab.reload()
+  expect labels(tab) == mailbag and tab.attribute(css(".noted"), "title") == "Horns"
+  expect not tab.is_visible(no_such_town)
+}
+
+test "the sheet says that there's no such town before each knock, and the results don't" {
+  set_time_limit(120s)
+  tab = open_tab("/?town=")
+  expect tab.is_visible(no_such_town)
+  leave_parcels(tab, tab.texts(css(".tag h3")))
+  for button in ["Knock on the doors", "Street"] { tab.click(button) }
+  expect tab.count(css(".stamp")) == 3 and not tab.is_visible(no_such_town)
+  for button in ["Route", "Start Mildew Mews"] { tab.click(button) }
+  expect tab.is_visible(no_such_town)
+}
+
 test "after a reload, the Route still gives new neighbors" {
   tab = open_tab("/?town=1")
   var seen = Set.of([labels(tab)])

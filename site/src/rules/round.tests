@@ -1,5 +1,6 @@
 import ./floor_plan { Glass }
 import ./gossip { Who }
+import ./room { Placed }
 
 fn solved(level: Level = :mildew_mews) -> Round {
   var round = Round(level, 1)
@@ -116,6 +117,19 @@ test "a logbook that breaks a rule gives no round" {
   )
 
   expect Round.resume(damaged) is none
+}
+
+test "No. 7's clues have moved to the far wall, and its clutter to the door" {
+  shelves = Round(:gristle_lane, 15).rooms[3].things
+  expect shelves.has(Placed { spot: :low_shelf, thing: :clue(:bat) })
+  expect shelves.has(Placed { spot: :high_shelf, thing: :clue(:long_ears) })
+  expect shelves.has(Placed { spot: :over_mirror, thing: :clue(:eye_stalks) })
+  expect shelves.has(Placed { spot: :low_door_shelf, thing: :clutter(:potions) })
+  expect shelves.has(Placed { spot: :high_door_shelf, thing: :clutter(:clock) })
+
+  pegs = Round(:gristle_lane, 1).rooms[3].things
+  expect pegs.has(Placed { spot: :far_peg, thing: :clue(:tail) })
+  expect pegs.has(Placed { spot: :door_peg, thing: :clutter(:broom) })
 }
 
 // No. 7's room, as it's dealt with this glass in its mirror.

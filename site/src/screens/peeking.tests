@@ -117,6 +117,19 @@ test "the slot misses if she heeds the growl" {
   expect tab.is_visible("The slot is asleep.")
 }
 
+test "letting go and leaning again doesn't start the growl again" {
+  set_time_limit(120s)
+  tab = at_first_slot()
+  tab.key_down("space")
+  wait(2s)
+  wait_out_stirring(tab, 100ms, 30)
+  wait(200ms)
+  tab.key_up("space")
+  wait(300ms)
+  tab.key_down("space")
+  expect length_of_growl(tab, 100ms) == 500ms and tab.is_visible("1 bite")
+}
+
 test "switching tabs in the middle of a growl ends it, and leaves a whole one to come" {
   set_time_limit(120s)
   tab = at_first_slot()
@@ -243,6 +256,16 @@ test "the mouse is her eye, and its button leans until it's let go, even outside
   wait(500ms)
   expect tab.bounding_box(css(".opening")).width > narrow * 1.5
   tab.point_at(css("h1"), 5.0, 5.0)
+  tab.pointer_up()
+  expect not is_leaning(tab)
+}
+
+test "the lean button leans until it's let go, even outside the picture" {
+  tab = at_first_slot()
+  tab.point_at("Hold to lean in", 10.0, 10.0)
+  tab.pointer_down()
+  tab.point_at(css("h1"), 5.0, 5.0)
+  expect is_leaning(tab)
   tab.pointer_up()
   expect not is_leaning(tab)
 }

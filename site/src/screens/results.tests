@@ -59,6 +59,19 @@ test "Crooked Crescent wins three stamps at 2:50, and two at 2:51" {
   expect tab.is_visible("{time} of 2:50 at the slots") and tab.count(css(".won")) == stamps
 }
 
+test "the last street adds up her stamps, and leads back to the first" {
+  set_time_limit(120s)
+  tab = open_street(:dead_end, town: 1)
+  finish(tab, [
+    "Dripping crate", "Staring jar", "Humming tube", "Tiny coffin", "Ticking box", "Wriggling sack",
+  ])
+  expect tab.has_text(css(".paper"), "That's the whole route, with 7 of 15 stamps.")
+  tab.click("Walk the route again")
+  expect tab.texts(css(".street-sign")) == ["Mildew Mews"] and tab.is_visible("3 parcels to leave")
+  tab.click("Route")
+  expect tab.texts(css(".street small")) == [1, 1, 1, 1, 3].map(count => "{count} of 3 stamps")
+}
+
 test "a mix-up wins nothing, and she tries the same street again" {
   tab = open_tab("/?town=1")
   finish(tab, swapped_parcels)
