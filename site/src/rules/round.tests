@@ -1,4 +1,3 @@
-import ./floor_plan { Glass }
 import ./gossip { Who }
 import ./room { Placed }
 
@@ -132,16 +131,7 @@ test "No. 7's clues have moved to the far wall, and its clutter to the door" {
   expect pegs.has(Placed { spot: :door_peg, thing: :clutter(:broom) })
 }
 
-// No. 7's room, as it's dealt with this glass in its mirror.
-fn room_at_number_7(round: Round, glass: Glass) -> Room {
-  var rng = random.stream(round.seed, Int(round.level))
-  households = Street(round.level, edit rng).households
-  for household in households[..3] { _ = Room(household, :whole, edit rng) }
-  Room(households[3], glass, edit rng)
-}
-
-// A hash of the households, rooms and labels that towns 1 to 200 have on this street. No. 7's room
-// is taken from before its mirror broke, and room.tests says what that changes.
+// A hash of the households, rooms and labels that towns 1 to 200 have on this street.
 fn fingerprint(level: Level) -> u32 {
   var words = List<Text>()
   for town in 1..=200 {
@@ -156,14 +146,8 @@ fn fingerprint(level: Level) -> u32 {
       if parcel.label.gossip is some(gossip) { words.push(gossip.words()) }
     }
 
-    var rooms = copy round.rooms
-    if rooms.size > 3 {
-      expect rooms[3] == room_at_number_7(round, :broken)
-      rooms[3] = room_at_number_7(round, :whole)
-    }
-
-    for room in rooms {
-      expect room.glass == :whole
+    for door, room in round.rooms {
+      expect (room.glass == :broken) == (door == 3)
       words.push("{room.is_flipped}")
       for placed in room.things {
         match placed.thing {
@@ -194,17 +178,15 @@ fn hash_of(words: [Text]) -> u32 {
   hash
 }
 
-test "the streets that have no gossip deal just what they always have" {
+// A saved street is dealt again from its seed, so it relies on these. See `current_edition` in
+// save.stet before you change one.
+test "each town keeps its households, labels and rooms" {
   set_time_limit(120s)
-  expect fingerprint(:mildew_mews) == 2949913230
-  expect fingerprint(:gristle_lane) == 1659090567
-  expect fingerprint(:crooked_crescent) == 1999599567
+  expect Level.all.map(fingerprint) == [2949913230, 1185923649, 2737095222, 2236758759, 3688836877]
 }
 
-// A saved street is dealt again from its seed, so it relies on these too.
-test "the streets that have gossip, and the dark houses, are dealt as in the second edition" {
+test "each town keeps its dark houses" {
   set_time_limit(120s)
-  expect [fingerprint(:howling_row), fingerprint(:dead_end)] == [2500795338, 2770824871]
   expect [dark_fingerprint(:crooked_crescent), dark_fingerprint(:dead_end)]
     == [1921920418, 3231764954]
 }
