@@ -26,10 +26,21 @@ pub spec fn Glass.pane(self) -> Flat {
   if self == :whole { mirror } else { Flat { ..mirror, left: mirror.right / 10 } }
 }
 
-pub type Furniture = peg | coat_stand | shelf | side_table | swing | mat
+// The things in a hallway are dealt in three piles, and each piece of furniture takes from one.
+pub type Pile = hanging | shelved | standing
+
+pub table Furniture | pile: Pile {
+  peg | :hanging
+  coat_stand | :hanging
+  shelf | :shelved
+  side_table | :shelved
+  swing | :shelved
+  mat | :standing
+}
 
 // x is the middle of whatever is kept at the spot. The spots by the door are on the same wall as
-// the slot, so they show only in the mirror.
+// the slot, so they show only in the mirror. Spots take from their piles in the order of these
+// rows, so moving a row can change every town's rooms.
 pub table Spot    | furniture: Furniture | x: Int | bottom: Int | z: Int | width: Int | height: Int {
   far_peg         | :peg                 | 1520   | -300        | 2950   | 960        | 1152
   stand           | :coat_stand          | -1720  | -400        | 1900   | 900        | 1080
@@ -47,6 +58,11 @@ pub table Spot    | furniture: Furniture | x: Int | bottom: Int | z: Int | width
 }
 
 pub fn Spot.is_by_door(self) -> Bool { self is :door_peg | :low_door_shelf | :high_door_shelf }
+
+// Which thing of its pile this spot takes, counting from 0.
+pub fn Spot.turn(self) -> Int {
+  Spot.all[..Int(self)].count(earlier => earlier.furniture.pile == @furniture.pile)
+}
 
 // Whether this spot would show only in glass that has fallen out.
 pub fn Spot.is_lost(self, is_flipped: Bool, glass: Glass) -> Bool {

@@ -1,6 +1,6 @@
 // Furnishing a hallway: the household's five clues, and clutter in the spots that are left.
 import random { Rng }
-import ./floor_plan { Glass, Spot }
+import ./floor_plan { Glass, Pile, Spot }
 import ./household { Household, Quirk }
 import ./visibility {
   every_spot_is_in_lamplight, every_spot_is_in_sight, is_in_lamplight, is_in_sight,
@@ -69,8 +69,8 @@ pub fn Room.new(household: Household, glass: Glass, edit rng: Rng) -> Room {
   }
 }
 
-// A clue in a lost spot changes places with the first clutter on the same sort of furniture. This
-// draws no random number, so the rooms further down the street are dealt as they would have been.
+// A clue in a lost spot changes places with the first clutter that's on the same sort of furniture,
+// and not by the door. This draws no random number, so it changes no other room on the street.
 fn bring_clues_into_sight(edit things: List<Thing>, is_flipped: Bool, glass: Glass) {
   proved require has_room_to_spare(things)
   claim never panics
@@ -86,36 +86,46 @@ fn bring_clues_into_sight(edit things: List<Thing>, is_flipped: Bool, glass: Gla
     invariant has_room_to_spare(things)
 
     if not spot.is_lost(is_flipped, glass) or things[Int(spot)] is :clutter(_) { continue }
-    refuges = if spot.furniture == :peg { far_pegs } else { far_shelves }
-    refuge = refuges.first_where(other => things[Int(other)] is :clutter(_))
-      else panic("there's more room than there are clues")
+    refuge = Spot.all.first_where(other => {
+      other.furniture == spot.furniture
+        and not other.is_by_door()
+        and things[Int(other)] is :clutter(_)
+    }) else panic("there's more room than there are clues")
+
     things.swap(Int(spot), Int(refuge))
   }
 }
 
-// A household has one coat and three clues for its shelves, so these always have room.
-const far_pegs: List<Spot> = [:far_peg]
-const far_shelves: List<Spot> = [:low_shelf, :high_shelf, :over_mirror]
-
 spec fn clue_count(things: [Thing]) -> Int { things.count(thing => thing is :clue(_)) }
 
-// The three pegs have one clue between them, and the seven shelves have three.
-spec fn has_room_to_spare(things: [Thing]) -> Bool {
-  things.size == Spot.all.size and clue_count(things[..3]) == 1 and clue_count(things[3..10]) == 3
+spec fn clues_from(pile: Pile, things: [Thing]) -> Int {
+  Spot.all.count(spot => spot.furniture.pile == pile and things[Int(spot)] is :clue(_))
 }
 
-// One thing for each spot, in the floor plan's order: pegs, then shelves, then mats.
+// With just one clue hanging and three shelved, the far wall has room for any that's by the door.
+spec fn has_room_to_spare(things: [Thing]) -> Bool {
+  things.size == Spot.all.size
+    and clues_from(:hanging, things) == 1
+    and clues_from(:shelved, things) == 3
+}
+
+// The thing for each of `Spot.all`.
 fn deal_things(household: Household, edit rng: Rng) -> List<Thing> {
-  claim result.size == Spot.all.size and has_room_to_spare(result)
+  claim has_room_to_spare(result)
   claim every quirk: Quirk { result.has(:clue(quirk)) == household.has(quirk) }
 
-  mixed([household.body], [:broom, :umbrella], edit rng)
-    + mixed(
-      [household.head, household.eyes, household.pet],
-      [:skull, :candles, :potions, :clock],
-      edit rng,
-    )
-    + mixed([household.feet], [:pumpkin, :flytrap], edit rng)
+  hanging = mixed([household.body], [:broom, :umbrella], edit rng)
+  shelved = mixed(
+    [household.head, household.eyes, household.pet],
+    [:skull, :candles, :potions, :clock],
+    edit rng,
+  )
+  standing = mixed([household.feet], [:pumpkin, :flytrap], edit rng)
+  Spot.all.map(spot => match spot.furniture.pile {
+    :hanging => hanging[spot.turn()]
+    :shelved => shelved[spot.turn()]
+    :standing => standing[spot.turn()]
+  })
 }
 
 fn mixed(quirks: [Quirk], clutter: [Clutter], edit rng: Rng) -> List<Thing> {
