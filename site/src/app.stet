@@ -1,8 +1,8 @@
 // The frame of the page, and which screen goes in it.
 import icons { Icon }
 import ./game
-import ./rules/round { clock_time, house_number }
 import ./rules/slot { Slot }
+import ./rules/wording { clock_time, house_number }
 import ./screens/controls
 import ./screens/mailbag { Mailbag }
 import ./screens/notebook { Notebook }

@@ -1,8 +1,9 @@
 // The proof of visibility is about rectangles. These tests hold the real drawings to them.
 import test_tabs { BoundingBox, BrowserTab, css, open_tab, role, wait }
 import ../rules/household { Quirk }
-import ../rules/round { Round, house_number }
+import ../rules/round { Round }
 import ../rules/sight { Point, vantage }
+import ../rules/wording { house_number }
 
 with test_tabs
 

@@ -30,12 +30,12 @@ pub spec fn Glass.pane(self) -> Flat {
 pub type Pile = hanging | shelved | standing
 
 pub table Furniture | pile: Pile {
-  peg | :hanging
-  coat_stand | :hanging
-  shelf | :shelved
-  side_table | :shelved
-  swing | :shelved
-  mat | :standing
+  peg               | :hanging
+  coat_stand        | :hanging
+  shelf             | :shelved
+  side_table        | :shelved
+  swing             | :shelved
+  mat               | :standing
 }
 
 // x is the middle of whatever is kept at the spot. The spots by the door are on the same wall as

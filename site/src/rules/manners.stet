@@ -1,8 +1,8 @@
 // What the residents are called, and what they say when they see their parcels.
 import ./household { Household }
 import ./label { Label }
-import ./round { house_number }
 import ./street { Parcel }
+import ./wording { house_number }
 
 const titles: List<Text> = ["Granny", "Mr.", "Professor", "Auntie", "Captain", "Dr.", "Madame"]
 const starts: List<Text> = ["Snaggle", "Grumble", "Mold", "Squelch", "Gristle", "Drool"]

@@ -1,11 +1,12 @@
 // The work on one street: what she has noted, where she has left each parcel, and how it went.
-import random
+import ./dealing { deal, deal_darkness }
 import ./gossip { Gossip }
 import ./household { Household, Quirk }
 import ./label { Hint }
 import ./room { Room }
 import ./route { Level }
 import ./street { Parcel, Street }
+import ./wording { house_number }
 
 type Count = Int where it >= 0
 
@@ -70,33 +71,6 @@ pub fn Round.new(level: Level, seed: Int) -> Round {
     doorsteps: List.filled(level.doors, none),
     notebook: List.filled(level.doors, []),
   }
-}
-
-fn deal(level: Level, seed: Int) -> (Street, List<Room>) {
-  var rng = random.stream(seed, Int(level))
-  street = Street(level, edit rng)
-  var rooms = List<Room>()
-  for door, household in street.households {
-    rooms.push(Room(household, if house_number(door) == 7 { :broken } else { :whole }, edit rng))
-  }
-
-  (street, rooms)
-}
-
-// Whether each house is dark. This has a stream of its own, and never sees who lives there.
-fn deal_darkness(level: Level, seed: Int) -> List<Bool> {
-  claim result.size == level.doors
-  claim result.count(is_dark => is_dark) == match level {
-    :crooked_crescent => 2
-    :dead_end => 3
-    else => 0
-  }
-
-  var rng = random.stream(seed, Level.all.size + Int(level))
-  var darkness =
-    List.filled(level.dark_houses, true) + List.filled(level.doors - level.dark_houses, false)
-  rng.shuffle(edit darkness)
-  darkness
 }
 
 pub fn Round.is_dark(self, door: Int) -> Bool {
@@ -165,11 +139,6 @@ pub proof fn logbook_loses_nothing(round: Round) {
     Round.resume(round.logbook()) == round
   }
 }
-
-// Monsters like to live on the odd side of the street.
-pub fn house_number(door: Int) -> Int { 2 * door + 1 }
-
-pub fn clock_time(seconds: Int) -> Text { "{seconds / 60}:{(seconds % 60).zero_pad(2)}" }
 
 pub fn Round.seconds(self) -> Int { @peeking_ms / 1000 }
 

@@ -2,8 +2,9 @@
 import icons { Icon }
 import ../art/parcels { ParcelIcon }
 import ../game
-import ../rules/round { Tally, house_number }
+import ../rules/round { Tally }
 import ../rules/street { Parcel }
+import ../rules/wording { house_number }
 
 pub view Mailbag() {
   live left = game.round.parcels_in_bag()

@@ -2,7 +2,7 @@
 import ../art/clues { ClueIcon }
 import ../game
 import ../rules/household { Feature }
-import ../rules/round { house_number }
+import ../rules/wording { house_number }
 
 pub view Notebook(door: Int) {
   live notes = game.round.notes(door)

@@ -7,7 +7,7 @@ import ../art/monster { Monster }
 import ../art/parcels { Wrapped }
 import ../game
 import ../rules/manners { remark, resident_name }
-import ../rules/round { house_number }
+import ../rules/wording { house_number }
 
 const resident_depth = 1340
 const furthest_sway = 130.0

@@ -4,8 +4,8 @@ import ../art/monster { Monster }
 import ../art/parcels { Wrapped }
 import ../art/town { House, Sky }
 import ../game
-import ../rules/round { clock_time, house_number }
 import ../rules/route { Level }
+import ../rules/wording { clock_time, house_number }
 
 pub view Outside() {
   <div class="stage">

@@ -5,8 +5,8 @@ import ../art/door { Door, door_hue }
 import ../art/hallway { Hallway }
 import ../art/shapes { Eyeball, brass }
 import ../game
-import ../rules/round { house_number }
 import ../rules/slot { Mood, longest_step }
+import ../rules/wording { house_number }
 import ./controls
 
 table caption(mood: Mood, is_stirring: Bool) -> Str {

@@ -1,8 +1,9 @@
 // How the street went, and where to go next.
 import icons { Icon }
 import ../game
-import ../rules/round { clock_time, stamps_per_street }
+import ../rules/round { stamps_per_street }
 import ../rules/route { Level }
+import ../rules/wording { clock_time }
 
 pub view Results() {
   live level = game.round.level
