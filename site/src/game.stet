@@ -9,6 +9,7 @@ import ./rules/round { Logbook, Round }
 import ./rules/route { Level }
 import ./rules/save { Resumed, Save }
 import ./rules/slot { Step, gives_fair_warning }
+import ./rules/stamps { Stamps }
 import ./sound
 import ./visits
 
@@ -134,7 +135,7 @@ pub fn visit(door: Int) {
 
 pub fn knock() {
   if not @round.knock() { return }
-  (level, stamps) = (@round.level, @round.stamps().count())
+  (level, stamps) = (@round.level, Stamps.won_in(@round).count())
   @saved.change(it => it.record(level, stamps))
   step_outside()
   open_door(0)

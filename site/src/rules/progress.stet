@@ -1,7 +1,7 @@
 // What's kept between visits: the most stamps that she has won on each street.
 import json { Json }
-import ./round { StampCount }
 import ./route { Level }
+import ./stamps { StampCount }
 
 pub data Progress { best: Map<Text, Int> = Map() }
 Progress is Json

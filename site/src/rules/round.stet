@@ -1,8 +1,6 @@
-// The work on one street: what she has noted, where she has left each parcel, and how it went.
+// The work on one street: what she has noted, where she has left each parcel, and her knock.
 import ./dealing { deal, deal_darkness }
-import ./gossip { Gossip }
-import ./household { Household, Quirk }
-import ./label { Hint }
+import ./household { Quirk }
 import ./room { Room }
 import ./route { Level }
 import ./street { Parcel, Street }
@@ -18,7 +16,7 @@ pub type Round {
   darkness: List<Bool>,
   // For each door, the position in the mailbag of the parcel that's been left there.
   doorsteps: List<Int?>,
-  notebook: List<List<Quirk>>,
+  pub readonly notebook: List<List<Quirk>>,
   pub readonly has_knocked: Bool = false,
   pub peeking_ms: Count = 0,
   pub bites: Count = 0,
@@ -214,60 +212,6 @@ pub fn Round.toggle_note(edit self, quirk: Quirk, door: Int) {
   if not was_noted { @notebook[door].push(quirk) }
 }
 
-pub type Tally = unknown | agrees | disagrees
-
-// How a hint compares with her own notes, which may be wrong.
-pub fn Round.tally(self, hint: Hint, door: Int) -> Tally {
-  // Notes that are right never tick a false hint, or strike out a true one.
-  claim every household: Household {
-    if result != :unknown and @notebook[door].all(quirk => household.has(quirk)) {
-      (result == :agrees) == hint.fits(household)
-    }
-  }
-
-  claim (result == :unknown) == @notebook[door].all(quirk => quirk.feature != hint.quirk.feature)
-
-  noted =
-    @notebook[door].first_where(quirk => quirk.feature == hint.quirk.feature) else return :unknown
-  if (noted == hint.quirk) != hint.is_denied { :agrees } else { :disagrees }
-}
-
-// How gossip compares with her notes for the houses on either side.
-pub fn Round.tally_gossip(self, gossip: Gossip, door: Int) -> Tally {
-  require 0 <= door < @rooms.size
-  spec is_noted = any next, notes in @notebook {
-    (next - door).abs() == 1 and notes.has(gossip.quirk)
-  }
-
-  spec is_ruled_out = every next, notes in @notebook {
-    (next - door).abs() != 1 or any note in notes {
-      note.feature == gossip.quirk.feature and note != gossip.quirk
-    }
-  }
-
-  claim (result == :agrees) == if gossip.who == :someone { is_noted } else { is_ruled_out }
-  claim (result == :disagrees) == if gossip.who == :someone { is_ruled_out } else { is_noted }
-
-  // Notes that are right never tick false gossip, or strike out true gossip.
-  spec are_right = every other, notes in @notebook {
-    every note in notes { @street.households[other].has(note) }
-  }
-
-  claim if result != :unknown and are_right {
-    (result == :agrees) == gossip.fits(@street.households, door)
-  }
-
-  // Nobody lives past either end of the street.
-  hint = Hint { quirk: gossip.quirk }
-  left = if door > 0 { @tally(hint, door - 1) } else { Tally.disagrees }
-  right = if door + 1 < @rooms.size { @tally(hint, door + 1) } else { Tally.disagrees }
-  match (left, right) {
-    (:agrees, _) | (_, :agrees) => if gossip.who == :someone { :agrees } else { :disagrees }
-    (:disagrees, :disagrees) => if gossip.who == :nobody { :agrees } else { :disagrees }
-    else => :unknown
-  }
-}
-
 pub fn Round.is_right(self, door: Int) -> Bool {
   require 0 <= door < @rooms.size
 
@@ -286,30 +230,4 @@ pub fn Round.right_count(self) -> Int {
   }
 
   count
-}
-
-pub const stamps_per_street = 3
-pub type StampCount = Int where 0 <= it <= stamps_per_street
-
-pub data Stamps { delivered: Bool = false, unbitten: Bool = false, express: Bool = false }
-
-// Guessing is both quick and safe, so those stamps count only if every parcel was right.
-pub fn Round.stamps(self) -> Stamps {
-  claim result.delivered == every door in 0..@level.doors { @is_right(door) }
-  claim result.unbitten == (result.delivered and @bites == 0)
-  claim result.express == (result.delivered and @peeking_ms < (@level.par_seconds + 1) * 1000)
-
-  delivered = @right_count() == @rooms.size
-  Stamps {
-    delivered,
-    unbitten: delivered and @bites == 0,
-    express: delivered and @seconds() <= @level.par_seconds,
-  }
-}
-
-pub fn Stamps.count(self) -> StampCount {
-  // Any count but 0 opens the next street.
-  claim (result == 0) == not (@delivered or @unbitten or @express)
-
-  [@delivered, @unbitten, @express].count(is_won => is_won)
 }

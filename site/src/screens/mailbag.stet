@@ -2,8 +2,8 @@
 import icons { Icon }
 import ../art/parcels { ParcelIcon }
 import ../game
-import ../rules/round { Tally }
 import ../rules/street { Parcel }
+import ../rules/tally { Tally, tally_gossip, tally_hint }
 import ../rules/wording { house_number }
 
 pub view Mailbag() {
@@ -53,13 +53,13 @@ view Tag(position: Int, parcel: Parcel) {
       for i, hint in parcel.label.hints key i {
         <Line
           words={hint.words()}
-          tally={@peeked.map(door => game.round.tally(hint, door)) else :unknown}
+          tally={@peeked.map(door => tally_hint(game.round, hint, door)) else :unknown}
         />
       }
       if parcel.label.gossip is some(gossip) {
         <Line
           words={gossip.words()}
-          tally={@peeked.map(door => game.round.tally_gossip(gossip, door)) else :unknown}
+          tally={@peeked.map(door => tally_gossip(game.round, gossip, door)) else :unknown}
         />
       }
     </ul>

@@ -1,13 +1,13 @@
 // How the street went, and where to go next.
 import icons { Icon }
 import ../game
-import ../rules/round { stamps_per_street }
 import ../rules/route { Level }
+import ../rules/stamps { Stamps, stamps_per_street }
 import ../rules/wording { clock_time }
 
 pub view Results() {
   live level = game.round.level
-  live stamps = game.round.stamps()
+  live stamps = Stamps.won_in(game.round)
 
   <aside class="paper">
     <h2>

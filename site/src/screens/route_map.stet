@@ -2,8 +2,8 @@
 import icons { Icon }
 import widgets/dialog
 import ../game
-import ../rules/round { stamps_per_street }
 import ../rules/route { Level }
+import ../rules/stamps { stamps_per_street }
 
 pub view RouteButton() {
   var is_open = false
