@@ -5,9 +5,9 @@ import storage
 import ./rules/household { Quirk }
 import ./rules/peek { Peek, Stance }
 import ./rules/progress { Progress }
-import ./rules/round { Logbook, Round }
+import ./rules/round { Round }
 import ./rules/route { Level }
-import ./rules/save { Resumed, Save }
+import ./rules/save { Logbook, Resumed, Save }
 import ./rules/slot { Step, gives_fair_warning }
 import ./rules/stamps { Stamps }
 import ./sound
@@ -56,7 +56,7 @@ pub var is_resident_aside = false
 // The clock and the tempers change at each frame, so they wait for the next second, or for a growl,
 // a snap or a step away. All else is saved at once.
 task keep_street {
-  restart on Logbook { ..@round.logbook(), peeking_ms: 0 },
+  restart on Logbook { ..Logbook.of_round(@round), peeking_ms: 0 },
     @round.seconds(),
     @peek.slot().mood,
     @place

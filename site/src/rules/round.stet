@@ -15,7 +15,7 @@ pub type Round {
   pub readonly rooms: List<Room>,
   darkness: List<Bool>,
   // For each door, the position in the mailbag of the parcel that's been left there.
-  doorsteps: List<Int?>,
+  pub readonly doorsteps: List<Int?>,
   pub readonly notebook: List<List<Quirk>>,
   pub readonly has_knocked: Bool = false,
   pub peeking_ms: Count = 0,
@@ -34,25 +34,32 @@ pub type Round {
   }
   // No. 7's mirror is broken, and no other.
   claim every door, room in @rooms { (room.glass == :broken) == (house_number(door) == 7) }
-  // A parcel is never on two doorsteps.
-  claim every door, left in @doorsteps {
-    every other in 0..door { left is none or @doorsteps[other] != left }
+  claim are_sound_doorsteps(@doorsteps, @level)
+  claim is_sound_notebook(@notebook, @level)
+  // No door opens until every doorstep has a parcel.
+  claim if @has_knocked {
+    every left in @doorsteps { left is not none }
   }
-  claim every left in @doorsteps {
-    if left is some(parcel) { 0 <= parcel < @level.doors }
-  }
-  // A row of the notebook never has two notes.
-  claim @notebook.size == @rooms.size
-  claim every notes in @notebook {
+
+// Each door has a doorstep, which holds only a parcel of the mailbag's, and no parcel is on two.
+spec fn are_sound_doorsteps(doorsteps: [Int?], level: Level) -> Bool {
+  doorsteps.size == level.doors
+    and every left in doorsteps {
+      if left is some(parcel) { 0 <= parcel < level.doors }
+    }
+    and every door, left in doorsteps {
+      every other in 0..door { left is none or doorsteps[other] != left }
+    }
+}
+
+// Each door has a page, and no row of it has two notes.
+spec fn is_sound_notebook(notebook: [List<Quirk>], level: Level) -> Bool {
+  notebook.size == level.doors and every notes in notebook {
     every i, note in notes {
       every j in 0..i { notes[j].feature != note.feature }
     }
   }
-  // No door opens until every doorstep has a parcel.
-  claim @doorsteps.size == @rooms.size
-  claim if @has_knocked {
-    every left in @doorsteps { left is not none }
-  }
+}
 
 pub fn Round.new(level: Level, seed: Int) -> Round {
   claim result.level == level and not result.has_knocked
@@ -77,65 +84,16 @@ pub fn Round.is_dark(self, door: Int) -> Bool {
   @darkness[door] and not @has_knocked
 }
 
-// What's written down of a round that's half done. The street itself is dealt again from the seed,
-// so no damage to this can hide a clue or spoil a label.
-pub data Logbook {
+// A round that begins with some parcels left and some notes made.
+pub fn Round.with_work(
   level: Level,
   seed: Int,
   doorsteps: List<Int?>,
   notebook: List<List<Quirk>>,
-  peeking_ms: Int,
-  bites: Int,
-}
+) -> Round {
+  proved require are_sound_doorsteps(doorsteps, level) and is_sound_notebook(notebook, level)
 
-pub fn Round.logbook(self) -> Logbook {
-  Logbook {
-    level: @level,
-    seed: @seed,
-    doorsteps: @doorsteps,
-    notebook: @notebook,
-    peeking_ms: @peeking_ms,
-    bites: @bites,
-  }
-}
-
-// No game gets near this, and counting on from a far larger number could overflow.
-const largest_count = 1_000_000_000_000_000
-
-pub fn Logbook.has_possible_counts(self) -> Bool {
-  [@seed, @peeking_ms, @bites].all(count => 0 <= count <= largest_count)
-}
-
-fn Logbook.keeps_the_rules(self) -> Bool {
-  for door, left in @doorsteps {
-    parcel = left else continue
-    if not (0 <= parcel < @level.doors) or @doorsteps.find(left) != door { return false }
-  }
-
-  for notes in @notebook {
-    for i, note in notes {
-      if notes[..i].any(earlier => earlier.feature == note.feature) { return false }
-    }
-  }
-
-  @doorsteps.size == @level.doors and @notebook.size == @level.doors and @has_possible_counts()
-}
-
-// Returns none if the logbook breaks a rule.
-pub fn Round.resume(logbook: Logbook) -> Round? {
-  // It's taken whole or not at all.
-  claim if result is some(round) { round.logbook() == logbook and not round.has_knocked }
-
-  if not logbook.keeps_the_rules() { return none }
-  Logbook { level, seed, doorsteps, notebook, peeking_ms, bites } = logbook
-  Round { ..Round(level, seed), doorsteps, notebook, peeking_ms, bites }
-}
-
-// Every round that's half done comes back just as it was.
-pub proof fn logbook_loses_nothing(round: Round) {
-  claim if not round.has_knocked and round.logbook().has_possible_counts() {
-    Round.resume(round.logbook()) == round
-  }
+  Round { ..Round(level, seed), doorsteps, notebook }
 }
 
 pub fn Round.seconds(self) -> Int { @peeking_ms / 1000 }

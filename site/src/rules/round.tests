@@ -14,37 +14,3 @@ test "a note replaces its rival, and belongs to one door" {
   for quirk in [Quirk.bat, :wings, :tail, :horns, :horns] { round.toggle_note(quirk, 1) }
   expect round.notes(1) == [:tail, :bat] and round.notes(0) == []
 }
-
-fn half_done() -> Round {
-  var round = Round(:mildew_mews, 1)
-  round.toggle_parcel(2, 0)
-  for quirk in [Quirk.bat, :horns] { round.toggle_note(quirk, 1) }
-  round.peeking_ms = 12_345
-  round.bites = 2
-  round
-}
-
-test "a round comes back from its logbook" {
-  expect Round.resume(half_done().logbook()) == half_done()
-}
-
-test "a logbook that breaks a rule gives no round" {
-  sound = half_done().logbook()
-  damaged = each(
-    Logbook { ..sound, doorsteps: [2, none, 2] },
-    Logbook { ..sound, doorsteps: [3, none, none] },
-    Logbook { ..sound, doorsteps: [-1, none, none] },
-    Logbook { ..sound, doorsteps: [2, none] },
-    Logbook { ..sound, notebook: [[], [:horns, :bat, :antlers], []] },
-    Logbook { ..sound, notebook: [[:bat, :bat], [], []] },
-    Logbook { ..sound, notebook: [] },
-    Logbook { ..sound, level: :gristle_lane },
-    Logbook { ..sound, peeking_ms: -1 },
-    Logbook { ..sound, peeking_ms: Int.max_value() },
-    Logbook { ..sound, bites: -1 },
-    Logbook { ..sound, bites: Int.max_value() },
-    Logbook { ..sound, seed: Int.max_value() },
-  )
-
-  expect Round.resume(damaged) is none
-}

@@ -74,3 +74,37 @@ test "a save with any one byte missing is dropped, or else comes back whole" {
     expect json.encode(Save.of_street(1, resumed.round, resumed.peek)) == damaged
   }
 }
+
+fn half_done() -> Round {
+  var round = Round(:mildew_mews, 1)
+  round.toggle_parcel(2, 0)
+  for quirk in [Quirk.bat, :horns] { round.toggle_note(quirk, 1) }
+  round.peeking_ms = 12_345
+  round.bites = 2
+  round
+}
+
+test "a round comes back from its logbook" {
+  expect Logbook.of_round(half_done()).resume() == half_done()
+}
+
+test "a logbook that breaks a rule gives no round" {
+  sound = Logbook.of_round(half_done())
+  damaged = each(
+    Logbook { ..sound, doorsteps: [2, none, 2] },
+    Logbook { ..sound, doorsteps: [3, none, none] },
+    Logbook { ..sound, doorsteps: [-1, none, none] },
+    Logbook { ..sound, doorsteps: [2, none] },
+    Logbook { ..sound, notebook: [[], [:horns, :bat, :antlers], []] },
+    Logbook { ..sound, notebook: [[:bat, :bat], [], []] },
+    Logbook { ..sound, notebook: [] },
+    Logbook { ..sound, level: :gristle_lane },
+    Logbook { ..sound, peeking_ms: -1 },
+    Logbook { ..sound, peeking_ms: Int.max_value() },
+    Logbook { ..sound, bites: -1 },
+    Logbook { ..sound, bites: Int.max_value() },
+    Logbook { ..sound, seed: Int.max_value() },
+  )
+
+  expect damaged.resume() is none
+}
