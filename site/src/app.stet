@@ -3,6 +3,7 @@ import icons { Icon }
 import ./game
 import ./rules/slot { Slot }
 import ./rules/wording { clock_time, house_number }
+import ./saving
 import ./screens/controls
 import ./screens/mailbag { Mailbag }
 import ./screens/notebook { Notebook }
@@ -46,7 +47,7 @@ view Page() {
       <h1>"Through the Mail Slot"</h1>
       <Signpost/>
       <Score/>
-      <div class="tools"><RouteButton key={game.catch_ups}/><SoundButton/></div>
+      <div class="tools"><RouteButton key={saving.catch_ups}/><SoundButton/></div>
     </header>
     <main>
       match game.place {

@@ -1,17 +1,14 @@
 // The state of the game: the street that she's on, and how its slots feel.
 import random { Rng }
-import router
-import storage
 import ./rules/household { Quirk }
 import ./rules/peek { Peek, Stance }
-import ./rules/progress { Progress }
 import ./rules/round { Round }
 import ./rules/route { Level }
-import ./rules/save { Logbook, Resumed, Save }
+import ./rules/save { Resumed }
 import ./rules/slot { Step, gives_fair_warning }
 import ./rules/stamps { Stamps }
+import ./saving
 import ./sound
-import ./visits
 
 pub type Place = outside | at_slot(door: Int) | at_open_door(door: Int)
 
@@ -22,29 +19,10 @@ pub fn Place.door(self) -> Int? {
   }
 }
 
-live saved = storage.slot("progress", Progress {})
-pub live progress = @saved.value
-
-// An address such as /?town=7 always starts with the same households.
-var town = town_in_address()
-pub live is_town_unknown = @town is none and router.query("town") is not none
-
-// Each tab keeps its own street, and takes it up again when the page opens.
-live saved_street = storage.slot<Save?>("street", none, area: :session, shows_notice: false)
-
-// The street shows this. The usual notice would come each second, and could cover a growl.
-pub live is_street_unsaved = @saved_street.has_failed
-
-var opening = resume_or_deal(
-  if visits.missed_visit(@town) is some(missed) { missed.save } else { @saved_street.value }
-)
-
+var opening = saving.opening_street()
 pub var round = @opening.round
 pub var place = Place.outside
 pub var peek = @opening.peek
-
-// A view that a reload would reset, such as the Route, takes this as its key.
-pub var catch_ups = 0
 
 // This gives a slot new patience after a snap. It has its own stream, so as not to repeat the old.
 var rng = random.stream(@round.seed, 1)
@@ -53,63 +31,18 @@ var rng = random.stream(@round.seed, 1)
 pub var sway = 0.0
 pub var is_resident_aside = false
 
-// The clock and the tempers change at each frame, so they wait for the next second, or for a growl,
-// a snap or a step away. All else is saved at once.
-task keep_street {
-  restart on Logbook { ..Logbook.of_round(@round), peeking_ms: 0 },
-    @round.seconds(),
-    @peek.slot().mood,
-    @place
-
-  save_street()
+pub fn fresh_street(level: Level, seed: Int) -> Resumed {
+  var dice = random.new(seed)
+  Resumed { round: Round(level, seed), peek: Peek(level.doors, edit dice) }
 }
 
-// Back or Forward can bring this page to life again, just as she left it.
-task come_back {
-  loop {
-    await Window.wait_for(["pageshow"])
-    if visits.later_visit(@town) is some(later) { catch_up(later.save) }
-
-    // Another town may have taken this one's place in the save.
-    save_street()
-  }
-}
-
-fn save_street() {
-  save = Save.of_street(@town, @round, @peek)
-  @saved_street.set(save)
-  visits.record(@town, save)
-}
-
-// Takes the street up where another page left it, as a reload would.
-fn catch_up(save: Save?) {
-  sound.cut_off()
-  @saved.read_again()
-  latest = resume_or_deal(save)
+pub fn take_up(take street: Resumed) {
   @place = :outside
-  @round = latest.round
-  @peek = latest.peek
-  @catch_ups += 1
+  @round = street.round
+  @peek = street.peek
 }
 
-fn resume_or_deal(save: Save?) -> Resumed {
-  if save?.resume(@town, @progress) is some(resumed) { return resumed }
-  fresh = Round(@progress.furthest(), @town else Random.below(1_000_000_000))
-  Resumed { round: fresh, peek: first_peek(fresh) }
-}
-
-fn town_in_address() -> Int? { Int(try u32.of(try router.query("town")?.to_int())) }
-
-fn first_peek(fresh: Round) -> Peek {
-  var dice = random.new(fresh.seed)
-  Peek(fresh.level.doors, edit dice)
-}
-
-pub fn start(level: Level) {
-  @place = :outside
-  @round = Round(level, @round.seed + 1)
-  @peek = first_peek(@round)
-}
+pub fn start(level: Level) { take_up(fresh_street(level, @round.seed + 1)) }
 
 // A house's color depends only on where it stands, so it's never a clue.
 pub fn hue_of(door: Int) -> Int { (190 + 137 * door + 47 * Int(@round.level)) % 360 }
@@ -135,8 +68,7 @@ pub fn visit(door: Int) {
 
 pub fn knock() {
   if not @round.knock() { return }
-  (level, stamps) = (@round.level, Stamps.won_in(@round).count())
-  @saved.change(it => it.record(level, stamps))
+  saving.save_stamps(@round.level, Stamps.won_in(@round).count())
   step_outside()
   open_door(0)
 }

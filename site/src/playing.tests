@@ -15,6 +15,8 @@ pub const wordy_town = 994
 // nobody who keeps a bat", and No. 5's says "someone".
 pub const bat_town = 4117
 
+pub fn labels(tab: BrowserTab) -> List<Text> { tab.texts(css(".tag h3, .hints li")) }
+
 pub fn leave_parcels(tab: BrowserTab, parcels: [Text]) {
   for door, parcel in parcels {
     tab.click("No. {2 * door + 1}")

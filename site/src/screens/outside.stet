@@ -1,4 +1,5 @@
 // On the pavement, choosing a door.
+import ../address
 import ../art/clues { ClueIcon }
 import ../art/monster { Monster }
 import ../art/parcels { Wrapped }
@@ -6,6 +7,7 @@ import ../art/town { House, Sky }
 import ../game
 import ../rules/route { Level }
 import ../rules/wording { clock_time, house_number }
+import ../saving
 
 pub view Outside() {
   <div class="stage">
@@ -66,7 +68,7 @@ pub view Orders() {
 
   <aside class="paper">
     <h2>"Tonight's round"</h2>
-    if game.is_town_unknown {
+    if address.is_town_unknown {
       <p class="news">
         <b>"There's no such town,"</b>
         " so these neighbors were picked at random. Towns run from 0 to {u32.max_value()}."
@@ -84,7 +86,7 @@ pub view Orders() {
     <p class="bonus">
       "You win a stamp for getting them all right. Then there's one more if you weren't bitten, and one if you peeked for no longer than {clock_time(game.round.level.par_seconds)}."
     </p>
-    if game.is_street_unsaved {
+    if saving.is_street_unsaved {
       <p role="alert"><b>"This browser can't save your street, so don't reload."</b></p>
     }
     <button class="primary" on.click={game.visit(@next_door)}>

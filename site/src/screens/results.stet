@@ -4,6 +4,7 @@ import ../game
 import ../rules/route { Level }
 import ../rules/stamps { Stamps, stamps_per_street }
 import ../rules/wording { clock_time }
+import ../saving
 
 pub view Results() {
   live level = game.round.level
@@ -44,7 +45,7 @@ pub view Results() {
       <Onward level={next}>"On to {next.title}"</Onward>
     } else {
       <p>
-        "That's the whole route, with {game.progress.total()} of {stamps_per_street * Level.all.size} stamps. The Postmaster has decided not to eat you."
+        "That's the whole route, with {saving.progress.total()} of {stamps_per_street * Level.all.size} stamps. The Postmaster has decided not to eat you."
       </p>
       <Onward level={:mildew_mews}>"Walk the route again"</Onward>
     }

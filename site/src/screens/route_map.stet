@@ -4,6 +4,7 @@ import widgets/dialog
 import ../game
 import ../rules/route { Level }
 import ../rules/stamps { stamps_per_street }
+import ../saving
 
 pub view RouteButton() {
   var is_open = false
@@ -31,15 +32,17 @@ view RouteMap(on.close) {
         <button
           class="street"
           aria-label="Start {level.title}"
-          disabled={not game.progress.has_reached(level)}
+          disabled={not saving.progress.has_reached(level)}
           on.click={
             game.start(level)
             on.close()
           }
         >
-          <Icon name={if game.progress.has_reached(level) { icons.signpost } else { icons.lock }}/>
+          <Icon
+            name={if saving.progress.has_reached(level) { icons.signpost } else { icons.lock }}
+          />
           <b>{level.title}</b>
-          <small>"{game.progress.stamps(level)} of {stamps_per_street} stamps"</small>
+          <small>"{saving.progress.stamps(level)} of {stamps_per_street} stamps"</small>
         </button>
       }
       <button class="primary" autofocus on.click={on.close()}>"Carry on here"</button>

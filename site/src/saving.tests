@@ -1,13 +1,14 @@
-// A street that's half done survives a reload.
+// What's saved of a street, and what comes back. test/back.mjs and test/history.mjs try Back and
+// Forward.
 import test_tabs { BrowserTab, becomes_true, css, open_tab, role, wait }
 import ./playing {
-  at_first_slot, has_broken_mirror, is_growling, is_in_lamplight, is_in_the_dark, lean_until_bite,
-  lean_until_growl, leave_parcels, open_street, right_parcels, swapped_parcels, wordy_town,
+  at_first_slot, has_broken_mirror, is_growling, is_in_lamplight, is_in_the_dark, labels,
+  lean_until_bite, lean_until_growl, leave_parcels, open_street, right_parcels, swapped_parcels,
+  wordy_town,
 }
+import ./rules/household { Quirk }
 
 with test_tabs
-
-fn labels(tab: BrowserTab) -> List<Text> { tab.texts(css(".tag h3, .hints li")) }
 
 // Visits each door, and lists which clue is in which spot.
 fn rooms(tab: BrowserTab) -> List<Text?> {
@@ -156,57 +157,6 @@ test "each tab keeps its own street, and another town starts afresh" {
   expect first.is_visible("3 parcels to leave")
 }
 
-const no_such_town = "There's no such town, so these neighbors were picked at random. "
-  + "Towns run from 0 to 4294967295."
-
-test "a town that doesn't exist is played as none, and the sheet says so" {
-  set_time_limit(120s)
-  tab = open_tab("/?town={each("5551234567", "4294967296", "-1", "1.5", "spooky")}")
-  expect tab.has_text(css(".paper"), no_such_town)
-  for button in ["No. 1", "Horns"] { tab.click(button) }
-  tab.reload()
-  expect tab.is_visible(no_such_town) and tab.attribute(css(".noted"), "title") == "Horns"
-  tab.visit("/")
-  expect not tab.is_visible(no_such_town) and tab.attribute(css(".noted"), "title") == "Horns"
-}
-
-test "a town from 0 to 4294967295 exists, however many zeros it begins with" {
-  set_time_limit(120s)
-  (written, number) = each(("0", 0), ("007", 7), ("4294967295", 4294967295))
-  tab = open_tab("/?town={written}")
-  parcels = Round(:mildew_mews, number).street.parcels
-  expect not tab.is_visible(no_such_town)
-  expect labels(tab) == parcels.flat_map(parcel => {
-    ["{parcel.wrapping.title}"] + parcel.label.hints.map(hint => "{hint.words()}")
-  })
-}
-
-test "the last town has a next street, which a reload keeps" {
-  set_time_limit(120s)
-  tab = open_tab("/?town=4294967295")
-  for button in ["Route", "Start Mildew Mews"] { tab.click(button) }
-  mailbag = labels(tab)
-  expect mailbag == [
-    "Ticking box", "has a tail", "Staring jar", "has six legs", "Wriggling sack", "has four arms",
-  ]
-
-  for button in ["No. 1", "Horns"] { tab.click(button) }
-  tab.reload()
-  expect labels(tab) == mailbag and tab.attribute(css(".noted"), "title") == "Horns"
-  expect not tab.is_visible(no_such_town)
-}
-
-test "the sheet says that there's no such town before each knock, and the results don't" {
-  set_time_limit(120s)
-  tab = open_tab("/?town=")
-  expect tab.is_visible(no_such_town)
-  leave_parcels(tab, tab.texts(css(".tag h3")))
-  for button in ["Knock on the doors", "Street"] { tab.click(button) }
-  expect tab.count(css(".stamp")) == 3 and not tab.is_visible(no_such_town)
-  for button in ["Route", "Start Mildew Mews"] { tab.click(button) }
-  expect tab.is_visible(no_such_town)
-}
-
 test "after a reload, the Route still gives new neighbors" {
   tab = open_tab("/?town=1")
   var seen = Set.of([labels(tab)])
@@ -261,23 +211,23 @@ test "a damaged street is dropped whole, and she keeps her stamps" {
   expect tab.texts(css(".street:enabled small")) == ["1 of 3 stamps", "0 of 3 stamps"]
 }
 
-fn visit_keys(tab: BrowserTab) -> List<Text> {
+fn backup_keys(tab: BrowserTab) -> List<Text> {
   tab.stored_keys(:local).filter(key => key.starts_with("visit/"))
 }
 
-test "a record of a visit is cleared away if it's damaged or a day old, and her street is kept" {
+test "a backup is cleared away if it's damaged or a day old, and her street is kept" {
   set_time_limit(120s)
   tab = at_first_slot()
   for button in ["Leave here: Staring jar", "Street"] { tab.click(button) }
-  own_keys = visit_keys(tab)
+  own_keys = backup_keys(tab)
   tab.store(:local, "visit/closed/1", tab.stored(:local, own_keys[0]))
   for key in [own_keys[0], "visit/damaged/1"] { tab.store(:local, key, "oops") }
   wait(23h)
   tab.reload()
-  expect visit_keys(tab) == (own_keys + ["visit/closed/1"]).sorted()
+  expect backup_keys(tab) == (own_keys + ["visit/closed/1"]).sorted()
   wait(2h)
   tab.reload()
-  expect visit_keys(tab) == own_keys and tab.is_visible("2 parcels to leave")
+  expect backup_keys(tab) == own_keys and tab.is_visible("2 parcels to leave")
 }
 
 test "a street that was saved before there was gossip is dropped whole, and she keeps her stamps" {
