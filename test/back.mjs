@@ -52,7 +52,7 @@ async function readHallways(tab) {
 }
 
 async function keepAKnockThatLost(tab, between) {
-  // With no town in the address, this gives the first visit town 1's households all the same.
+  // With no town in the address, this gives the first page town 1's households all the same.
   await tab.open("/?town=1");
   await tab.open(elsewhere);
   await tab.run(() => sessionStorage.setItem("street", JSON.stringify({ ...JSON.parse(sessionStorage.street), town: null })));
@@ -66,7 +66,7 @@ async function keepAKnockThatLost(tab, between) {
   assert.notDeepEqual(await readHallways(tab), answered, "the households are new");
 }
 
-async function keepNotesFromBothVisits(tab, between) {
+async function keepNotesFromBothPages(tab, between) {
   await openTwice(tab, "/?town=1", between);
   await pressEach(tab, "No. 3", "Wings");
   await goTwice(tab, -1);
@@ -151,7 +151,7 @@ for (const play of [comeBackToAPageThatWasDropped, comeBackFromAnotherTown, goBa
 }
 
 for (const [between, cachesPages] of [[anotherSite, false], [elsewhere, true], [anotherSite, true]]) {
-  for (const play of [keepHerWork, keepAKnockThatWon, keepAKnockThatLost, keepNotesFromBothVisits]) {
+  for (const play of [keepHerWork, keepAKnockThatWon, keepAKnockThatLost, keepNotesFromBothPages]) {
     await withTab(desktop, (tab) => play(tab, between), { cachesPages });
   }
 }

@@ -69,7 +69,7 @@ class Tab {
   }
 
   // Starts a street afresh, where the tab would otherwise take up its last.
-  async visit(address) {
+  async openAfresh(address) {
     await this.run(() => {
       if (location.protocol === "http:") sessionStorage.clear();
 
@@ -132,9 +132,9 @@ class Tab {
   // The page opens on the first street that has no stamp.
   async openStreet(street, town) {
     const best = Object.fromEntries(streets.slice(0, streets.indexOf(street)).map((earlier) => [earlier, 1]));
-    await this.visit("/");
+    await this.openAfresh("/");
     await this.run((best) => localStorage.setItem("progress", JSON.stringify({ best })), best);
-    await this.visit(`/?town=${town}`);
+    await this.openAfresh(`/?town=${town}`);
   }
 
   // Plays `count` frames, each of which takes `ms` by the game's clock.

@@ -119,7 +119,7 @@ async function hearTheGrowlHoweverSheComesToIt(tab) {
 
   await tab.beforeEachPage(recordSound);
   for (const [way, steps] of Object.entries(ways)) {
-    await tab.visit("/?town=1");
+    await tab.openAfresh("/?town=1");
     for (const step of steps) await step();
     const growl = await playUntil(tab, "GRRRR");
     assert(loudness(await tab.run(() => playTape()), growl, growl + 900) > 0.02, `she hears the growl ${way}`);

@@ -19,7 +19,7 @@ async function knock(tab, parcels = ["Wriggling sack", "Staring jar", "Ticking b
 
 async function cutOffTheCreakAndTheTune(tab) {
   await tab.beforeEachPage(recordSound);
-  await tab.visit("/?town=1");
+  await tab.openAfresh("/?town=1");
   const knocked = await knock(tab);
   await tab.frames(1);
   const muted = await press(tab, "Turn sound off");

@@ -2,7 +2,7 @@
 import { elsewhere, middleOf } from "./chromium.mjs";
 
 export async function goToSlot(tab) {
-  await tab.visit("/?town=1");
+  await tab.openAfresh("/?town=1");
   await tab.press("No. 1");
 }
 

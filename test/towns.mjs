@@ -13,13 +13,13 @@ const exists = (town) => /^[+-]?[0-9]+$/.test(town) && 0n <= BigInt(town) && Big
 
 await withTab(desktop, async (tab) => {
   for (const town of ["", "-0", "9".repeat(5000), ...Array.from({ length: 30 }, drawTown)]) {
-    await tab.visit(`/?town=${encodeURIComponent(town)}`);
+    await tab.openAfresh(`/?town=${encodeURIComponent(town)}`);
     const [sheet] = await tab.texts(".paper");
     assert.equal(sheet.includes("There's no such town"), !exists(town), `whether she's told of "${town}"`);
     if (!exists(town)) continue;
 
     const labels = await tab.texts(".tag");
-    await tab.visit(`/?town=${BigInt(town)}`);
+    await tab.openAfresh(`/?town=${BigInt(town)}`);
     assert.deepEqual(await tab.texts(".tag"), labels, `"${town}" repeats`);
   }
 });

@@ -76,7 +76,7 @@ view Signpost() {
       <button
         aria-label="No. {house_number(door)}"
         aria-pressed={game.place.door() == door}
-        on.click={game.visit(door)}
+        on.click={game.walk_to(door)}
       >
         <span class="wide-only">"No."</span>"{house_number(door)}"
       </button>

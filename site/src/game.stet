@@ -58,7 +58,7 @@ pub fn step_outside() {
   @place = :outside
 }
 
-pub fn visit(door: Int) {
+pub fn walk_to(door: Int) {
   if @place.door() == door { return }
   if @round.has_knocked { return open_door(door) }
   step_outside()
@@ -105,7 +105,7 @@ pub fn keep_peeking(ms: Step, is_leaning: Bool) {
   if play_frame(edit @peek, ms, is_leaning, edit @rng) { @round.bites += 1 }
 }
 
-// Moves a visit on by one frame, with its sounds, and returns whether she was bitten. It's given
+// Moves her peeking on by a frame, with its sounds, and returns whether she was bitten. It's given
 // the vars that it changes, since a claim about a var can't be proved.
 fn play_frame(edit state: Peek, ms: Step, is_leaning: Bool, edit dice: Rng) -> Bool {
   spec was = old state.slot().mood

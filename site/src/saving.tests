@@ -10,7 +10,7 @@ import ./rules/household { Quirk }
 
 with test_tabs
 
-// Visits each door, and lists which clue is in which spot.
+// Walks to each door, and lists which clue is in which spot.
 fn rooms(tab: BrowserTab) -> List<Text?> {
   var clues = List<Text?>()
   for door in ["No. 1", "No. 3", "No. 5"] {

@@ -5,7 +5,7 @@ import ../rules/route { Level }
 
 with test_tabs
 
-// Visits each door, and lists those where she finds a broken mirror.
+// Walks to each door, and lists those where she finds a broken mirror.
 fn broken_mirrors(tab: BrowserTab, level: Level) -> List<Int> {
   var numbers = List<Int>()
   for number in 1..2 * level.doors by 2 {

@@ -1,4 +1,4 @@
-// What's kept between visits: the most stamps that she has won on each street.
+// What's kept between games: the most stamps that she has won on each street.
 import json { Json }
 import ./route { Level }
 import ./stamps { StampCount }

@@ -77,7 +77,7 @@ pub view Verdict(door: Int) {
       for quirk in @household.quirks() { <li><ClueIcon quirk={quirk}/>{quirk.has}</li> }
     </ul>
     if door + 1 < game.round.level.doors {
-      <button class="primary" autofocus on.click={game.visit(door + 1)}>
+      <button class="primary" autofocus on.click={game.walk_to(door + 1)}>
         "On to No. {house_number(door + 1)}"
       </button>
     } else {

@@ -27,7 +27,7 @@ view Address(door: Int) {
   <button
     class="plain house"
     aria-label="{@verb} No. {house_number(door)}{if @is_dark { ", which is dark" } else { "" }}"
-    on.click={game.visit(door)}
+    on.click={game.walk_to(door)}
   >
     if not game.round.has_knocked { <Noted door={door}/> }
     <House
@@ -89,7 +89,7 @@ pub view Orders() {
     if saving.is_street_unsaved {
       <p role="alert"><b>"This browser can't save your street, so don't reload."</b></p>
     }
-    <button class="primary" on.click={game.visit(@next_door)}>
+    <button class="primary" on.click={game.walk_to(@next_door)}>
       "Creep up to No. {house_number(@next_door)}"
     </button>
   </aside>
