@@ -47,14 +47,16 @@ pub fn start(level: Level) { take_up(fresh_street(level, @round.seed + 1)) }
 // A house's color depends only on where it stands, so it's never a clue.
 pub fn hue_of(door: Int) -> Int { (190 + 137 * door + 47 * Int(@round.level)) % 360 }
 
-// Ends her lean, and silences any growl, which comes to nothing.
-pub fn leave_slot_alone() {
+pub fn end_lean() { @peek.end_lean() }
+
+// The growl falls silent, and comes to nothing.
+pub fn end_lean_and_growl() {
   if @peek.slot().mood == :growling { sound.cut_off() }
-  @peek.walk_away()
+  @peek.end_lean_and_growl()
 }
 
 pub fn step_outside() {
-  leave_slot_alone()
+  end_lean_and_growl()
   @place = :outside
 }
 
@@ -94,8 +96,6 @@ pub fn nudge_eye(across: Int, up: Int) { @peek.nudge(across, up) }
 pub fn sway_to(side: F64) { @sway = side.clamp(-1.0, 1.0) }
 
 pub fn toggle_resident() { @is_resident_aside = not @is_resident_aside }
-
-pub fn jump_back() { @peek.jump_back() }
 
 pub fn keep_peeking(ms: Step, is_leaning: Bool) {
   claim play_frame.calls.size == 1

@@ -61,18 +61,26 @@ pub fn Peek.resume(slots: [Slot]) -> Peek? {
 
 pub fn Peek.slot(self) -> Slot { @slots[@door] }
 
-pub fn Peek.walk_away(edit self) {
+// She stands back at once, and any growl goes on.
+pub fn Peek.end_lean(edit self) {
+  claim @lean == 0 and @slots == old @slots and @door == old @door
+
+  @lean = 0
+}
+
+// This is what walking away does to a slot.
+pub fn Peek.end_lean_and_growl(edit self) {
   claim @lean == 0 and only_ends_growls(old @slots, @slots)
 
   @lean = 0
-  @slots[@door].walk_away()
+  @slots[@door].end_growl()
 }
 
 pub fn Peek.walk_to(edit self, door: Int) {
   require 0 <= door < @slots.size
   claim @door == door and @lean == 0 and only_ends_growls(old @slots, @slots)
 
-  @walk_away()
+  @end_lean_and_growl()
   self = Peek { door, slots: @slots }
 }
 
@@ -123,13 +131,6 @@ spec fn Peek.is_raising_lantern(self) -> Bool {
 
 pub fn Peek.nudge(edit self, across: Int, up: Int) {
   @aim = Stance.nearest(@aim.x + across, @aim.y + up)
-}
-
-// For when the game is interrupted, which shouldn't annoy the slot.
-pub fn Peek.jump_back(edit self) {
-  claim @lean == 0 and @slots == old @slots and @door == old @door
-
-  @lean = 0
 }
 
 pub fn Peek.advance(edit self, ms: Step, is_leaning: Bool, edit rng: Rng) {

@@ -69,7 +69,7 @@ test "a slot that she isn't at cools, and serves its time, just as if she stood 
 ) {
   var here = arrive(seed)
   play(edit here, each(1500, 5600), true)
-  here.walk_away()
+  here.end_lean_and_growl()
   var away = copy here
   away.walk_to(1)
   play(edit here, 100 * Int(tenths), false)

@@ -33,7 +33,7 @@ pub fn Save.of_street(town: Int?, round: Round, take peek: Peek) -> Save? {
   claim (result is none) == round.has_knocked
 
   if round.has_knocked { return none }
-  peek.walk_away()
+  peek.end_lean_and_growl()
   Save { edition: current_edition, town, logbook: Logbook.of_round(round), slots: peek.slots }
 }
 

@@ -83,7 +83,7 @@ pub fn Slot.new(edit rng: Rng) -> Slot {
 pub fn Slot.annoyance(self) -> Int { min(100, @temper_ms * 100 / @patience_ms) }
 
 // A growl that she walks away from comes to nothing, and leaves the slot on the brink of another.
-pub fn Slot.walk_away(edit self) {
+pub fn Slot.end_growl(edit self) {
   claim if old @mood == :growling {
     @mood == :calm and @ms_until_snap() == 1001
   } else {

@@ -1,4 +1,4 @@
-// Turns the keys, the mouse and fingers into the movement of the carrier's eye.
+// Turns the keys, the mouse, fingers and pens into the movement of the carrier's eye, and her lean.
 import ../game
 import ../rules/peek { Stance }
 import ../rules/sight { reach_across, reach_up }
@@ -19,20 +19,19 @@ table control_for(key: Str) -> Control? {
 
 // Keys are kept by their place on the keyboard, since what one types can change while it's down.
 var held_keys = Map<Text, Control>()
-var is_pointer_held = false
+var is_pointer_leaning = false
+var is_pen_on_door = false
 
-pub live is_leaning = @is_pointer_held or is_held(:lean)
+pub live is_leaning = @is_pointer_leaning or is_held(:lean)
 
 fn is_held(control: Control) -> Bool { @held_keys.any((_, held) => held == control) }
 
-pub fn hold_pointer() { @is_pointer_held = true }
-
-pub fn release_pointer() { @is_pointer_held = false }
-
+// She stands back at once, so that an interruption doesn't annoy the slot.
 pub fn release_all() {
   @held_keys.clear()
-  release_pointer()
-  game.jump_back()
+  @is_pointer_leaning = false
+  @is_pen_on_door = false
+  game.end_lean()
 }
 
 pub fn key_down(event: KeyEvent) {
@@ -57,12 +56,50 @@ pub fn key_up(event: KeyEvent) {
   if @held_keys.swap_remove(event.code) is not none { event.prevent_default() }
 }
 
+// Any pointer leans for as long as it holds the lean button.
+pub fn press_lean_button() { @is_pointer_leaning = true }
+
+pub fn release_lean_button() { @is_pointer_leaning = false }
+
 // Only a mouse can be counted on to move without being pressed, so only its press on the door
 // leans.
-pub fn is_mouse(event: PointerEvent) -> Bool { not event.touch and not event.pen }
+pub fn press_door(event: PointerEvent) {
+  if is_mouse(event) and event.button == 0 { @is_pointer_leaning = true }
+  @is_pen_on_door = event.pen
+  if event.pen and is_door_dark() { follow_pointer(event) }
+}
+
+pub fn release_door(event: PointerEvent) {
+  if is_mouse(event) { @is_pointer_leaning = false }
+  @is_pen_on_door = false
+}
+
+pub fn cancel_door_press() {
+  @is_pointer_leaning = false
+  @is_pen_on_door = false
+}
+
+// A mouse sends no pointerup while another of its buttons is down, so its mouseup lets go too.
+pub fn release_mouse(event: PointerEvent) {
+  if event.button == 0 { @is_pointer_leaning = false }
+}
+
+pub fn follow_mouse(event: PointerEvent) {
+  if is_mouse(event) { follow_pointer(event) }
+}
+
+// In the dark, a pen has to keep her aim as it hovers across the door to the lean button.
+pub fn follow_finger_or_pen(event: PointerEvent) {
+  if event.pen and not @is_pen_on_door and is_door_dark() { return }
+  if not is_mouse(event) { follow_pointer(event) }
+}
+
+fn is_mouse(event: PointerEvent) -> Bool { not event.touch and not event.pen }
+
+fn is_door_dark() -> Bool { game.place is :at_slot(door) and game.round.is_dark(door) }
 
 // The mouse is the eye. A finger drags the eye instead, so that it needn't cover the slot.
-pub fn follow_pointer(event: PointerEvent) {
+fn follow_pointer(event: PointerEvent) {
   if event.touch {
     game.nudge_eye(
       span(event.dx / event.width, reach_across),

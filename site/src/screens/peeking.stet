@@ -20,7 +20,6 @@ table caption(mood: Mood, is_stirring: Bool) -> Str {
 pub view Peeking(door: Int) {
   // A slot that was shut when she came mustn't jolt, as if it had snapped again.
   var has_growled = false
-  var is_pen_down = false
   live camera = Camera.at(game.peek.eye())
   live room = game.round.rooms[door]
   live is_dark = game.round.is_dark(door)
@@ -46,37 +45,32 @@ pub view Peeking(door: Int) {
     Window.scroll_into_view("picture")
   }
 
-  // Whatever is let go in another window, tab or page is never reported.
-  task let_go_when_away {
+  // Whatever is let go in another window is never reported. She can still see this one, so a growl
+  // runs its course.
+  task let_go_when_unfocused {
     loop {
-      await Window.wait_for(["blur", "visibilitychange", "pagehide"])
+      await Window.wait_for(["blur"])
       controls.release_all()
-      @is_pen_down = false
     }
   }
 
-  // A growl is no warning while she can't see it, and its sound would run out without her.
-  task end_growl_when_hidden {
+  // In another tab or page she can't see a growl, and its sound would run out without her.
+  task let_go_and_end_growl_when_hidden {
     loop {
       await Window.wait_for(["visibilitychange", "pagehide"])
-      game.leave_slot_alone()
+      controls.release_all()
+      game.end_lean_and_growl()
     }
   }
 
-  // In the dark, a pen has to keep her aim as it hovers across the door to the lean button.
-  fn follow_hand(event: PointerEvent) {
-    if event.pen and @is_dark and not @is_pen_down { return }
-    if not controls.is_mouse(event) { controls.follow_pointer(event) }
-  }
-
-  // The mouse is followed even over the lean button. A finger or a pen only goes there to lean.
-  // A mouse sends no pointerup while another of its buttons is down, so mouseup lets go too.
+  // The mouse is followed even over the lean button. A finger or a pen only goes there to lean, so
+  // they're followed just on the door.
   <div
     id="picture"
     class="stage peeking mood-{@mood.name}"
     class.snapped={@has_growled and @mood.is_shut()}
-    on.pointermove={if controls.is_mouse(event) { controls.follow_pointer(event) }}
-    on.mouseup={if event.button == 0 { controls.release_pointer() }}
+    on.pointermove={controls.follow_mouse(event)}
+    on.mouseup={controls.release_mouse(event)}
   >
     <svg
       class="inked"
@@ -84,20 +78,10 @@ pub view Peeking(door: Int) {
       preserveAspectRatio="xMidYMid slice"
       role="img"
       aria-label="The mail slot at No. {house_number(door)}"
-      on.pointermove={follow_hand(event)}
-      on.pointerdown={
-        if event.button == 0 and controls.is_mouse(event) { controls.hold_pointer() }
-        @is_pen_down = event.pen
-        if event.pen and @is_dark { controls.follow_pointer(event) }
-      }
-      on.pointerup={
-        if controls.is_mouse(event) { controls.release_pointer() }
-        @is_pen_down = false
-      }
-      on.pointercancel={
-        controls.release_pointer()
-        @is_pen_down = false
-      }
+      on.pointermove={controls.follow_finger_or_pen(event)}
+      on.pointerdown={controls.press_door(event)}
+      on.pointerup={controls.release_door(event)}
+      on.pointercancel={controls.cancel_door_press()}
       on.contextmenu.prevent={}
     >
       <Hallway
@@ -143,14 +127,16 @@ view EyeGauge() {
   </svg>
 }
 
+// Stet keeps a pressed pointer on an element that also has `on.pointermove`. So the empty handler
+// lets this hear her let go, even if she has slid off the button.
 view LeanButton() {
   <button
     class="lean"
     aria-pressed={controls.is_leaning}
-    on.pointerdown={controls.hold_pointer()}
+    on.pointerdown={controls.press_lean_button()}
     on.pointermove={}
-    on.pointerup={controls.release_pointer()}
-    on.pointercancel={controls.release_pointer()}
+    on.pointerup={controls.release_lean_button()}
+    on.pointercancel={controls.release_lean_button()}
     on.contextmenu.prevent={}
   >
     <Icon name={icons.scan_eye}/>"Hold to lean in"
