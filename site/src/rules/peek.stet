@@ -124,65 +124,15 @@ pub fn Peek.lantern(self) -> Light {
   full_light * (@lean - safe_lean) / (full_lean - safe_lean)
 }
 
-// Whether she's on her way in, and any growl is one that began since she set out.
-spec fn Peek.is_raising_lantern(self) -> Bool {
-  @lean < full_lean and @slot().mood is :calm | :growling and @slot().growled_ms <= @lean
-}
-
 pub fn Peek.nudge(edit self, across: Int, up: Int) {
   @aim = Stance.nearest(@aim.x + across, @aim.y + up)
 }
 
 pub fn Peek.advance(edit self, ms: Step, is_leaning: Bool, edit rng: Rng) {
-  claim gives_fair_warning(old @slot(), @slot(), ms)
-
-  // Leaning at one door never annoys another.
-  claim @door == old @door and @slots.size == old @slots.size
-  claim every other, slot in old @slots {
-    other == @door or is_left_in_peace(slot, @slots[other], ms)
-  }
-
-  // She's bitten only while she holds a lean, and always if she's right in when the growl ends.
-  claim if old @slot().mood != :chewing and @slot().mood == :chewing { is_leaning }
-  claim if old @slot().mood == :growling and is_leaning and @lean == full_lean {
-    @slot().mood != :sulking
-  }
-
-  // If she never leans, the slot stays open for as long as she likes.
-  claim if old @is_at_ease() and not is_leaning { @is_at_ease() }
-
-  // She can lean right in within a quarter of a second, and staying there brings the snap nearer.
-  claim if is_leaning and old @slot().mood != :chewing {
-    @lean == full_lean or (@lean - old @lean) * 250 >= full_lean * ms
-  }
-
-  claim if @lean == full_lean
-      and @slot().mood == old @slot().mood
-      and @slot().mood is :calm | :growling {
-    @slot().ms_until_snap() <= old @slot().ms_until_snap() - ms
-  }
-
-  // There's no free look. Any frame that ends with light has brought the snap nearer, unless it's
-  // the very one in which the slot opens or begins to growl.
-  claim if @lantern() > 0 and @slot().mood == old @slot().mood {
-    @slot().ms_until_snap() <= old @slot().ms_until_snap() - ms
-  }
-
-  // However cross a calm slot is, leaning in gives her full light with 0.6 seconds still to let go.
-  claim if is_leaning and (old @slot().mood == :calm or old @is_raising_lantern()) {
-    @is_raising_lantern() or (@lantern() == full_light and @slot().growled_ms <= 300)
-  }
-
-  // Whatever she does, a slot that has snapped counts down to opening again.
-  claim if old @slot().mood is :sulking | :chewing and @slot().mood != :calm {
-    @slot().ms_until_open() == old @slot().ms_until_open() - ms
-  }
-
-  // Each frame brings her eye nearer to where she's aiming it, until it's there.
-  claim @aim == old @aim
-  claim if ms > 0 {
-    closes_in(old @stance.x, @stance.x, @aim.x) and closes_in(old @stance.y, @stance.y, @aim.y)
-  }
+  claim bites_fairly(old self, self, ms, is_leaning)
+  claim leaves_other_slots_in_peace(old self, self, ms)
+  claim gives_light_at_a_price(old self, self, ms, is_leaning)
+  claim glides_to_her_aim(old self, self, ms)
 
   @stance = Stance.nearest(glide(@stance.x, @aim.x, ms), glide(@stance.y, @aim.y, ms))
   @lean = if is_leaning and @slot().mood != :chewing {
@@ -194,16 +144,85 @@ pub fn Peek.advance(edit self, ms: Step, is_leaning: Bool, edit rng: Rng) {
   // Once she has let go, a snap misses her, even if she's still drawing back.
   is_crowding = @lean > safe_lean and (is_leaning or @slot().mood != :growling)
   for door in 0..@slots.size {
+    // A growl runs on, whether or not she's crowding the slot.
+    invariant if door > @door and old @slot().mood == :growling and @slot().mood == :growling {
+      @slot().growled_ms == old @slot().growled_ms + ms
+    }
+
     @slots[door].advance(ms, door == @door and is_crowding, edit rng)
   }
-}
-
-spec fn closes_in(before: Int, after: Int, goal: Int) -> Bool {
-  after == goal or before < after < goal or goal < after < before
 }
 
 // Covers part of the gap, and rounds up so as to arrive in the end.
 fn glide(from: Int, to: Int, ms: Step) -> Int {
   stride = ((to - from).abs() * ms).ceil_div(glide_ms + ms)
   if to < from { from - stride } else { from + stride }
+}
+
+// What one frame may do to the slot where she stands.
+spec fn bites_fairly(before: Peek, after: Peek, ms: Int, is_leaning: Bool) -> Bool {
+  (was, mood) = (before.slot().mood, after.slot().mood)
+  bites_only_a_held_lean = if was != :chewing and mood == :chewing { is_leaning }
+  never_misses_a_full_lean = if was == :growling and is_leaning and after.lean == full_lean {
+    mood != :sulking
+  }
+
+  stays_open_if_she_never_leans = if before.is_at_ease() and not is_leaning { after.is_at_ease() }
+  counts_down_to_opening = if was is :sulking | :chewing and mood != :calm {
+    after.slot().ms_until_open() == before.slot().ms_until_open() - ms
+  }
+
+  gives_fair_warning(before.slot(), after.slot(), ms)
+    and bites_only_a_held_lean
+    and never_misses_a_full_lean
+    and stays_open_if_she_never_leans
+    and counts_down_to_opening
+}
+
+// Leaning at one door never annoys another.
+spec fn leaves_other_slots_in_peace(before: Peek, after: Peek, ms: Int) -> Bool {
+  after.door == before.door
+    and after.slots.size == before.slots.size
+    and every other, slot in before.slots {
+      other == after.door or is_left_in_peace(slot, after.slots[other], ms)
+    }
+}
+
+spec fn gives_light_at_a_price(before: Peek, after: Peek, ms: Int, is_leaning: Bool) -> Bool {
+  // She can lean right in within a quarter of a second.
+  is_quick = if is_leaning and before.slot().mood != :chewing {
+    after.lean == full_lean or (after.lean - before.lean) * 250 >= full_lean * ms
+  }
+
+  // Any frame that ends with light, as one at full lean does, has brought the snap nearer, unless
+  // it's the very one in which the slot opens or begins to growl.
+  is_never_free = if after.lantern() > 0 and after.slot().mood == before.slot().mood {
+    after.slot().ms_until_snap() <= before.slot().ms_until_snap() - ms
+  }
+
+  // However cross a calm slot is, leaning in gives her full light by 0.3 seconds into any growl,
+  // which leaves her 0.7 to let go.
+  comes_in_time = if is_leaning and (before.slot().mood == :calm or before.is_raising_lantern()) {
+    after.is_raising_lantern() or (after.lantern() == full_light and after.slot().growled_ms <= 300)
+  }
+
+  is_quick and is_never_free and comes_in_time
+}
+
+// Whether she's on her way in, and any growl is one that began since she set out.
+spec fn Peek.is_raising_lantern(self) -> Bool {
+  @lean < full_lean and @slot().mood is :calm | :growling and @slot().growled_ms <= @lean
+}
+
+// Each frame brings her eye nearer to where she's aiming it, until it's there.
+spec fn glides_to_her_aim(before: Peek, after: Peek, ms: Int) -> Bool {
+  after.aim == before.aim
+    and if ms > 0 {
+      closes_in(before.stance.x, after.stance.x, after.aim.x)
+        and closes_in(before.stance.y, after.stance.y, after.aim.y)
+    }
+}
+
+spec fn closes_in(before: Int, after: Int, goal: Int) -> Bool {
+  after == goal or before < after < goal or goal < after < before
 }
