@@ -58,12 +58,12 @@ pub fn lean_until_bite(tab: BrowserTab) {
 // There's a glint for each of the ten things in the hallway and the thirteen in the mirror, and no
 // clue.
 pub fn is_in_the_dark(tab: BrowserTab) -> Bool {
-  tab.count(css(".glint")) == 23 and tab.count(css("[data-clue], .lamplight")) == 0
+  tab.count(css(".glint")) == 23 and tab.count(css("[data-clue], .lantern-light")) == 0
 }
 
-pub fn is_in_lamplight(tab: BrowserTab) -> Bool {
+pub fn is_lit_by_lantern(tab: BrowserTab) -> Bool {
   tab.count(css(".reflection [data-clue]")) == 5
-    and tab.count(css(".lamplight")) == 2
+    and tab.count(css(".lantern-light")) == 2
     and tab.count(css(".gloom")) == 0
 }
 

@@ -2,7 +2,7 @@
 // Forward.
 import test_tabs { BrowserTab, becomes_true, css, open_tab, role, wait }
 import ./playing {
-  at_first_slot, has_broken_mirror, is_growling, is_in_lamplight, is_in_the_dark, labels,
+  at_first_slot, has_broken_mirror, is_growling, is_in_the_dark, is_lit_by_lantern, labels,
   lean_until_bite, lean_until_growl, leave_parcels, open_street, right_parcels, swapped_parcels,
   wordy_town,
 }
@@ -119,7 +119,7 @@ test "a reload while she leans at a dark door keeps the gossip and the dark, and
   expect tab.texts(dark_houses) == ["No. 3", "No. 7", "No. 9"]
   for button in ["No. 1", "One foot", "Leave here: Tiny coffin", "No. 3"] { tab.click(button) }
   tab.key_down("space")
-  expect becomes_true(1s, () => is_in_lamplight(tab))
+  expect becomes_true(1s, () => is_lit_by_lantern(tab))
 
   tab.reload()
   expect labels(tab) == mailbag and tab.texts(dark_houses) == ["No. 3", "No. 7", "No. 9"]

@@ -1,5 +1,5 @@
 import test_tabs { BrowserTab, css, wait }
-import ../playing { is_in_lamplight, leave_parcels, open_street }
+import ../playing { is_lit_by_lantern, leave_parcels, open_street }
 
 with test_tabs
 
@@ -15,7 +15,7 @@ test "a dark house's candles and pumpkin are unlit by her lantern, and lit after
   tab.click("Peek into No. 7, which is dark")
   tab.key_down("space")
   wait(300ms)
-  expect is_in_lamplight(tab) and fires(tab) == [0, 0, 0]
+  expect is_lit_by_lantern(tab) and fires(tab) == [0, 0, 0]
   expect tab.count(css("[data-spot=low_shelf] .wick")) == 6 and tab.count(css(".carved-face")) == 2
 
   tab.key_up("space")

@@ -6,7 +6,7 @@ import ./camera { Camera }
 import ./clues { Clue }
 import ./clutter { Oddment }
 import ./furniture { Furniture, drawing_width }
-import ./lighting { Gloom, Lamplight, LamplightColors, Lighting, Shadow }
+import ./lighting { Gloom, LanternLight, LanternLightColors, Lighting, Shadow }
 import ./looking_glass { GlassOutline, MirrorFrame, Sheen }
 import ./walls { DoorFromInside, EndWall, Sides }
 
@@ -15,7 +15,7 @@ pub view Hallway(
   camera: Camera,
   hue: Int,
   is_door_open: Bool = false,
-  lighting: Lighting = :lamps,
+  lighting: Lighting = :house_lights,
 ) {
   live far_to_near = room.things.sorted_by(placed => -placed.spot.z)
 
@@ -23,7 +23,7 @@ pub view Hallway(
   <g style.color="oklch(0.74 0.15 {hue + 180})">
     <Sides camera={camera} near={0} hue={hue}/>
     <EndWall camera={camera} z={far_wall.z} hue={hue}><MirrorFrame glass={room.glass}/></EndWall>
-    <Lamplight lighting={lighting}/>
+    <LanternLight lighting={lighting}/>
     <Reflection
       room={room}
       camera={camera}
@@ -42,7 +42,7 @@ pub view Hallway(
       }
     }
     if lighting is :lantern(light) {
-      <LamplightColors/>
+      <LanternLightColors/>
       <Gloom light={light} is_flipped={room.is_flipped} camera={camera}/>
     }
   </g>
@@ -58,7 +58,7 @@ view Reflection(room: Room, camera: Camera, hue: Int, is_door_open: Bool, lighti
     <EndWall camera={camera} z={2 * mirror.z} hue={hue}>
       <DoorFromInside is_open={is_door_open}/>
     </EndWall>
-    <Lamplight lighting={lighting}/>
+    <LanternLight lighting={lighting}/>
     for placed in @far_to_near {
       <Belonging
         placed={placed}
@@ -82,10 +82,10 @@ view Belonging(placed: Placed, frame: Flat, camera: Camera, lighting: Lighting) 
     >
       <Furniture spot={placed.spot}/>
       if lighting != :lantern(0) {
-        if lighting != :lamps { <Shadow spot={placed.spot}/> }
+        if lighting != :house_lights { <Shadow spot={placed.spot}/> }
         match placed.thing {
           :clue(quirk) => <g data-clue={quirk.name}><Clue quirk={quirk}/></g>
-          :clutter(item) => <Oddment item={item} is_lit={lighting == :lamps}/>
+          :clutter(item) => <Oddment item={item} is_lit={lighting == :house_lights}/>
         }
       }
     </g>

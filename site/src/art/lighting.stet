@@ -5,14 +5,14 @@ import ../rules/sight { Flat }
 import ./camera { Camera }
 import ./furniture { drawing_width }
 
-// A house has its own lamps, or else only what her lantern gives it.
-pub type Lighting = lamps | lantern(Light)
+// A house has its own lights, or else only what her lantern gives it.
+pub type Lighting = house_lights | lantern(Light)
 
 fn brightness(light: Light) -> F64 { F64(light) / F64(full_light) }
 
 // Any paler, and a coat wouldn't stand out from the wall as it does in a lit hallway.
-pub view LamplightColors() {
-  <radialGradient id="lamplight">
+pub view LanternLightColors() {
+  <radialGradient id="lantern-light">
     <stop offset="0" stop-color="#ee9426" stop-opacity="0.62"/>
     <stop offset="0.45" stop-color="#c46212" stop-opacity="0.6"/>
     <stop offset="1" stop-color="#5a2408" stop-opacity="0.7"/>
@@ -25,13 +25,13 @@ pub view LamplightColors() {
 
 // This goes over the walls and under the things, which keep the colors that the notebook gives
 // them.
-pub view Lamplight(lighting: Lighting) {
+pub view LanternLight(lighting: Lighting) {
   if lighting is :lantern(light) and light > 0 {
     <ellipse
-      class="lamplight"
+      class="lantern-light"
       rx="460"
       ry="260"
-      fill="url(#lamplight)"
+      fill="url(#lantern-light)"
       stroke="none"
       opacity={brightness(light)}
     />

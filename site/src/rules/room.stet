@@ -3,7 +3,7 @@ import random { Rng }
 import ./floor_plan { Glass, Pile, Spot }
 import ./household { Household, Quirk }
 import ./visibility {
-  every_spot_is_in_lamplight, every_spot_is_in_sight, is_in_lamplight, is_in_sight,
+  every_spot_is_in_sight, every_spot_is_in_sight_leaning, is_in_sight, is_in_sight_leaning,
 }
 
 pub type Clutter = broom | umbrella | skull | candles | potions | clock | pumpkin | flytrap
@@ -20,7 +20,8 @@ pub type Room {
     is_in_sight(placed.spot, @is_flipped, @glass) or may_be_missed(placed, @is_flipped, @glass)
   }
   claim every placed in @things {
-    is_in_lamplight(placed.spot, @is_flipped, @glass) or may_be_missed(placed, @is_flipped, @glass)
+    is_in_sight_leaning(placed.spot, @is_flipped, @glass)
+      or may_be_missed(placed, @is_flipped, @glass)
   }
   // No two things share a spot, so neither can cover the other.
   claim every i, placed in @things {
@@ -57,9 +58,11 @@ pub fn Room.new(household: Household, glass: Glass, edit rng: Rng) -> Room {
   }
 
   prove every spot: Spot {
-    spot.is_lost(is_flipped, glass) or is_in_lamplight(spot, is_flipped, glass)
+    spot.is_lost(is_flipped, glass) or is_in_sight_leaning(spot, is_flipped, glass)
   } by {
-    if not spot.is_lost(is_flipped, glass) { every_spot_is_in_lamplight(spot, is_flipped, glass) }
+    if not spot.is_lost(is_flipped, glass) {
+      every_spot_is_in_sight_leaning(spot, is_flipped, glass)
+    }
   }
 
   Room {

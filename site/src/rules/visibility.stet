@@ -49,7 +49,7 @@ pub proof fn every_spot_is_in_sight(spot: Spot, is_flipped: Bool, glass: Glass) 
 }
 
 // In the dark she has to lean right in, and every point of the spot can be seen that way too.
-pub spec fn is_in_lamplight(spot: Spot, is_flipped: Bool, glass: Glass) -> Bool {
+pub spec fn is_in_sight_leaning(spot: Spot, is_flipped: Bool, glass: Glass) -> Bool {
   target = spot.target(is_flipped)
   every x in target.left..=target.right {
     every y in target.bottom..=target.top { can_lean_to_see(x, y, target.z, is_flipped, glass) }
@@ -74,9 +74,9 @@ proof fn is_seen_leaning_from_vantage(spot: Spot, is_flipped: Bool, glass: Glass
   prove eye.distance == standing_back and can_see(leaning_from(eye), x, y, z, is_flipped, glass)
 }
 
-pub proof fn every_spot_is_in_lamplight(spot: Spot, is_flipped: Bool, glass: Glass) {
+pub proof fn every_spot_is_in_sight_leaning(spot: Spot, is_flipped: Bool, glass: Glass) {
   require not spot.is_lost(is_flipped, glass)
-  claim is_in_lamplight(spot, is_flipped, glass)
+  claim is_in_sight_leaning(spot, is_flipped, glass)
 
   target = spot.target(is_flipped)
   prove every x in target.left..=target.right {

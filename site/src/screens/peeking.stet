@@ -88,7 +88,7 @@ pub view Peeking(door: Int) {
         room={@room}
         camera={@camera}
         hue={@hue}
-        lighting={if @is_dark { :lantern(game.peek.lantern()) } else { :lamps }}
+        lighting={if @is_dark { :lantern(game.peek.lantern()) } else { :house_lights }}
       />
       <g transform={@camera.plane(0)}>
         <Door hue={door_hue(@hue)} mood={@mood} annoyance={@annoyance}/>

@@ -2,7 +2,7 @@ import test_tabs {
   BoundingBox, BrowserTab, becomes_true, css, open_blank_tab, open_tab, role, wait,
 }
 import ../playing {
-  at_first_slot, is_growling, is_in_lamplight, is_in_the_dark, lean_until_bite, lean_until_growl,
+  at_first_slot, is_growling, is_in_the_dark, is_lit_by_lantern, lean_until_bite, lean_until_growl,
   leave_parcels, open_street,
 }
 
@@ -336,7 +336,7 @@ test "a dark door tells her to lean in, and a lit one beside it shows its clues 
 }
 
 fn is_plainly_lit(tab: BrowserTab) -> Bool {
-  tab.count(css(".reflection [data-clue]")) == 5 and tab.count(css(".gloom, .lamplight")) == 0
+  tab.count(css(".reflection [data-clue]")) == 5 and tab.count(css(".gloom, .lantern-light")) == 0
 }
 
 test "the lantern goes out when she heeds a growl or goes to another door, and shines when she leans" {
@@ -349,7 +349,7 @@ test "the lantern goes out when she heeds a growl or goes to another door, and s
   }
 
   wait(500ms)
-  expect is_in_lamplight(tab)
+  expect is_lit_by_lantern(tab)
   tab.key_up("space")
   wait(400ms)
   expect is_in_the_dark(tab) and is_growling(tab)
@@ -359,7 +359,7 @@ test "the lantern goes out when she heeds a growl or goes to another door, and s
   expect becomes_true(1s, () => tab.is_visible("The slot is asleep."))
   tab.key_down("space")
   wait(200ms)
-  expect is_in_lamplight(tab)
+  expect is_lit_by_lantern(tab)
   always(
     () => tab.is_visible("Who lives at No. 1?") or is_in_the_dark(tab),
     () => {
@@ -375,7 +375,7 @@ test "the keys move her eye while Space holds up the lantern" {
   tab = at_dark_slot()
   for key in ["space", "left"] { tab.key_down(key) }
   wait(1.9s)
-  expect eye(tab) == "translate(-40 0)" and is_in_lamplight(tab)
+  expect eye(tab) == "translate(-40 0)" and is_lit_by_lantern(tab)
 }
 
 test "after the knock, each door opens on a lit room" {
