@@ -41,6 +41,37 @@ test "the sound stays off after a reload" {
   expect tab.is_visible("Turn sound off")
 }
 
+test "README.md's first street plays as it says" {
+  set_time_limit(120s)
+  tab = open_tab("/?town=1")
+  tab.set_frame_rate(10)
+
+  // The mouse's place is in the picture's units, which run from -500 to 500 across.
+  for (button, x, y, clue, parcel) in [
+    ("Creep up to No. 1", 200.0, -10.0, "antlers", "Wriggling sack"),
+    ("No. 3", -200.0, -110.0, "six_legs", "Staring jar"),
+    ("No. 5", -340.0, 155.0, "long_ears", "Ticking box"),
+  ] {
+    tab.click(button)
+    tab.point_at(css(".peeking > svg:first-child"), x, y)
+    wait(1s)
+    drawing = tab.bounding_box(css(".peeking [data-clue={clue}]:not(.reflection *)"))
+    expect drawing.overlaps(tab.bounding_box(css(".opening")))
+    if clue == "antlers" {
+      tab.click("Antlers")
+      expect tab.texts(css(".agrees")) == ["has antlers"]
+    }
+
+    tab.click("Leave here: {parcel}")
+  }
+
+  for button in ["Knock on the doors", "On to No. 3", "On to No. 5", "Finish the round"] {
+    tab.click(button)
+  }
+
+  expect tab.texts(css(".won h3")) == ["Signed for", "Not a scratch", "Express"]
+}
+
 test "she can walk the whole route, and win every stamp" {
   set_time_limit(120s)
   tab = open_tab("/?town=40")
